@@ -1,0 +1,93 @@
+// Households, their replies, and how many people those come to.
+import json { Json }
+
+pub table Event | label: Str         | short_label: Str {
+  dinner        | "Rehearsal dinner" | "Dinner"
+  reception     | "Reception"        | "Reception"
+  brunch        | "Brunch"           | "Brunch"
+}
+
+pub table Reply | label: Str {
+  yes           | "Yes"
+  no            | "No"
+  unknown       | "Unknown"
+}
+
+// The two ways in which the missing replies could turn out.
+pub table Outlook | label: Str | meaning: Str {
+  low             | "Low"      | "only those who said yes"
+  high            | "High"     | "if every unknown says yes"
+}
+
+pub type PartySize = Int where 0 <= it <= 999, "must be a whole number from 0 to 999"
+
+// Who a household brings to one event. A party of nobody isn't invited.
+pub data Party { adults: PartySize = 0, children: PartySize = 0, reply: Reply = :unknown }
+
+pub data Household {
+  key id: Int,
+  name: Text,
+  group: Text = "",
+  rides_shuttle: Bool = false,
+  dinner: Party = Party {},
+  reception: Party = Party {},
+  brunch: Party = Party {},
+}
+
+pub Household is Json
+
+pub type Heads = Int where it >= 0
+pub data Count { adults: Heads = 0, children: Heads = 0 }
+
+pub fn Count.heads(self) -> Heads { @adults + @children }
+
+pub fn Count.plus(self, other: Count) -> Count {
+  Count { adults: @adults + other.adults, children: @children + other.children }
+}
+
+pub fn Count.minus(self, part: Count) -> Count {
+  require part.is_within(self)
+
+  Count { adults: @adults - part.adults, children: @children - part.children }
+}
+
+pub fn Count.is_within(self, other: Count) -> Bool {
+  @adults <= other.adults and @children <= other.children
+}
+
+pub fn Party.is_invited(self) -> Bool { @adults > 0 or @children > 0 }
+
+pub fn Household.party(self, event: Event) -> edit Party {
+  match event {
+    :dinner => @dinner
+    :reception => @reception
+    :brunch => @brunch
+  }
+}
+
+pub fn Household.owes_reply(self) -> Bool {
+  Event.all.any(event => @party(event).is_invited() and @party(event).reply == :unknown)
+}
+
+// The people whom a vendor serves.
+pub data Crowd { event: Event, riders_only: Bool = false }
+
+table is_expected(reply: Reply, outlook: Outlook) -> Bool {
+  :yes     | _     => true
+  :unknown | :high => true
+  _        | _     => false
+}
+
+pub fn Household.count(self, crowd: Crowd, outlook: Outlook) -> Count {
+  party = @party(crowd.event)
+  if not is_expected(party.reply, outlook) { return Count {} }
+  if crowd.riders_only and not @rides_shuttle { return Count {} }
+  Count { adults: party.adults, children: party.children }
+}
+
+pub fn head_count(households: [Household], crowd: Crowd, outlook: Outlook) -> Count {
+  Count {
+    adults: households.sum(household => household.count(crowd, outlook).adults),
+    children: households.sum(household => household.count(crowd, outlook).children),
+  }
+}
