@@ -1,0 +1,130 @@
+// A vendor's terms, and the bill that they give for a count of guests. Money is in cents.
+import json { Json }
+import time { Date }
+import ./guests { Count, Crowd, Event, Heads }
+
+// Up to a million dollars, which keeps every total far from overflowing.
+pub type Price = Int where 0 <= it <= 1_000_000_00
+pub type Seats = Int where 1 <= it <= 200, "must be a whole number from 1 to 200"
+
+// A service charge, in hundredths of a percent.
+pub type ServiceRate = Int where 0 <= it <= 10_000
+
+pub table Unit | one: Str | many: Str {
+  table        | "table"  | "tables"
+  bus          | "bus"    | "buses"
+}
+
+// Something that's hired whole, however few of its seats are taken.
+pub data Step { unit: Unit, seats: Seats, price: Price }
+
+pub type Rate = per_head(adult: Price, child: Price) | per_step(Step) | flat(Price)
+
+pub type Guarantee = Count where it.adults <= 1_000_000 and it.children <= 1_000_000
+
+// Counts can fall until the end of the deadline's day. After that it's locked, at the count that
+// the vendor was guaranteed.
+pub type Deadline = open | due(Date) | locked(Date, Guarantee)
+
+pub data Vendor {
+  key id: Int,
+  name: Text,
+  event: Event,
+  rate: Rate,
+  minimum: Price = 0,
+  service_rate: ServiceRate = 0,
+  deadline: Deadline = :open,
+}
+
+pub Vendor is Json
+
+pub data Bill {
+  // What the guests who are coming use.
+  usage: Int,
+  // What's charged for places that were guaranteed and aren't used.
+  unused_guarantee: Int,
+  // What it then takes to reach the minimum spend.
+  unused_minimum: Int,
+  service: Int,
+  total: Int,
+}
+
+pub fn Step.needed_for(self, heads: Heads) -> Heads {
+  // There's room for everyone, and there wouldn't be with one fewer.
+  claim result * @seats >= heads
+  claim (result - 1) * @seats < heads
+
+  heads.ceil_div(@seats)
+}
+
+pub fn Step.spare_seats(self, heads: Heads) -> Heads { @needed_for(heads) * @seats - heads }
+
+pub fn Rate.charge(self, count: Count) -> Int {
+  match self {
+    :per_head(adult, child) => count.adults * adult + count.children * child
+    :per_step(step) => step.needed_for(count.heads()) * step.price
+    :flat(price) => price
+  }
+}
+
+pub fn Deadline.date(self) -> Date? {
+  match self {
+    :open => none
+    :due(date) | :locked(date, _) => date
+  }
+}
+
+pub fn Vendor.step(self) -> Step? {
+  if @rate is :per_step(step) { step } else { none }
+}
+
+pub fn Vendor.guarantee(self) -> Count? {
+  if @deadline is :locked(_, count) { count } else { none }
+}
+
+pub fn Vendor.crowd(self) -> Crowd { Crowd { event: @event, riders_only: @step()?.unit == :bus } }
+
+pub fn Vendor.bill(self, count: Count) -> Bill {
+  claim result.total
+    == result.usage + result.unused_guarantee + result.unused_minimum + result.service
+  claim result.usage >= 0 and result.unused_guarantee >= 0
+  claim result.unused_minimum >= 0 and result.service >= 0
+  claim result.total - result.service >= @minimum
+
+  // The tables or buses that are paid for are whole ones, and seat everyone.
+  claim if @rate is :per_step(step) {
+    any units: Int {
+      result.usage == units * step.price and units * step.seats >= count.adults + count.children
+    }
+  }
+
+  usage = @rate.charge(count)
+  owed = if @guarantee() is some(guarantee) { max(usage, @rate.charge(guarantee)) } else { usage }
+  spend = max(owed, @minimum)
+  service = (spend * @service_rate + 5_000) / 10_000  // Half a cent rounds up.
+  Bill {
+    usage,
+    unused_guarantee: owed - usage,
+    unused_minimum: spend - owed,
+    service,
+    total: spend + service,
+  }
+}
+
+// However many cancel, a locked vendor is paid at least what the guaranteed guests would have cost.
+pub proof fn guarantee_is_a_floor(vendor: Vendor, count: Count) {
+  claim if vendor.deadline is :locked(_, guarantee) {
+    vendor.bill(count).total >= Vendor { ..vendor, deadline: :open }.bill(guarantee).total
+  }
+}
+
+pub proof fn more_guests_never_cost_less(vendor: Vendor, fewer: Count, more: Count) {
+  require fewer.is_within(more)
+  claim vendor.bill(fewer).total <= vendor.bill(more).total
+}
+
+// The page's warning rests on this.
+pub proof fn next_guest_needs_a_step_only_when_full(step: Step, heads: Heads, one_more: Heads) {
+  require one_more == heads + 1
+  claim (step.needed_for(one_more) > step.needed_for(heads)) == (step.spare_seats(heads) == 0)
+}

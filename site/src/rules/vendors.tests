@@ -1,0 +1,50 @@
+const march_first = Date { year: 2027, month: 3, day: 1 }
+const caterer = Vendor { id: 1, name: "Caterer", event: :reception, rate: :per_head(100_00, 40_00) }
+const tables = Step { unit: :table, seats: 8, price: 150_00 }
+const florist = Vendor { id: 2, name: "Florist", event: :reception, rate: :per_step(tables) }
+
+test "adults and children have their own prices" {
+  expect caterer.bill(Count { adults: 3, children: 2 }).total == 380_00
+}
+
+test "a ninth guest, even a child, needs a second table" {
+  expect florist.bill(Count {}).total == 0
+  expect florist.bill(Count { adults: 8 }).total == 150_00
+  expect florist.bill(Count { adults: 8, children: 1 }).total == 300_00
+  expect [0, 1, 8, 9].map(heads => tables.spare_seats(heads)) == [0, 7, 0, 7]
+}
+
+test "only a bus is limited to riders" {
+  expect not florist.crowd().riders_only and not caterer.crowd().riders_only
+  expect Vendor { ..florist, rate: :per_step(Step { ..tables, unit: :bus }) }.crowd().riders_only
+}
+
+test "the guarantee comes first, then the minimum, and service is charged on it all" {
+  vendor = Vendor {
+    ..caterer,
+    minimum: 1000_00,
+    service_rate: 20_00,
+    deadline: :locked(march_first, Count { adults: 7 }),
+  }
+
+  expect vendor.bill(Count { adults: 5 }) == Bill {
+    usage: 500_00,
+    unused_guarantee: 200_00,
+    unused_minimum: 300_00,
+    service: 200_00,
+    total: 1200_00,
+  }
+
+  expect vendor.bill(Count { adults: 11 }).total == 1320_00
+}
+
+test "children can't stand in for guaranteed adults at their lower price" {
+  vendor = Vendor { ..caterer, deadline: :locked(march_first, Count { adults: 4 }) }
+  expect vendor.bill(Count { adults: 2, children: 2 }).total == 400_00
+}
+
+test "service is rounded to the nearest cent" {
+  fee = Vendor { ..caterer, rate: :flat(1_00) }
+  expect Vendor { ..fee, service_rate: 18_49 }.bill(Count {}).service == 18
+  expect Vendor { ..fee, service_rate: 18_50 }.bill(Count {}).service == 19
+}
