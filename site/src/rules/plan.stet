@@ -1,0 +1,98 @@
+// The whole wedding. Other files can change its households and vendors only through the functions
+// here, each of which has to keep the plan's claims.
+import json { Json }
+import time { Date }
+import ./guests { Household, head_count }
+import ./vendors { Price, Vendor }
+
+// The id of a household or a vendor that has yet to be put in a plan.
+pub const no_id = 0
+
+pub data Details { title: Text = "Our wedding", date: Date? = none, budget: Price? = none }
+
+pub type Plan {
+  pub details: Details = Details {},
+  pub readonly today: Date,
+  pub readonly households: List<Household> = [],
+  pub readonly vendors: List<Vendor> = [],
+  next_id: Size = 1,
+}
+  // A deadline that has passed is always locked, so no cancellation can slip in ahead of the lock.
+  claim every vendor in @vendors {
+    if vendor.deadline is :due(date) { date >= @today }
+  }
+  // No two households have the same id, and nor do two vendors.
+  claim no_id < @next_id
+  // allow(slow-guard): A wedding has hundreds of households at most.
+  claim every i in 0..@households.size {
+    no_id < @households[i].id < @next_id
+      and every j in 0..i { @households[j].id != @households[i].id }
+  }
+  // allow(slow-guard): It has fewer vendors still.
+  claim every i in 0..@vendors.size {
+    no_id < @vendors[i].id < @next_id and every j in 0..i { @vendors[j].id != @vendors[i].id }
+  }
+
+pub Plan is Json
+
+pub fn Plan.new(today: Date) -> Plan { Plan { today } }
+
+// A deadline locks at the count of those who have said yes.
+fn lock_if_past(vendor: Vendor, households: [Household], today: Date) -> Vendor {
+  :due(date) = vendor.deadline else return vendor
+  if date >= today { return vendor }
+  Vendor { ..vendor, deadline: :locked(date, head_count(households, vendor.crowd(), :low)) }
+}
+
+// The page may have been closed when a deadline passed. Nobody can have changed the list since, so
+// the count that's locked now is the one that stood on that day.
+pub fn Plan.move_to(edit self, today: Date) {
+  claim @today == today and @households == old @households and @vendors.size == old @vendors.size
+  claim every i, before in old @vendors {
+    if before.deadline is :due(date) and date < today {
+      @vendors[i].guarantee() == head_count(@households, before.crowd(), :low)
+    } else {
+      @vendors[i] == before
+    }
+  }
+
+  @vendors = @vendors.map(vendor => lock_if_past(vendor, @households, today))
+  @today = today
+}
+
+// The household is given a new id.
+pub fn Plan.add_household(edit self, household: Household) {
+  claim @vendors == old @vendors
+
+  @households.push(Household { ..household, id: @next_id })
+  @next_id += 1
+}
+
+// Replaces the household that has this one's id, or adds this one if there's none.
+pub fn Plan.put_household(edit self, household: Household) {
+  claim @vendors == old @vendors
+
+  at = @households.find_where(other => other.id == household.id)
+    else return @add_household(household)
+  @households[at] = household
+}
+
+pub fn Plan.remove_households(edit self, ids: Set<Int>) {
+  claim @vendors == old @vendors
+  claim @households == (old @households).filter(household => not ids.has(household.id))
+
+  @households.retain(household => not ids.has(household.id))
+}
+
+// Replaces the vendor that has this one's id, or adds this one if there's none.
+pub fn Plan.put_vendor(edit self, vendor: Vendor) {
+  settled = lock_if_past(vendor, @households, @today)
+  if @vendors.find_where(other => other.id == vendor.id) is some(at) {
+    @vendors[at] = settled
+  } else {
+    @vendors.push(Vendor { ..settled, id: @next_id })
+    @next_id += 1
+  }
+}
+
+pub fn Plan.remove_vendor(edit self, id: Int) { @vendors.retain(vendor => vendor.id != id) }
