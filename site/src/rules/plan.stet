@@ -60,6 +60,10 @@ pub fn Plan.move_to(edit self, today: Date) {
   @today = today
 }
 
+pub fn Plan.households_in(self, ids: Set<Int>) -> List<Household> {
+  @households.filter(household => ids.has(household.id))
+}
+
 // The household is given a new id.
 pub fn Plan.add_household(edit self, household: Household) {
   claim @vendors == old @vendors

@@ -1,6 +1,7 @@
 // A vendor's terms, and the bill that they give for a count of guests. Money is in cents.
 import json { Json }
 import time { Date }
+import ./contract
 import ./guests { Count, Crowd, Event, Heads }
 
 // Up to a million dollars, which keeps every total far from overflowing.
@@ -85,6 +86,7 @@ pub fn Vendor.guarantee(self) -> Count? {
 pub fn Vendor.crowd(self) -> Crowd { Crowd { event: @event, riders_only: @step()?.unit == :bus } }
 
 pub fn Vendor.bill(self, count: Count) -> Bill {
+  claim result.total == contract.owed(self, count.adults, count.children)
   claim result.total
     == result.usage + result.unused_guarantee + result.unused_minimum + result.service
   claim result.usage >= 0 and result.unused_guarantee >= 0
@@ -116,11 +118,6 @@ pub proof fn guarantee_is_a_floor(vendor: Vendor, count: Count) {
   claim if vendor.deadline is :locked(_, guarantee) {
     vendor.bill(count).total >= Vendor { ..vendor, deadline: :open }.bill(guarantee).total
   }
-}
-
-pub proof fn more_guests_never_cost_less(vendor: Vendor, fewer: Count, more: Count) {
-  require fewer.is_within(more)
-  claim vendor.bill(fewer).total <= vendor.bill(more).total
 }
 
 // The page's warning rests on this.

@@ -1,0 +1,52 @@
+// What a wedding costs, stated on numbers that have no limit. The code claims to agree with this,
+// and promises.stet reasons about it. None of it is run.
+import ./guests { Household, Outlook }
+import ./vendors { Rate, Vendor }
+
+spec fn list_price(rate: Rate, adults: Int, children: Int) -> Int {
+  match rate {
+    :per_head(adult, child) => adults * adult + children * child
+    :per_step(step) => (adults + children + step.seats - 1) / step.seats * step.price
+    :flat(price) => price
+  }
+}
+
+pub spec fn owed(vendor: Vendor, adults: Int, children: Int) -> Int {
+  floor = match vendor.deadline {
+    :locked(_, guarantee) => list_price(vendor.rate, guarantee.adults, guarantee.children)
+    else => 0
+  }
+
+  spend = max(list_price(vendor.rate, adults, children), max(floor, vendor.minimum))
+  spend + (spend * vendor.service_rate + 5_000) / 10_000
+}
+
+pub spec fn adults_for(vendor: Vendor, households: [Household], outlook: Outlook) -> Int {
+  households.sum(household => household.count(vendor.crowd(), outlook).adults)
+}
+
+pub spec fn children_for(vendor: Vendor, households: [Household], outlook: Outlook) -> Int {
+  households.sum(household => household.count(vendor.crowd(), outlook).children)
+}
+
+pub spec fn owed_for(vendor: Vendor, households: [Household], outlook: Outlook) -> Int {
+  owed(vendor, adults_for(vendor, households, outlook), children_for(vendor, households, outlook))
+}
+
+pub spec fn total_for(hired: [Vendor], households: [Household], outlook: Outlook) -> Int {
+  hired.sum(vendor => owed_for(vendor, households, outlook))
+}
+
+pub proof fn more_guests_never_cost_less(
+  vendor: Vendor,
+  adults: Int,
+  children: Int,
+  more_adults: Int,
+  more_children: Int,
+) {
+  require 0 <= adults <= more_adults and 0 <= children <= more_children
+  claim owed(vendor, adults, children) <= owed(vendor, more_adults, more_children)
+
+  prove list_price(vendor.rate, adults, children)
+    <= list_price(vendor.rate, more_adults, more_children)
+}

@@ -1,0 +1,77 @@
+// What a plan costs, and how that would change with fewer guests or more.
+import ./contract { adults_for, children_for, owed }
+import ./guests { Count, Household, Outlook, head_count }
+import ./plan { Plan }
+import ./vendors { Vendor }
+
+// A vendor, and the guests that it's expecting.
+pub data Line { vendor: Vendor, count: Count }
+
+pub fn Line.total(self) -> Int { @vendor.bill(@count).total }
+
+// There's a line for each of the plan's vendors, in order.
+pub data Estimate { outlook: Outlook, lines: List<Line> }
+
+pub fn Estimate.new(plan: Plan, outlook: Outlook) -> Estimate {
+  claim result.outlook == outlook and result.lines.size == plan.vendors.size
+  claim every i, line in result.lines {
+    line.vendor == plan.vendors[i]
+      and line.count.adults == adults_for(plan.vendors[i], plan.households, outlook)
+      and line.count.children == children_for(plan.vendors[i], plan.households, outlook)
+  }
+
+  lines = plan.vendors.map(vendor => Line {
+    vendor,
+    count: head_count(plan.households, vendor.crowd(), outlook),
+  })
+
+  Estimate { outlook, lines }
+}
+
+pub fn Estimate.total(self) -> Int {
+  claim result == @lines.sum(line => owed(line.vendor, line.count.adults, line.count.children))
+
+  @lines.sum(line => line.total())
+}
+
+// What some guests mean to one vendor, as its counts without them and with them.
+pub data Effect { vendor: Vendor, before: Count, after: Count }
+
+pub fn Effect.cost(self) -> Int { @vendor.bill(@after).total - @vendor.bill(@before).total }
+
+// How many more tables or buses they need.
+pub fn Effect.added_steps(self) -> Int {
+  step = @vendor.step() else return 0
+  step.needed_for(@after.heads()) - step.needed_for(@before.heads())
+}
+
+pub fn total_cost(effects: [Effect]) -> Int { effects.sum(effect => effect.cost()) }
+
+fn Line.effect_of(self, chosen: [Household], outlook: Outlook) -> Effect {
+  theirs = head_count(chosen, @vendor.crowd(), outlook)
+  Effect { vendor: @vendor, before: @count.minus(theirs), after: @count }
+}
+
+// `chosen` are some of the households that this estimate has counted. Only they are counted again,
+// so it's cheap to call this for every row of the list.
+pub fn Estimate.effects_of(self, chosen: [Household]) -> List<Effect> {
+  @lines.map(line => line.effect_of(chosen, @outlook))
+}
+
+pub fn Estimate.saving(self, chosen: [Household]) -> Int {
+  claim result
+    == @lines.sum(line => owed(line.vendor, line.count.adults, line.count.children))
+      - @lines.sum(line => owed_without(line, chosen, @outlook))
+
+  var saved = 0
+  for line in @lines { saved += line.effect_of(chosen, @outlook).cost() }
+  saved
+}
+
+pub spec fn owed_without(line: Line, chosen: [Household], outlook: Outlook) -> Int {
+  owed(
+    line.vendor,
+    line.count.adults - adults_for(line.vendor, chosen, outlook),
+    line.count.children - children_for(line.vendor, chosen, outlook),
+  )
+}

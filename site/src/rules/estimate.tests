@@ -1,0 +1,100 @@
+import time { Date }
+import ./guests { Party, PartySize, Reply }
+import ./plan { no_id }
+import ./vendors { Step }
+
+const today = Date { year: 2027, month: 3, day: 1 }
+
+fn plan_of(households: [Household], hired: [Vendor]) -> Plan {
+  var built = Plan(today)
+  for household in households { built.add_household(household) }
+  for vendor in hired { built.put_vendor(Vendor { ..vendor, id: no_id }) }
+  built
+}
+
+fn party_of(adults: PartySize, reply: Reply) -> Household {
+  Household { id: no_id, name: "Guests", reception: Party { adults, reply } }
+}
+
+// Ten have said yes, and four more might. Dinner is $100 a head, and a table of eight is $150.
+fn small_plan() -> Plan {
+  plan_of(
+    [party_of(8, :yes), party_of(1, :yes), party_of(1, :yes), party_of(4, :unknown)],
+    [
+      Vendor { id: no_id, name: "Caterer", event: :reception, rate: :per_head(100_00, 0) },
+      Vendor {
+        id: no_id,
+        name: "Florist",
+        event: :reception,
+        rate: :per_step(Step { unit: :table, seats: 8, price: 150_00 }),
+      },
+    ],
+  )
+}
+
+test "the totals add up every vendor" {
+  expect Estimate(small_plan(), :low).total() == 1300_00
+  expect Estimate(small_plan(), :high).total() == 1700_00
+}
+
+test "two households can save a table that neither would save alone" {
+  low = Estimate(small_plan(), :low)
+  expect low.saving(small_plan().households_in(Set.of([2]))) == 100_00
+  expect low.saving(small_plan().households_in(Set.of([2, 3]))) == 350_00
+}
+
+// A slow model, which shares no code with the rules. It seats and charges one guest at a time.
+fn plain_charge(rate: vendors.Rate, adults: Int, children: Int) -> Int {
+  if rate is :flat(price) { return price }
+  var cents = 0, free_seats = 0
+  for guest in 0..adults + children {
+    if rate is :per_head(adult, child) {
+      cents += if guest < adults { adult } else { child }
+    }
+
+    :per_step(step) = rate else continue
+    if free_seats == 0 {
+      cents += step.price
+      free_seats = step.seats
+    }
+
+    free_seats -= 1
+  }
+
+  cents
+}
+
+fn plain_bill(vendor: Vendor, households: [Household], outlook: Outlook) -> Int {
+  var adults = 0, children = 0
+  for household in households {
+    party = [household.dinner, household.reception, household.brunch][Int(vendor.event)]
+    if party.reply == :no or (party.reply == :unknown and outlook == :low) { continue }
+    if vendor.rate is :per_step(step) and step.unit == :bus and not household.rides_shuttle {
+      continue
+    }
+
+    adults += party.adults
+    children += party.children
+  }
+
+  var spend = max(plain_charge(vendor.rate, adults, children), vendor.minimum)
+  if vendor.deadline is :locked(_, floor) {
+    spend = max(spend, plain_charge(vendor.rate, floor.adults, floor.children))
+  }
+
+  (spend * (10_000 + vendor.service_rate) * 2 + 10_000) / 20_000
+}
+
+test "totals and savings match the slow model" (
+  households: List<Household>,
+  hired: List<Vendor>,
+  outlook: Outlook,
+) {
+  whole = plan_of(households, hired)
+  total = whole.vendors.sum(vendor => plain_bill(vendor, households, outlook))
+  expect Estimate(whole, outlook).total() == total
+
+  half = households.size / 2
+  rest = whole.vendors.sum(vendor => plain_bill(vendor, households[half..], outlook))
+  expect Estimate(whole, outlook).saving(households[..half]) == total - rest
+}

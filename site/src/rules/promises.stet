@@ -1,0 +1,153 @@
+// The rules that compare one plan's totals with another's. They're proved, and never run.
+import ./contract { adults_for, children_for, owed, owed_for, total_for }
+import ./estimate { Estimate, owed_without }
+import ./guests { Crowd, Event, Household, Outlook }
+import ./plan { Plan }
+import ./vendors { Vendor }
+
+// The saving that's shown for a selection is the change from actually removing it.
+pub proof fn saving_is_real(plan: Plan, ids: Set<Int>, outlook: Outlook) {
+  spec whole = Estimate(plan, outlook)
+  spec chosen = plan.households_in(ids)
+  spec after = after_removing(plan, ids)
+  claim if whole.saving(chosen) returns shown and whole.total() returns total {
+    shown == total - Estimate(after, outlook).total()
+  }
+
+  total_is_as_contracted(after, outlook)
+  prove every i, vendor in plan.vendors {
+    owed_without(whole.lines[i], chosen, outlook) == owed_for(vendor, after.households, outlook)
+  } by {
+    counts_split(vendor, plan.households, ids, outlook)
+  }
+
+  sums_match(
+    whole.lines,
+    plan.vendors,
+    line => owed_without(line, chosen, outlook),
+    vendor => owed_for(vendor, after.households, outlook),
+  )
+}
+
+pub proof fn total_is_as_contracted(plan: Plan, outlook: Outlook) {
+  claim Estimate(plan, outlook).total() == total_for(plan.vendors, plan.households, outlook)
+
+  sums_match(
+    Estimate(plan, outlook).lines,
+    plan.vendors,
+    line => owed(line.vendor, line.count.adults, line.count.children),
+    vendor => owed_for(vendor, plan.households, outlook),
+  )
+}
+
+pub proof fn low_is_never_above_high(plan: Plan) {
+  claim Estimate(plan, :low).total() <= Estimate(plan, :high).total()
+
+  total_is_as_contracted(plan, :low)
+  total_is_as_contracted(plan, :high)
+  totals_follow_counts(plan.vendors, plan.households, :low, plan.households, :high)
+}
+
+// As replies arrive, the low total never falls and the high total never rises.
+pub proof fn replies_narrow_the_range(before: Plan, after: Plan, outlook: Outlook) {
+  require identical(after.vendors, before.vendors)
+    and after.households.size == before.households.size
+  require every i, household in before.households {
+    has_only_replied(household, after.households[i])
+  }
+
+  spec was = Estimate(before, outlook).total()
+  spec now = Estimate(after, outlook).total()
+  claim if outlook == :low { now >= was } else { now <= was }
+
+  total_is_as_contracted(before, outlook)
+  total_is_as_contracted(after, outlook)
+  totals_follow_counts(before.vendors, before.households, :low, after.households, :low)
+  totals_follow_counts(before.vendors, after.households, :high, before.households, :high)
+}
+
+fn after_removing(plan: Plan, ids: Set<Int>) -> Plan {
+  var after = plan
+  after.remove_households(ids)
+  after
+}
+
+// Whether `after` is the same household, apart from unknown replies that have come in.
+spec fn has_only_replied(before: Household, after: Household) -> Bool {
+  after.rides_shuttle == before.rides_shuttle and every event: Event {
+    (was, now) = (before.party(event), after.party(event))
+    now.adults == was.adults
+      and now.children == was.children
+      and (was.reply == :unknown or now.reply == was.reply)
+  }
+}
+
+proof fn totals_follow_counts(
+  hired: [Vendor],
+  few: [Household],
+  few_outlook: Outlook,
+  many: [Household],
+  many_outlook: Outlook,
+) {
+  require few.size == many.size
+  require every crowd: Crowd {
+    every i, household in few {
+      household.count(crowd, few_outlook).is_within(many[i].count(crowd, many_outlook))
+    }
+  }
+
+  claim total_for(hired, few, few_outlook) <= total_for(hired, many, many_outlook)
+
+  prove every vendor in hired {
+    owed_for(vendor, few, few_outlook) <= owed_for(vendor, many, many_outlook)
+  } by {
+    sums_in_order(
+      few,
+      many,
+      it => it.count(vendor.crowd(), few_outlook).adults,
+      it => it.count(vendor.crowd(), many_outlook).adults,
+    )
+    sums_in_order(
+      few,
+      many,
+      it => it.count(vendor.crowd(), few_outlook).children,
+      it => it.count(vendor.crowd(), many_outlook).children,
+    )
+    contract.more_guests_never_cost_less(
+      vendor,
+      adults_for(vendor, few, few_outlook),
+      children_for(vendor, few, few_outlook),
+      adults_for(vendor, many, many_outlook),
+      children_for(vendor, many, many_outlook),
+    )
+  }
+
+  sum_le(
+    hired,
+    vendor => owed_for(vendor, few, few_outlook),
+    vendor => owed_for(vendor, many, many_outlook),
+  )
+}
+
+proof fn counts_split(vendor: Vendor, households: [Household], ids: Set<Int>, outlook: Outlook) {
+  spec chosen = households.filter(household => ids.has(household.id))
+  spec rest = households.filter(household => not ids.has(household.id))
+  claim adults_for(vendor, households, outlook)
+    == adults_for(vendor, chosen, outlook) + adults_for(vendor, rest, outlook)
+  claim children_for(vendor, households, outlook)
+    == children_for(vendor, chosen, outlook) + children_for(vendor, rest, outlook)
+}
+
+proof fn sums_in_order<T: Exact>(xs: [T], ys: [T], f: fn(T) -> Int, g: fn(T) -> Int) {
+  require xs.size == ys.size and every i, x in xs { 0 <= f(x) <= g(ys[i]) }
+  claim 0 <= xs.sum(f) <= ys.sum(g)
+
+  if xs.size > 0 { sums_in_order(xs[..xs.size - 1], ys[..ys.size - 1], f, g) }
+}
+
+proof fn sums_match<X: Exact, Y: Exact>(xs: [X], ys: [Y], f: fn(X) -> Int, g: fn(Y) -> Int) {
+  require xs.size == ys.size and every i, x in xs { f(x) == g(ys[i]) }
+  claim xs.sum(f) == ys.sum(g)
+
+  if xs.size > 0 { sums_match(xs[..xs.size - 1], ys[..ys.size - 1], f, g) }
+}
