@@ -15,7 +15,7 @@ pub table Reply | label: Str {
 
 // The two ways in which the missing replies could turn out.
 pub table Outlook | label: Str | meaning: Str {
-  low             | "Low"      | "only those who said yes"
+  low             | "Low"      | "if every unknown says no"
   high            | "High"     | "if every unknown says yes"
 }
 
@@ -79,6 +79,13 @@ table is_expected(reply: Reply, outlook: Outlook) -> Bool {
 }
 
 pub fn Household.count(self, crowd: Crowd, outlook: Outlook) -> Count {
+  // Nobody is charged for a guest who said no, and nobody who said yes is left without a seat.
+  spec asked = @party(crowd.event)
+  claim if asked.reply == :no { result == Count {} }
+  claim if asked.reply == :yes and (@rides_shuttle or not crowd.riders_only) {
+    result.adults == asked.adults and result.children == asked.children
+  }
+
   party = @party(crowd.event)
   if not is_expected(party.reply, outlook) { return Count {} }
   if crowd.riders_only and not @rides_shuttle { return Count {} }
