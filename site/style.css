@@ -6,8 +6,20 @@
   --font-heading: "Iowan Old Style", "Palatino Linotype", Palatino, Georgia, "Liberation Serif", serif;
   --card-radius: 14px;
   --paper: light-dark(#f8f5ee, #151412);
+  --dinner-ink: light-dark(#84465f, #e6abc3);
+  --dinner-tint: light-dark(#f7e9ee, #38242c);
+  --reception-ink: light-dark(#2f604d, #9bd0b8);
+  --reception-tint: light-dark(#e5f0e9, #1f3129);
+  --brunch-ink: light-dark(#3f5d8a, #a9c3ea);
+  --brunch-tint: light-dark(#e8eef7, #222b3a);
 }
 
-body { background: var(--paper); }
+html, body { background: var(--paper); }
 
 .page { display: grid; grid-template-columns: minmax(0, 1fr); gap: 1rem; max-width: 100rem; margin: auto; padding: 1rem 1.5rem 1.5rem; }
+
+/* Each tab is a wide sheet, with a panel beside it if there's room. */
+.with-panel { display: grid; grid-template-columns: minmax(0, 1fr) 22rem; gap: 1rem; align-items: start; }
+.sheet, .panel { border: 1px solid var(--border); border-radius: var(--card-radius); background: var(--card); }
+.sheet-bar { display: flex; flex-wrap: wrap; align-items: center; gap: 0.5rem; padding: 0.7rem 0.9rem; }
+.sheet-hint { margin: 0; padding: 0.6rem 1rem; color: var(--muted-foreground); font-size: 0.8rem; }

@@ -1,9 +1,10 @@
+import ./views/guest_list { GuestList }
 import ./views/totals { Totals }
 import ./wedding
 
 view Page() {
   <main class="page">
     <h1>{wedding.current.details.title}</h1>
-    <Totals/>
+    <Totals/><GuestList/>
   </main>
 }

@@ -4,6 +4,7 @@ import storage
 import time { Date }
 import ./rules/estimate { Estimate }
 import ./rules/example
+import ./rules/guests { Household }
 import ./rules/plan { Plan }
 
 var today = read_date()
@@ -19,4 +20,24 @@ fn read_date() -> Date { locale.local_date(Clock.now()) else time.date(Clock.now
 fn as_of(take dated: Plan, day: Date) -> Plan {
   dated.move_to(day)
   dated
+}
+
+// Any deadline that has passed is locked before the change is made.
+pub fn change(make_change: fn(edit Plan)) {
+  @today = read_date()
+  @saved.read_again()
+  var changed = copy @current
+  make_change(edit changed)
+  @saved.set(changed)
+}
+
+pub fn put_households(households: [Household]) {
+  change(it => for household in households { it.put_household(household) })
+}
+
+task follow_the_date {
+  loop {
+    await sleep(1m)
+    @today = read_date()
+  }
 }

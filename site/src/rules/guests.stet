@@ -19,6 +19,7 @@ pub table Outlook | label: Str | meaning: Str {
   high            | "High"     | "if every unknown says yes"
 }
 
+pub type Name = Text where not it.is_blank(), "can't be blank"
 pub type PartySize = Int where 0 <= it <= 999, "must be a whole number from 0 to 999"
 
 // Who a household brings to one event. A party of nobody isn't invited.
@@ -26,7 +27,7 @@ pub data Party { adults: PartySize = 0, children: PartySize = 0, reply: Reply = 
 
 pub data Household {
   key id: Int,
-  name: Text,
+  name: Name,
   group: Text = "",
   rides_shuttle: Bool = false,
   dinner: Party = Party {},

@@ -2,7 +2,7 @@
 import json { Json }
 import time { Date }
 import ./contract
-import ./guests { Count, Crowd, Event, Heads }
+import ./guests { Count, Crowd, Event, Heads, Name }
 
 // Up to a million dollars, which keeps every total far from overflowing.
 pub type Price = Int where 0 <= it <= 1_000_000_00
@@ -29,7 +29,7 @@ pub type Deadline = open | due(Date) | locked(Date, Guarantee)
 
 pub data Vendor {
   key id: Int,
-  name: Text,
+  name: Name,
   event: Event,
   rate: Rate,
   minimum: Price = 0,

@@ -1,0 +1,97 @@
+// A wedding that's small enough to price by hand, and the steps that page tests share.
+import json
+import test_tabs { BrowserTab, css, open_tab }
+import time { Date }
+import ./rules/guests { Household, Party }
+import ./rules/plan { Plan, no_id }
+import ./rules/vendors { Step, Vendor }
+
+pub fn in_days(days: Int) -> Date {
+  time.date(Clock.now()).plus_days(days) else panic("that's a date")
+}
+
+//                                     Low                    High
+// Caterer, $100 or $50, plus 10%      3 + 1 guests   $385    4 + 1 guests   $495
+// Florist, $200 for a table of 4      1 table        $200    2 tables       $400
+// Coach, $300 for a bus of 3          3 riders       $300    3 riders       $300
+// Cafe, $20 or $10, at least $100     2 guests       $100    2 guests       $100
+pub fn small_wedding() -> Plan {
+  var small = Plan(in_days(0))
+  for household in [
+    Household {
+      id: no_id,
+      name: "Abara",
+      group: "Family",
+      rides_shuttle: true,
+      reception: Party { adults: 2, children: 1, reply: :yes },
+      brunch: Party { adults: 2, reply: :yes },
+    },
+    Household {
+      id: no_id,
+      name: "Berg",
+      group: "Work",
+      reception: Party { adults: 1, reply: :yes },
+    },
+    Household { id: no_id, name: "Cruz", group: "Work", reception: Party { adults: 1 } },
+  ] {
+    small.add_household(household)
+  }
+
+  for vendor in [
+    Vendor {
+      id: no_id,
+      name: "Caterer",
+      event: :reception,
+      rate: :per_head(100_00, 50_00),
+      service_rate: 10_00,
+      deadline: :due(in_days(1)),
+    },
+    Vendor {
+      id: no_id,
+      name: "Florist",
+      event: :reception,
+      rate: :per_step(Step { unit: :table, seats: 4, price: 200_00 }),
+    },
+    Vendor {
+      id: no_id,
+      name: "Coach",
+      event: :reception,
+      rate: :per_step(Step { unit: :bus, seats: 3, price: 300_00 }),
+    },
+    Vendor {
+      id: no_id,
+      name: "Cafe",
+      event: :brunch,
+      rate: :per_head(20_00, 10_00),
+      minimum: 100_00,
+    },
+  ] {
+    small.put_vendor(vendor)
+  }
+
+  small
+}
+
+pub const first_totals: List<Text> = ["$985.00", "$1,295.00"]
+
+pub fn open_wedding() -> BrowserTab { open_plan(small_wedding()) }
+
+pub fn open_plan(saved: Plan) -> BrowserTab {
+  tab = open_tab("/")
+  tab.store(:local, "wedding", json.encode(saved))
+  tab.reload()
+  tab
+}
+
+pub fn totals(tab: BrowserTab) -> List<Text> { tab.texts(css(".total")) }
+
+// Rows count from 1.
+pub fn cell(row: Int, column: Str) -> Text {
+  css("tr[aria-rowindex='{row + 1}'] td[data-label='{column}']")
+}
+
+pub fn type_in_cell(tab: BrowserTab, row: Int, column: Str, text: Str) {
+  tab.double_click(cell(row, column))
+  tab.type(css("[role=grid] td input:not([type=checkbox])"), text)
+  tab.press("enter")
+}

@@ -1,0 +1,64 @@
+.guest-grid :global(.data-table) {
+  margin: 0;
+  padding: 0;
+  border-block: 1px solid var(--border);
+  --background: var(--card);
+}
+
+@media screen {
+  .guest-grid :global(.data-table) { max-height: max(24rem, 100dvh - 25rem); }
+}
+
+.guest-grid :global(table) { min-width: 62rem; }
+.guest-grid :global(:is(th, td)) { padding-inline: 0.4rem; }
+.guest-grid :global(.table-select) { padding-inline: 0.9rem 0; }
+.guest-grid :global(td.household) { font-weight: 600; }
+.guest-grid :global(td:nth-child(3)) { color: var(--muted-foreground); }
+.guest-grid :global(:is(th, td):nth-child(n + 4):nth-child(-n + 13)) { padding-inline: 0; text-align: center; }
+.guest-grid :global(:is(th, td):nth-child(3n + 5)) { border-inline-start: 1px solid var(--border); }
+.guest-grid :global(.grid-news) { min-height: 0; margin: 0; padding-inline: 1rem; color: var(--warning); }
+.guest-grid :global(.grid-news:not(:empty)) { padding-top: 0.5rem; }
+
+/* The grid has one row of headers, with names such as "Brunch adults", which screen readers get.
+   On the screen, each event's name is a band across its three columns. */
+.guest-grid :global(th) { height: 3.7rem; padding-top: 1.7rem; overflow: visible; }
+.guest-grid :global(th:nth-child(n + 5)) { --tint: var(--dinner-tint); --ink: var(--dinner-ink); --band: "Rehearsal dinner"; }
+.guest-grid :global(th:nth-child(n + 8)) { --tint: var(--reception-tint); --ink: var(--reception-ink); --band: "Reception"; }
+.guest-grid :global(th:nth-child(n + 11)) { --tint: var(--brunch-tint); --ink: var(--brunch-ink); --band: "Brunch"; }
+.guest-grid :global(th:nth-child(3n + 5)) { --short-label: "Adults"; }
+.guest-grid :global(th:nth-child(3n + 6)) { --short-label: "Kids"; }
+.guest-grid :global(th:nth-child(3n + 7)) { --short-label: "Reply"; }
+
+.guest-grid :global(th:nth-child(3n + 7))::before {
+  content: var(--band) / "";
+  position: absolute;
+  inset: 0 0 auto -102px;
+  background: var(--tint);
+  color: var(--ink);
+  font: 600 0.95rem/1.7rem var(--font-heading);
+}
+
+.guest-grid :global(th:nth-child(n + 5):nth-child(-n + 13) .table-sort) {
+  justify-content: center;
+  gap: 0;
+  width: 100%;
+  margin: 0;
+  padding-inline: 0;
+  font-size: 0;
+}
+
+.guest-grid :global(th:nth-child(n + 5):nth-child(-n + 13) .table-sort)::before {
+  content: var(--short-label) / "";
+  font-size: 0.8rem;
+}
+
+.guest-grid :global(.table-sort svg) { width: 0.75rem; height: 0.75rem; }
+
+.reply { display: inline-block; width: 2.7rem; border-radius: 1rem; font-size: 0.78rem; font-weight: 600; line-height: 1.4rem; text-align: center; }
+.reply-yes { background: var(--success-soft); color: var(--success); }
+.reply-no { background: var(--secondary); color: var(--muted-foreground); }
+.reply-unknown { outline: 1px dashed var(--input); outline-offset: -1px; }
+
+.shuttle { display: inline-flex; justify-content: center; width: 2.7rem; color: var(--input); opacity: 0.35; vertical-align: middle; }
+.shuttle:hover { opacity: 1; }
+.shuttle[aria-pressed="true"] { background: none; color: var(--primary-text); opacity: 1; }

@@ -1,0 +1,78 @@
+// The guest list, as a spreadsheet.
+import icons { Icon }
+import extra/data_table
+import extra/data_table/grid
+import ../rules/guests { Event, Household, Party, Reply }
+import ../wedding
+import ./guest_rows { Row }
+
+pub view GuestGrid(table: data_table.table<Row>) {
+  live cursor = grid.cursor(
+    table,
+    can_edit: (_, field) => field != "progress",
+    on.edit: wedding.put_households(value.map(change => change.after.household())),
+  )
+
+  <div class="guest-grid">
+    <grid.Grid
+      table={table}
+      cursor={@cursor}
+      label="Guest list"
+      class="pin-first"
+      empty="There's nobody on the list yet."
+    >
+      view cell(row, field) {
+        if Event.all.first_where(event => field == "{event.name}.reply") is some(occasion) {
+          <ReplyButton household={row.household()} occasion={occasion}/>
+        } else if field == "rides_shuttle" {
+          <ShuttleButton household={row.household()}/>
+        } else {
+          "{table.cell_text(row, field)}"
+        }
+      }
+    </grid.Grid>
+  </div>
+}
+
+table after(reply: Reply) -> Reply {
+  :unknown => :yes
+  :yes     => :no
+  :no      => :unknown
+}
+
+view ReplyButton(household: Household, occasion: Event) {
+  live reply = household.party(occasion).reply
+
+  fn cycle() {
+    var changed = copy household
+    changed.party(occasion).reply = after(@reply)
+    wedding.put_households([changed])
+  }
+
+  if household.party(occasion) != Party {} {
+    <button
+      class="plain reply reply-{@reply.name}"
+      tabindex="-1"
+      aria-label="{household.name}, {occasion.short_label}: {@reply.label}"
+      on.click={cycle()}
+      on.dblclick={event.stop_propagation()}
+    >
+      if @reply == :unknown { "?" } else { {@reply.label} }
+    </button>
+  }
+}
+
+view ShuttleButton(household: Household) {
+  <button
+    class="plain shuttle"
+    tabindex="-1"
+    aria-label="Shuttle for {household.name}"
+    aria-pressed={household.rides_shuttle}
+    on.click={wedding.put_households([
+      Household { ..household, rides_shuttle: not household.rides_shuttle },
+    ])}
+    on.dblclick={event.stop_propagation()}
+  >
+    <Icon name={icons.bus}/>
+  </button>
+}

@@ -1,0 +1,73 @@
+import test_tabs { css, open_tab, wait }
+import ../helpers { cell, first_totals, open_wedding, totals, type_in_cell }
+
+with test_tabs
+
+test "a count that's typed changes both totals, and is saved" {
+  tab = open_wedding()
+  expect totals(tab) == first_totals
+  type_in_cell(tab, 2, "Reception children", "2")
+  expect totals(tab) == ["$1,295.00", "$1,405.00"]
+  tab.reload()
+  expect totals(tab) == ["$1,295.00", "$1,405.00"]
+}
+
+test "a click takes a reply from unknown to yes, no and back" {
+  tab = open_wedding()
+  tab.click("Cruz, Reception: Unknown")
+  expect totals(tab) == ["$1,295.00", "$1,295.00"]
+  tab.click("Cruz, Reception: Yes")
+  expect totals(tab) == ["$985.00", "$985.00"]
+  tab.click("Cruz, Reception: No")
+  expect totals(tab) == first_totals
+}
+
+test "the keys clear a count and set a reply" {
+  tab = open_wedding()
+  tab.click(cell(1, "Reception children"))
+  tab.press("Delete")
+  expect totals(tab) == ["$930.00", "$1,040.00"]
+  for key in ["right", "n", "enter"] { tab.press(key) }
+  expect totals(tab) == ["$410.00", "$520.00"]
+}
+
+test "one more rider needs a whole bus" {
+  tab = open_wedding()
+  tab.click("Shuttle for Berg")
+  expect totals(tab) == ["$1,285.00", "$1,595.00"]
+}
+
+test "a count that makes no sense changes nothing" {
+  tab = open_wedding()
+  type_in_cell(tab, 1, "Reception adults", each("-1", "1.5", "two", "1000"))
+  expect tab.has_text(css(".grid-news"), "Reception adults")
+  expect totals(tab) == first_totals
+}
+
+test "a cancellation after the deadline doesn't lower the caterer's bill" {
+  var tab = open_wedding()
+  if each(false, true) {
+    tab.close()
+    wait(48h)
+    tab = open_tab("/")
+  } else {
+    wait(48h)
+  }
+
+  tab.click("Berg, Reception: Yes")
+  expect totals(tab) == ["$985.00", "$985.00"]
+}
+
+test "a cancellation on the day of the deadline does" {
+  tab = open_wedding()
+  wait(24h)
+  tab.click("Berg, Reception: Yes")
+  expect totals(tab) == ["$875.00", "$985.00"]
+}
+
+test "two tabs keep each other's changes" {
+  (first, second) = (open_wedding(), open_tab("/"))
+  first.click("Cruz, Reception: Unknown")
+  second.click("Shuttle for Berg")
+  expect totals(first) == ["$1,595.00", "$1,595.00"] and totals(second) == totals(first)
+}

@@ -1,0 +1,32 @@
+// The Guests tab.
+import extra/data_table
+import ../wedding
+import ./guest_grid { GuestGrid }
+import ./guest_rows { Row }
+
+live rows = wedding.current.households.map(household => Row(household))
+
+// This is outside the view, so that the selection lasts through a visit to another tab.
+live list = data_table.table(
+  @rows,
+  row => "{row.id}",
+  guest_rows.columns(),
+  is_paged: false,
+  selectable: true,
+)
+
+pub view GuestList() {
+  <div class="with-panel">
+    <section class="sheet" aria-label="Households">
+      <div class="sheet-bar">
+        <data_table.Search table={@list}/>
+        <data_table.Filter table={@list} field="group"/>
+        <data_table.Filter table={@list} field="progress"/>
+      </div>
+      <GuestGrid table={@list}/>
+      <p class="sheet-hint">
+        "Click a cell and type. Click a reply to change it. Tick households to see what they add."
+      </p>
+    </section>
+  </div>
+}

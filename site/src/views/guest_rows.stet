@@ -1,0 +1,82 @@
+// A household as a row of the grid, where an empty cell stands for nobody, or for no reply.
+import fields
+import extra/data_table { Column, column }
+import ../rules/guests { Event, Household, Name, Party, PartySize, Reply }
+
+pub type Progress = waiting | replied
+
+pub data PartyCells { adults: PartySize? = none, children: PartySize? = none, reply: Reply? = none }
+
+pub data Row {
+  id: Int,
+  name: Name,
+  group: Text,
+  rides_shuttle: Bool,
+  dinner: PartyCells,
+  reception: PartyCells,
+  brunch: PartyCells,
+  progress: Progress,
+}
+
+pub Row is fields.Fields
+
+pub fn PartyCells.new(party: Party) -> PartyCells {
+  PartyCells {
+    adults: if party.adults > 0 { party.adults } else { none },
+    children: if party.children > 0 { party.children } else { none },
+    reply: if party == Party {} { none } else { party.reply },
+  }
+}
+
+pub fn PartyCells.party(self) -> Party {
+  Party { adults: @adults else 0, children: @children else 0, reply: @reply else :unknown }
+}
+
+pub fn Row.new(household: Household) -> Row {
+  Row {
+    id: household.id,
+    name: household.name,
+    group: household.group,
+    rides_shuttle: household.rides_shuttle,
+    dinner: PartyCells(household.dinner),
+    reception: PartyCells(household.reception),
+    brunch: PartyCells(household.brunch),
+    progress: if household.owes_reply() { :waiting } else { :replied },
+  }
+}
+
+pub fn Row.household(self) -> Household {
+  Household {
+    id: @id,
+    name: @name,
+    group: @group.trim(),
+    rides_shuttle: @rides_shuttle,
+    dinner: @dinner.party(),
+    reception: @reception.party(),
+    brunch: @brunch.party(),
+  }
+}
+
+// guest_grid.css finds the events' headers by their positions here.
+pub fn columns() -> List<Column> {
+  var all: List<Column> = [
+    column("name", "Household", cell_class: "household"),
+    column("group", "Group", filter: true, width: 100),
+    column("rides_shuttle", "Shuttle", width: 64, searchable: false),
+  ]
+  for event in Event.all { all.append(columns_for(event)) }
+  all.push(column("progress", "Replies", filter: true, hidden: true, searchable: false))
+  all
+}
+
+fn columns_for(event: Event) -> List<Column> {
+  [
+    column("{event.name}.adults", "{event.short_label} adults", width: 54, searchable: false),
+    column("{event.name}.children", "{event.short_label} children", width: 48, searchable: false),
+    column("{event.name}.reply", "{event.short_label} reply", width: 62, searchable: false),
+  ]
+}
+
+test "a household comes back from its row unchanged" (household: Household) {
+  expect Row(household).household() == Household { ..household, group: household.group.trim() }
+}
