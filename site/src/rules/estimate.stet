@@ -2,6 +2,7 @@
 import ./contract { adults_for, children_for, owed }
 import ./guests { Count, Household, Outlook, head_count }
 import ./plan { Plan }
+import ./seating { Seating }
 import ./vendors { Vendor }
 
 // A vendor, and the guests that it's expecting.
@@ -41,8 +42,7 @@ pub fn Effect.cost(self) -> Int { @vendor.bill(@after).total - @vendor.bill(@bef
 
 // How many more tables or buses they need.
 pub fn Effect.added_steps(self) -> Int {
-  step = @vendor.step() else return 0
-  step.needed_for(@after.heads()) - step.needed_for(@before.heads())
+  Int(Seating.at(@vendor, @after)?.booked else 0) - (Seating.at(@vendor, @before)?.booked else 0)
 }
 
 pub fn total_cost(effects: [Effect]) -> Int { effects.sum(effect => effect.cost()) }

@@ -58,8 +58,6 @@ pub fn Step.needed_for(self, heads: Heads) -> Heads {
   heads.ceil_div(@seats)
 }
 
-pub fn Step.spare_seats(self, heads: Heads) -> Heads { @needed_for(heads) * @seats - heads }
-
 pub fn Rate.charge(self, count: Count) -> Int {
   match self {
     :per_head(adult, child) => count.adults * adult + count.children * child
@@ -118,10 +116,4 @@ pub proof fn guarantee_is_a_floor(vendor: Vendor, count: Count) {
   claim if vendor.deadline is :locked(_, guarantee) {
     vendor.bill(count).total >= Vendor { ..vendor, deadline: :open }.bill(guarantee).total
   }
-}
-
-// The page's warning rests on this.
-pub proof fn next_guest_needs_a_step_only_when_full(step: Step, heads: Heads, one_more: Heads) {
-  require one_more == heads + 1
-  claim (step.needed_for(one_more) > step.needed_for(heads)) == (step.spare_seats(heads) == 0)
 }

@@ -11,7 +11,6 @@ test "a ninth guest, even a child, needs a second table" {
   expect florist.bill(Count {}).total == 0
   expect florist.bill(Count { adults: 8 }).total == 150_00
   expect florist.bill(Count { adults: 8, children: 1 }).total == 300_00
-  expect [0, 1, 8, 9].map(heads => tables.spare_seats(heads)) == [0, 7, 0, 7]
 }
 
 test "only a bus is limited to riders" {
