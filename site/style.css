@@ -23,3 +23,17 @@ html, body { background: var(--paper); }
 .sheet, .panel { border: 1px solid var(--border); border-radius: var(--card-radius); background: var(--card); }
 .sheet-bar { display: flex; flex-wrap: wrap; align-items: center; gap: 0.5rem; padding: 0.7rem 0.9rem; }
 .sheet-hint { margin: 0; padding: 0.6rem 1rem; color: var(--muted-foreground); font-size: 0.8rem; }
+
+.panel { display: grid; gap: 0.7rem; align-content: start; padding: 1rem 1.1rem; overflow-wrap: anywhere; }
+.panel > header { display: flex; align-items: start; justify-content: space-between; gap: 0.5rem; }
+.panel :is(h2, h3, p) { margin: 0; }
+.panel h2 { font-size: 1.25rem; }
+.panel h3 { color: var(--muted-foreground); font: 600 0.8rem var(--font-sans); }
+
+/* Lines of a bill, each with its amount at the end. */
+.ledger { margin: 0; padding: 0; list-style: none; }
+.ledger > li { display: flex; justify-content: space-between; gap: 1rem; margin: 0; padding-block: 0.35rem; border-top: 1px solid var(--border); }
+.ledger small { display: block; color: var(--muted-foreground); }
+
+.caution { display: flex; gap: 0.5rem; margin: 0; padding: 0.35rem 0.6rem; border-radius: 0.5rem; background: var(--warning-soft); color: var(--warning); font-size: 0.82rem; }
+.caution > svg { flex: none; margin-top: 0.15em; }

@@ -1,4 +1,6 @@
 // How the page words its numbers.
+import ./rules/seating { Seating }
+import ./rules/vendors { Unit }
 
 // Whole dollars are written without their cents.
 pub fn dollars(cents: Int) -> Text {
@@ -9,3 +11,16 @@ pub fn dollars(cents: Int) -> Text {
 }
 
 expect [0, 5, 1234_00, 1234_50].map(dollars) == ["$0", "$0.05", "$1,234", "$1,234.50"]
+
+pub fn units(count: Int, unit: Unit) -> Text { count.with_noun(unit.one, unit.many) }
+
+// The warning to give when a single guest decides how many tables or buses there are.
+pub fn tipping_point(seats: Seating) -> Text? {
+  unit = seats.step.unit
+  if seats.is_full() { return "One more {unit.user} needs another {unit.one}." }
+  if seats.has_lone_guest() {
+    return "{unit.title} {seats.booked} is for just one {unit.user}."
+  }
+
+  none
+}

@@ -11,9 +11,9 @@ pub type Seats = Int where 1 <= it <= 200, "must be a whole number from 1 to 200
 // A service charge, in hundredths of a percent.
 pub type ServiceRate = Int where 0 <= it <= 10_000
 
-pub table Unit | one: Str | many: Str {
-  table        | "table"  | "tables"
-  bus          | "bus"    | "buses"
+pub table Unit | one: Str | many: Str | title: Str | user: Str {
+  table        | "table"  | "tables"  | "Table"    | "guest"
+  bus          | "bus"    | "buses"   | "Bus"      | "rider"
 }
 
 // Something that's hired whole, however few of its seats are taken.

@@ -2,13 +2,13 @@
   margin: 0;
   padding: 0;
   border-block: 1px solid var(--border);
-  --background: var(--card);
 }
 
 @media screen {
   .guest-grid :global(.data-table) { max-height: max(24rem, 100dvh - 25rem); }
 }
 
+.guest-grid :global(th:last-child), .guest-grid :global(td:last-child) { padding-inline-end: 0.9rem; }
 .guest-grid :global(table) { min-width: 62rem; }
 .guest-grid :global(:is(th, td)) { padding-inline: 0.4rem; }
 .guest-grid :global(.table-select) { padding-inline: 0.9rem 0; }
@@ -53,6 +53,7 @@
 }
 
 .guest-grid :global(.table-sort svg) { width: 0.75rem; height: 0.75rem; }
+.guest-grid :global(th:not([aria-sort$="ending"]) .table-sort svg) { display: none; }
 
 .reply { display: inline-block; width: 2.7rem; border-radius: 1rem; font-size: 0.78rem; font-weight: 600; line-height: 1.4rem; text-align: center; }
 .reply-yes { background: var(--success-soft); color: var(--success); }
@@ -62,3 +63,7 @@
 .shuttle { display: inline-flex; justify-content: center; width: 2.7rem; color: var(--input); opacity: 0.35; vertical-align: middle; }
 .shuttle:hover { opacity: 1; }
 .shuttle[aria-pressed="true"] { background: none; color: var(--primary-text); opacity: 1; }
+
+.adds { display: flex; align-items: center; gap: 0.2rem; }
+.adds > :global(.money) { margin-inline-start: auto; }
+.tips { display: flex; padding: 0.2rem; border-radius: 0.35rem; background: var(--warning-soft); color: var(--warning); font-size: 0.7rem; }

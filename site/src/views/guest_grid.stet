@@ -3,13 +3,16 @@ import icons { Icon }
 import extra/data_table
 import extra/data_table/grid
 import ../rules/guests { Event, Household, Party, Reply }
+import ../rules/vendors { Unit }
 import ../wedding
 import ./guest_rows { Row }
+import ./money { Money }
+import ./unit_icon { UnitIcon }
 
 pub view GuestGrid(table: data_table.table<Row>) {
   live cursor = grid.cursor(
     table,
-    can_edit: (_, field) => field != "progress",
+    can_edit: (_, field) => field != "adds",
     on.edit: wedding.put_households(value.map(change => change.after.household())),
   )
 
@@ -26,6 +29,8 @@ pub view GuestGrid(table: data_table.table<Row>) {
           <ReplyButton household={row.household()} occasion={occasion}/>
         } else if field == "rides_shuttle" {
           <ShuttleButton household={row.household()}/>
+        } else if field == "adds" {
+          <Adds row={row}/>
         } else {
           "{table.cell_text(row, field)}"
         }
@@ -75,4 +80,20 @@ view ShuttleButton(household: Household) {
   >
     <Icon name={icons.bus}/>
   </button>
+}
+
+view Adds(row: Row) {
+  live effects = wedding.assumed.effects_of(wedding.current.households_in(Set.of([row.id])))
+
+  <span class="adds" class.muted={row.adds == 0}>
+    for unit in Unit.all {
+      if @effects.any(effect => effect.added_steps() > 0 and effect.vendor.step()?.unit == unit) {
+        label = "Needs an extra {unit.one}"
+        <span class="tips" role="img" aria-label={label} data-tip={label}>
+          <UnitIcon unit={unit}/>
+        </span>
+      }
+    }
+    <Money cents={row.adds}/>
+  </span>
 }

@@ -3,8 +3,10 @@ import extra/data_table
 import ../wedding
 import ./guest_grid { GuestGrid }
 import ./guest_rows { Row }
+import ./selection { SelectionPanel }
 
-live rows = wedding.current.households.map(household => Row(household))
+live rows =
+  wedding.current.households.map(household => Row(household, wedding.assumed.saving([household])))
 
 // This is outside the view, so that the selection lasts through a visit to another tab.
 live list = data_table.table(
@@ -14,6 +16,8 @@ live list = data_table.table(
   is_paged: false,
   selectable: true,
 )
+
+live selected_ids = Set.of(@list.selected_rows().map(row => row.id))
 
 pub view GuestList() {
   <div class="with-panel">
@@ -28,5 +32,8 @@ pub view GuestList() {
         "Click a cell and type. Click a reply to change it. Tick households to see what they add."
       </p>
     </section>
+    if @selected_ids.size > 0 {
+      <SelectionPanel ids={@selected_ids} on.clear={@list.clear_selection()}/>
+    }
   </div>
 }

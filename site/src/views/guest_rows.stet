@@ -16,6 +16,7 @@ pub data Row {
   reception: PartyCells,
   brunch: PartyCells,
   progress: Progress,
+  adds: Int,
 }
 
 pub Row is fields.Fields
@@ -32,7 +33,7 @@ pub fn PartyCells.party(self) -> Party {
   Party { adults: @adults else 0, children: @children else 0, reply: @reply else :unknown }
 }
 
-pub fn Row.new(household: Household) -> Row {
+pub fn Row.new(household: Household, adds: Int) -> Row {
   Row {
     id: household.id,
     name: household.name,
@@ -42,6 +43,7 @@ pub fn Row.new(household: Household) -> Row {
     reception: PartyCells(household.reception),
     brunch: PartyCells(household.brunch),
     progress: if household.owes_reply() { :waiting } else { :replied },
+    adds,
   }
 }
 
@@ -65,6 +67,7 @@ pub fn columns() -> List<Column> {
     column("rides_shuttle", "Shuttle", width: 64, searchable: false),
   ]
   for event in Event.all { all.append(columns_for(event)) }
+  all.push(column("adds", "Adds", width: 140, searchable: false))
   all.push(column("progress", "Replies", filter: true, hidden: true, searchable: false))
   all
 }
@@ -78,5 +81,5 @@ fn columns_for(event: Event) -> List<Column> {
 }
 
 test "a household comes back from its row unchanged" (household: Household) {
-  expect Row(household).household() == Household { ..household, group: household.group.trim() }
+  expect Row(household, 0).household() == Household { ..household, group: household.group.trim() }
 }

@@ -1,0 +1,57 @@
+import test_tabs { css, open_tab }
+import ../helpers { open_wedding, totals }
+
+with test_tabs
+
+test "removing a selection takes off just what it was said to add" {
+  tab = open_wedding()
+  tab.click("Select Abara")
+  tab.click("Select Cruz")
+  expect tab.is_visible("Added by 2 households")
+  expect tab.texts(css(".savings dd")) == ["$575.00", "$885.00"]
+  expect tab.texts(css(".effects li")) == [
+    "Caterer $385.00",
+    "Florist 1 more table $200.00",
+    "Coach 1 more bus $300.00",
+    "Cafe Covered by the minimum spend $0.00",
+  ]
+
+  tab.click("Remove from the list")
+  expect totals(tab) == ["$410.00", "$410.00"]
+  expect tab.texts(css("td.household")) == ["Berg"] and tab.count(css(".savings")) == 0
+}
+
+test "a selection warns of the table that its one guest triggers" {
+  tab = open_wedding()
+  tab.click("Select Berg")
+  expect tab.texts(css(".selection .caution"))
+    == ["They tip Florist from 1 table to 2. Table 2 is for just one guest."]
+  tab.click("Say no")
+  expect tab.texts(css(".selection .caution")) == ["One more guest needs another table."]
+}
+
+test "a selection follows a change to one of its households" {
+  tab = open_wedding()
+  tab.click("Select Cruz")
+  expect tab.texts(css(".savings dd")) == ["$0.00", "$310.00"]
+  tab.click("Cruz, Reception: Unknown")
+  expect tab.texts(css(".savings dd")) == ["$310.00", "$310.00"]
+  tab.click("Cruz, Reception: Yes")
+  expect tab.is_visible("No vendor is counting on them.")
+}
+
+test "a guaranteed place saves nothing" {
+  tab = open_tab("/")
+  tab.click("Select Nani Rao")
+  expect tab.texts(css(".effects li"))[0] == "Osteria Lume Covered by the guaranteed count $0.00"
+}
+
+test "each row says what it adds, and whether that includes a table or a bus" {
+  tab = open_wedding()
+  expect tab.texts(css("td .adds .money")) == ["$775.00", "$310.00", "$310.00"]
+  expect tab.count(css("td [aria-label='Needs an extra table']")) == 3
+  tab.click("Say no")
+  expect tab.texts(css("td .adds .money")) == ["$575.00", "$110.00", "$0.00"]
+  expect tab.count(css("td [aria-label='Needs an extra table']")) == 0
+  expect tab.count(css("td [aria-label='Needs an extra bus']")) == 1
+}
