@@ -14,6 +14,10 @@
   --brunch-tint: light-dark(#e8eef7, #222b3a);
 }
 
+.event-dinner { --ink: var(--dinner-ink); --tint: var(--dinner-tint); }
+.event-reception { --ink: var(--reception-ink); --tint: var(--reception-tint); }
+.event-brunch { --ink: var(--brunch-ink); --tint: var(--brunch-tint); }
+
 html, body { background: var(--paper); }
 
 .page { display: grid; grid-template-columns: minmax(0, 1fr); gap: 1rem; max-width: 100rem; margin: auto; padding: 1rem 1.5rem 1.5rem; }

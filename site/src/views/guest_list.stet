@@ -3,6 +3,7 @@ import extra/data_table
 import ../wedding
 import ./guest_grid { GuestGrid }
 import ./guest_rows { Row }
+import ./seating_plan { SeatingPanel }
 import ./selection { SelectionPanel }
 
 live rows =
@@ -34,6 +35,8 @@ pub view GuestList() {
     </section>
     if @selected_ids.size > 0 {
       <SelectionPanel ids={@selected_ids} on.clear={@list.clear_selection()}/>
+    } else {
+      <SeatingPanel/>
     }
   </div>
 }
