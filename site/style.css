@@ -22,6 +22,8 @@ html, body { background: var(--paper); }
 
 .page { display: grid; grid-template-columns: minmax(0, 1fr); gap: 1rem; max-width: 100rem; margin: auto; padding: 1rem 1.5rem 1.5rem; }
 
+.overview { display: grid; grid-template-columns: 1.35fr repeat(3, 1fr); gap: 1rem; }
+
 /* Each tab is a wide sheet, with a panel beside it if there's room. */
 .with-panel { display: grid; grid-template-columns: minmax(0, 1fr) 22rem; gap: 1rem; align-items: start; }
 .sheet, .panel { border: 1px solid var(--border); border-radius: var(--card-radius); background: var(--card); }

@@ -45,6 +45,19 @@ pub fn Effect.added_steps(self) -> Int {
   Int(Seating.at(@vendor, @after)?.booked else 0) - (Seating.at(@vendor, @before)?.booked else 0)
 }
 
+// Money that's owed with or without some guests, and so pays for some of what they use.
+pub table Cushion | label: Str {
+  guarantee       | "guaranteed count"
+  minimum         | "minimum spend"
+}
+
+pub fn Effect.cushion(self) -> Cushion? {
+  (before, after) = (@vendor.bill(@before), @vendor.bill(@after))
+  if after.unused_guarantee < before.unused_guarantee { return :guarantee }
+  if after.unused_minimum < before.unused_minimum { return :minimum }
+  none
+}
+
 pub fn total_cost(effects: [Effect]) -> Int { effects.sum(effect => effect.cost()) }
 
 fn Line.effect_of(self, chosen: [Household], outlook: Outlook) -> Effect {

@@ -4,7 +4,7 @@ import ./money { Money }
 
 pub view EffectList(effects: [Effect]) {
   <ul class="ledger effects">
-    for effect in effects key effect.vendor.id {
+    for effect in effects.filter(it => it.vendor.rate is not :flat(_)) key effect.vendor.id {
       <li>
         <span>
           {effect.vendor.name}
@@ -18,11 +18,10 @@ pub view EffectList(effects: [Effect]) {
 }
 
 fn reason(effect: Effect) -> Text? {
-  if effect.vendor.rate is :flat(_) { return "Flat fee" }
-  (before, after) = (effect.vendor.bill(effect.before), effect.vendor.bill(effect.after))
-  extent = if effect.cost() == 0 { "Covered" } else { "Partly covered" }
-  if after.unused_guarantee < before.unused_guarantee { return "{extent} by the guaranteed count" }
-  if after.unused_minimum < before.unused_minimum { return "{extent} by the minimum spend" }
+  if effect.cushion() is some(cushion) {
+    extent = if effect.cost() == 0 { "Covered" } else { "Partly covered" }
+    return "{extent} by the {cushion.label}"
+  }
 
   unit = (try effect.vendor.step()).unit
   match effect.added_steps() {
