@@ -19,10 +19,16 @@
 .event-brunch { --ink: var(--brunch-ink); --tint: var(--brunch-tint); }
 
 html, body { background: var(--paper); }
+h2 { font-family: var(--font-heading); letter-spacing: 0; }
 
 .page { display: grid; grid-template-columns: minmax(0, 1fr); gap: 1rem; max-width: 100rem; margin: auto; padding: 1rem 1.5rem 1.5rem; }
 
 .overview { display: grid; grid-template-columns: 1.35fr repeat(3, 1fr); gap: 1rem; }
+
+.tab-bar { display: flex; flex-wrap: wrap; align-items: center; justify-content: space-between; gap: 0.5rem 1rem; margin-block: -0.3rem; }
+.tab-bar [role="tablist"] { border: 0; box-shadow: none; }
+.tab-bar [role="tab"] { font: 600 1.1rem var(--font-heading); }
+[role="tabpanel"] { margin: 0; padding: 0; }
 
 /* Each tab is a wide sheet, with a panel beside it if there's room. */
 .with-panel { display: grid; grid-template-columns: minmax(0, 1fr) 22rem; gap: 1rem; align-items: start; }

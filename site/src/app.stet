@@ -1,10 +1,19 @@
+import widgets/tabs
 import widgets/tooltips
-import ./views/guest_list { GuestList }
-import ./views/outlook_switch { OutlookSwitch }
 import ./rules/guests { Event }
 import ./views/event_card { EventCard }
+import ./views/guest_list { GuestList }
+import ./views/next_guests { NextGuests }
+import ./views/outlook_switch { OutlookSwitch }
 import ./views/totals { Totals }
 import ./wedding
+
+table Section | label: Str {
+  guests      | "Guests"
+  next_guests | "One more guest"
+}
+
+var section = Section.guests
 
 view Page() {
   <main class="page">
@@ -13,8 +22,24 @@ view Page() {
       <Totals/>
       for occasion in Event.all { <EventCard occasion={occasion}/> }
     </div>
-    <OutlookSwitch/>
-    <GuestList/>
+    <div class="tab-bar">
+      <tabs.Tabs
+        id="sections"
+        aria-label="Sections"
+        items={Section.all}
+        selected={@section}
+        on.select={@section = value}
+      >
+        view label(item) { {item.label} }
+      </tabs.Tabs>
+      <OutlookSwitch/>
+    </div>
+    <tabs.Panel id="sections">
+      match @section {
+        :guests => <GuestList/>
+        :next_guests => <NextGuests/>
+      }
+    </tabs.Panel>
     <tooltips.Tooltips/>
   </main>
 }

@@ -3,7 +3,7 @@ import ./contract { adults_for, children_for, owed }
 import ./guests { Count, Household, Outlook, head_count }
 import ./plan { Plan }
 import ./seating { Seating }
-import ./vendors { Vendor }
+import ./vendors { Unit, Vendor }
 
 // A vendor, and the guests that it's expecting.
 pub data Line { vendor: Vendor, count: Count }
@@ -56,6 +56,12 @@ pub fn Effect.cushion(self) -> Cushion? {
   if after.unused_guarantee < before.unused_guarantee { return :guarantee }
   if after.unused_minimum < before.unused_minimum { return :minimum }
   none
+}
+
+pub fn added_units(effects: [Effect]) -> List<Unit> {
+  Unit.all.filter(
+    unit => effects.any(effect => effect.added_steps() > 0 and effect.vendor.step()?.unit == unit)
+  )
 }
 
 pub fn total_cost(effects: [Effect]) -> Int { effects.sum(effect => effect.cost()) }

@@ -3,7 +3,7 @@ import icons { Icon }
 import extra/data_table
 import extra/data_table/grid
 import ../rules/guests { Event, Household, Party, Reply }
-import ../rules/vendors { Unit }
+import ../rules/estimate { added_units }
 import ../wedding
 import ./guest_rows { Row }
 import ./money { Money }
@@ -86,13 +86,11 @@ view Adds(row: Row) {
   live effects = wedding.assumed.effects_of(wedding.current.households_in(Set.of([row.id])))
 
   <span class="adds" class.muted={row.adds == 0}>
-    for unit in Unit.all {
-      if @effects.any(effect => effect.added_steps() > 0 and effect.vendor.step()?.unit == unit) {
-        label = "Needs an extra {unit.one}"
-        <span class="tips" role="img" aria-label={label} data-tip={label}>
-          <UnitIcon unit={unit}/>
-        </span>
-      }
+    for unit in added_units(@effects) {
+      label = "Needs an extra {unit.one}"
+      <span class="tips" role="img" aria-label={label} data-tip={label}>
+        <UnitIcon unit={unit}/>
+      </span>
     }
     <Money cents={row.adds}/>
   </span>
