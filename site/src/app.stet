@@ -6,10 +6,12 @@ import ./views/guest_list { GuestList }
 import ./views/next_guests { NextGuests }
 import ./views/outlook_switch { OutlookSwitch }
 import ./views/totals { Totals }
+import ./views/vendor_list { VendorList }
 import ./wedding
 
 table Section | label: Str {
   guests      | "Guests"
+  vendors     | "Vendors"
   next_guests | "One more guest"
 }
 
@@ -37,6 +39,7 @@ view Page() {
     <tabs.Panel id="sections">
       match @section {
         :guests => <GuestList/>
+        :vendors => <VendorList/>
         :next_guests => <NextGuests/>
       }
     </tabs.Panel>

@@ -1,4 +1,5 @@
 // How the page words its numbers.
+import ./rules/guests { Count }
 import ./rules/seating { Seating }
 import ./rules/vendors { Unit }
 
@@ -11,6 +12,28 @@ pub fn dollars(cents: Int) -> Text {
 }
 
 expect [0, 5, 1234_00, 1234_50].map(dollars) == ["$0", "$0.05", "$1,234", "$1,234.50"]
+
+pub fn percent(hundredths: Int) -> Text {
+  (whole, fraction) = (hundredths / 100, hundredths % 100)
+  if fraction == 0 { return "{whole}%" }
+  if fraction % 10 == 0 { "{whole}.{fraction / 10}%" } else { "{whole}.{fraction.zero_pad(2)}%" }
+}
+
+expect [18_00, 18_50, 18_05].map(percent) == ["18%", "18.5%", "18.05%"]
+
+pub fn days_ahead(days: Int) -> Text {
+  match days {
+    0 => "today"
+    1 => "tomorrow"
+    else => "in {days} days"
+  }
+}
+
+pub fn people(count: Count) -> Text {
+  adults = count.adults.with_noun("adult", "adults")
+  if count.children == 0 { return adults }
+  "{adults}, {count.children.with_noun("child", "children")}"
+}
 
 pub fn units(count: Int, unit: Unit) -> Text { count.with_noun(unit.one, unit.many) }
 

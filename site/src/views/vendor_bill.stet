@@ -1,0 +1,50 @@
+// One vendor's low and high bills, line by line.
+import ../rules/estimate { Line }
+import ../rules/guests { Outlook }
+import ../words { dollars }
+import ./money { Money }
+
+pub view VendorPanel(low: Line, high: Line) {
+  <aside class="panel" aria-label="Vendor's bill">
+    <header>
+      <h2>{low.vendor.name}</h2>
+    </header>
+    <Statement line={low} outlook={:low}/>
+    <Statement line={high} outlook={:high}/>
+  </aside>
+}
+
+view Statement(line: Line, outlook: Outlook) {
+  live bill = line.vendor.bill(line.count)
+
+  <h3>"{outlook.label}, {outlook.meaning}"</h3>
+  <ul class="ledger bill-{outlook.name}">
+    <Entry label={usage(line)} cents={@bill.usage}/>
+    if @bill.unused_guarantee > 0 {
+      <Entry label="Guaranteed, but not coming" cents={@bill.unused_guarantee}/>
+    }
+    if @bill.unused_minimum > 0 {
+      <Entry
+        label="To reach the {dollars(line.vendor.minimum)} minimum"
+        cents={@bill.unused_minimum}
+      />
+    }
+    if @bill.service > 0 {
+      <Entry label="{words.percent(line.vendor.service_rate)} service" cents={@bill.service}/>
+    }
+    <li><strong>"Total"</strong> " " <strong><Money cents={@bill.total}/></strong></li>
+  </ul>
+}
+
+view Entry(label: Str, cents: Int) {
+  <li><span>{label}</span> " " <Money cents={cents}/></li>
+}
+
+fn usage(line: Line) -> Text {
+  heads = line.count.heads()
+  match line.vendor.rate {
+    :per_head(_, _) => words.people(line.count)
+    :per_step(step) => "{words.units(step.needed_for(heads), step.unit)} for {heads}"
+    :flat(_) => "Flat fee"
+  }
+}
