@@ -33,6 +33,7 @@ h2 { font-family: var(--font-heading); letter-spacing: 0; }
 /* Each tab is a wide sheet, with a panel beside it if there's room. */
 .with-panel { display: grid; grid-template-columns: minmax(0, 1fr) 22rem; gap: 1rem; align-items: start; }
 .sheet, .panel { border: 1px solid var(--border); border-radius: var(--card-radius); background: var(--card); }
+.sheet .data-table { --background: var(--card); --table-background: var(--card); }
 .sheet-bar { display: flex; flex-wrap: wrap; align-items: center; gap: 0.5rem; padding: 0.7rem 0.9rem; }
 .sheet-hint { margin: 0; padding: 0.6rem 1rem; color: var(--muted-foreground); font-size: 0.8rem; }
 
@@ -49,3 +50,6 @@ h2 { font-family: var(--font-heading); letter-spacing: 0; }
 
 .caution { display: flex; gap: 0.5rem; margin: 0; padding: 0.35rem 0.6rem; border-radius: 0.5rem; background: var(--warning-soft); color: var(--warning); font-size: 0.82rem; }
 .caution > svg { flex: none; margin-top: 0.15em; }
+
+.form-dialog { width: min(34rem, 100vw - 2rem); }
+.pair { display: grid; grid-template-columns: repeat(2, minmax(0, 1fr)); gap: 0.75rem; }

@@ -1,3 +1,4 @@
+import widgets/dialog
 import widgets/tabs
 import widgets/tooltips
 import ./rules/guests { Event }
@@ -44,5 +45,6 @@ view Page() {
       }
     </tabs.Panel>
     <tooltips.Tooltips/>
+    <dialog.ConfirmDialog/>
   </main>
 }

@@ -1,17 +1,34 @@
 // One vendor's low and high bills, line by line.
+import icons { Icon }
+import widgets/dialog
 import ../rules/estimate { Line }
 import ../rules/guests { Outlook }
+import ../rules/vendors { Vendor }
+import ../wedding
 import ../words { dollars }
 import ./money { Money }
 
-pub view VendorPanel(low: Line, high: Line) {
+pub view VendorPanel(low: Line, high: Line, on.edit) {
   <aside class="panel" aria-label="Vendor's bill">
     <header>
       <h2>{low.vendor.name}</h2>
     </header>
     <Statement line={low} outlook={:low}/>
     <Statement line={high} outlook={:high}/>
+    <footer class="row">
+      <button on.click={on.edit()}><Icon name={icons.pencil}/>"Edit terms"</button>
+      <button class="ghost" on.click={remove(low.vendor)}>"Remove vendor"</button>
+    </footer>
   </aside>
+}
+
+// It asks first, since the panel moves on to another vendor, whom a double click would remove too.
+action remove(vendor: Vendor) {
+  skip if running
+
+  if await dialog.confirm("Remove {vendor.name}?", accept: "Remove", is_destructive: true) {
+    wedding.change(it => it.remove_vendor(vendor.id))
+  }
 }
 
 view Statement(line: Line, outlook: Outlook) {

@@ -1,4 +1,5 @@
 .vendors :global(.data-table) { margin: 0; padding: 0 1rem; }
+.vendors :global(:is(th, td).numeric) { padding-inline-start: 0; }
 .sheet-bar p { flex: 1; margin: 0; }
 .row-link { font-weight: 600; text-align: start; }
 small { display: block; color: var(--muted-foreground); }

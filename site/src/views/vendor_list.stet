@@ -5,11 +5,13 @@ import locale
 import time { Date }
 import extra/data_table { Column, column }
 import ../rules/guests { Event }
+import ../rules/vendor_draft { Draft }
 import ../rules/vendors { Deadline, Rate }
 import ../wedding
 import ../words { dollars }
 import ./money { Money }
 import ./vendor_bill { VendorPanel }
+import ./vendor_form { VendorForm }
 
 // What the table sorts by. `at` is the vendor's position in the plan.
 pub data Row {
@@ -28,13 +30,13 @@ pub Row is fields.Fields
 
 const columns: List<Column> = [
   column("name", "Vendor", cell_class: "wrap"),
-  column("event", "Event", cell_class: "card-top"),
-  column("rate", "Charges", has_data: false),
-  column("minimum", "Minimum"),
-  column("service", "Service"),
-  column("deadline", "Final count"),
-  column("low", "Low"),
-  column("high", "High"),
+  column("event", "Event", width: 104, cell_class: "card-top"),
+  column("rate", "Charges", width: 136, has_data: false),
+  column("minimum", "Minimum", width: 96),
+  column("service", "Service", width: 84),
+  column("deadline", "Final count", width: 170),
+  column("low", "Low", width: 100),
+  column("high", "High", width: 100),
 ]
 
 var chosen_id: Int? = none
@@ -59,12 +61,16 @@ fn row_at(at: Size) -> Row {
 }
 
 pub view VendorList() {
+  var editing: Draft? = none
   live table = data_table.table(@rows, row => "{row.id}", columns, is_paged: false)
 
   <div class="with-panel">
     <section class="sheet vendors" aria-label="Vendors' terms">
       <div class="sheet-bar">
         <p class="muted">"Choose a vendor to see how its bill adds up."</p>
+        <button class="primary" on.click={@editing = Draft {}}>
+          <Icon name={icons.plus}/>"Add vendor"
+        </button>
       </div>
       <data_table.Table
         table={@table}
@@ -80,9 +86,10 @@ pub view VendorList() {
     </section>
     if wedding.low.lines.get(@chosen_at) is some(low)
         and wedding.high.lines.get(@chosen_at) is some(high) {
-      <VendorPanel low={low} high={high}/>
+      <VendorPanel low={low} high={high} on.edit={@editing = Draft(low.vendor)}/>
     }
   </div>
+  if @editing is some(draft) { <VendorForm first={draft} on.close={@editing = none}/> }
 }
 
 view Cell(row: Row, field: Str) {

@@ -1,0 +1,43 @@
+import widgets/dialog
+import ../rules/vendor_draft { Dollars }
+
+// A stray click outside doesn't close it, so that a half-filled form isn't lost.
+pub view FormDialog(title: Str, accept: Str, children: view(), on.accept, on.close) {
+  <dialog.AlertDialog class="form-dialog" aria-label={title} on.close={on.close()}>
+    <form on.submit={on.accept()}>
+      <h2>{title}</h2>
+      children()
+      <footer>
+        <button type="button" on.click={on.close()}>"Cancel"</button>
+        <button class="primary">{accept}</button>
+      </footer>
+    </form>
+  </dialog.AlertDialog>
+}
+
+pub view NameField(label: Str, edit name: Text) {
+  <label>
+    {label} <input required autofocus pattern=`.*\S.*` autocomplete="off" value={edit @name}/>
+  </label>
+}
+
+pub view DollarField(
+  label: Str,
+  edit amount: Dollars?,
+  is_required: Bool = false,
+  blank_means: Str = "",
+) {
+  <label>
+    {label}
+    <span class="input">
+      <span>"$"</span>
+      <input
+        inputmode="decimal"
+        aria-label={label}
+        required={is_required}
+        placeholder={blank_means}
+        value={edit @amount}
+      />
+    </span>
+  </label>
+}

@@ -1,0 +1,109 @@
+// The form that adds a vendor or changes its terms.
+import ../rules/guests { Event }
+import ../rules/plan { no_id }
+import ../rules/vendor_draft { Basis, Draft }
+import ../wedding
+import ./form_parts { DollarField, FormDialog, NameField }
+
+pub view VendorForm(first: Draft, on.close) {
+  var draft = first
+
+  fn save() {
+    typed = copy @draft
+    wedding.change(it => if typed.vendor(it) is some(vendor) { it.put_vendor(vendor) })
+    on.close()
+  }
+
+  <FormDialog
+    title={if first.id == no_id { "New vendor" } else { "Vendor's terms" }}
+    accept="Save"
+    on.accept={save()}
+    on.close={on.close()}
+  >
+    <NameField label="Name" name={edit @draft.name}/>
+    <div class="pair">
+      <label>
+        "For the"
+        <select value={edit @draft.event}>
+          for occasion in Event.all { <option value={occasion.name}>{occasion.label}</option> }
+        </select>
+      </label>
+      <label>
+        "Charged"
+        <select value={edit @draft.basis}>
+          for basis in Basis.all { <option value={basis.name}>{basis.label}</option> }
+        </select>
+      </label>
+    </div>
+    <PriceFields draft={edit @draft}/>
+    <DeadlineFields draft={edit @draft}/>
+  </FormDialog>
+}
+
+view PriceFields(edit draft: Draft) {
+  <div class="pair">
+    <DollarField label={@draft.basis.price_label} amount={edit @draft.price} is_required={true}/>
+    if @draft.basis == :head {
+      <DollarField
+        label="Price per child"
+        amount={edit @draft.child_price}
+        blank_means="Same as an adult"
+      />
+    } else if @draft.basis.unit is some(unit) {
+      <label>
+        "Seats per {unit.one}" <input inputmode="numeric" required value={edit @draft.seats}/>
+      </label>
+    }
+  </div>
+  if @draft.basis == :bus {
+    <small class="muted">"Buses carry the households that have Shuttle turned on."</small>
+  }
+  <div class="pair">
+    <DollarField label="Minimum spend" amount={edit @draft.minimum} blank_means="None"/>
+    <label>
+      "Service charge"
+      <span class="input">
+        <input
+          inputmode="decimal"
+          aria-label="Service charge"
+          placeholder="None"
+          value={edit @draft.service}
+        />
+        <span>"%"</span>
+      </span>
+    </label>
+  </div>
+}
+
+view DeadlineFields(edit draft: Draft) {
+  live standing = @draft.standing_guarantee(wedding.current)
+
+  <label>
+    "Final count due"
+    <input type="date" aria-label="Final count due" value={edit @draft.due}/>
+    <small>"After this day, cancellations can't take the bill below the guaranteed count."</small>
+  </label>
+  if @draft.deadline(wedding.current) is :locked(_, _) {
+    <p class="caution">
+      "That day has passed. If you gave the vendor a different count, enter it here."
+    </p>
+    <div class="pair">
+      <label>
+        "Guaranteed adults"
+        <input
+          inputmode="numeric"
+          placeholder="{@standing.adults}"
+          value={edit @draft.guaranteed_adults}
+        />
+      </label>
+      <label>
+        "Guaranteed children"
+        <input
+          inputmode="numeric"
+          placeholder="{@standing.children}"
+          value={edit @draft.guaranteed_children}
+        />
+      </label>
+    </div>
+  }
+}

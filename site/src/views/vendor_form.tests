@@ -1,0 +1,60 @@
+import test_tabs { role }
+import ../helpers { first_totals, in_days, open_wedding, totals }
+
+with test_tabs
+
+test "a new vendor joins the totals" {
+  tab = open_wedding()
+  for control in ["Vendors", "Add vendor"] { tab.click(control) }
+  tab.type("Name", "Linens")
+  tab.type("Charged", "Per table")
+  tab.type("Price per table", "400.50")
+  tab.type("Seats per table", "2")
+  tab.type("Minimum spend", "1,000")
+  tab.type("Service charge", "12.5")
+  tab.click("Save")
+  expect totals(tab) == ["$2,110.00", "$2,646.69"]
+}
+
+test "a form with a mistake stays open, and canceling it changes nothing" {
+  tab = open_wedding()
+  tab.click("Vendors")
+  for (field, text) in [
+    ("Name", "  "), ("Price per adult", ""), ("Minimum spend", "-5"), ("Service charge", "101"),
+  ] {
+    tab.click("Edit terms")
+    tab.type(field, text)
+    tab.click("Save")
+    tab.click("Cancel")
+    expect totals(tab) == first_totals
+  }
+}
+
+test "a typed guarantee holds the bill up until the deadline is moved on" {
+  tab = open_wedding()
+  for control in ["Vendors", "Edit terms"] { tab.click(control) }
+  tab.type("Final count due", "{in_days(-1)}")
+  tab.type("Guaranteed adults", "6")
+  tab.click("Save")
+  expect totals(tab) == ["$1,315.00", "$1,515.00"] and tab.is_visible("6 adults, 1 child")
+
+  tab.click("Edit terms")
+  tab.type("Final count due", "{in_days(5)}")
+  tab.click("Save")
+  expect totals(tab) == first_totals
+}
+
+test "vendors can be removed until there are none" {
+  tab = open_wedding()
+  for control in ["Vendors", role(:button, "Coach"), "Remove vendor", "Remove"] {
+    tab.click(control)
+  }
+
+  expect totals(tab) == ["$685.00", "$995.00"]
+  for _ in 0..3 {
+    tab.click("Remove vendor")
+    tab.click("Remove")
+  }
+
+  expect totals(tab) == ["$0.00", "$0.00"] and tab.is_visible("There are no vendors yet.")
+}
