@@ -35,6 +35,7 @@ h2 { font-family: var(--font-heading); letter-spacing: 0; }
 .sheet, .panel { border: 1px solid var(--border); border-radius: var(--card-radius); background: var(--card); }
 .sheet .data-table { --background: var(--card); --table-background: var(--card); }
 .sheet-bar { display: flex; flex-wrap: wrap; align-items: center; gap: 0.5rem; padding: 0.7rem 0.9rem; }
+.sheet-bar > .end { margin-inline-start: auto; }
 .sheet-hint { margin: 0; padding: 0.6rem 1rem; color: var(--muted-foreground); font-size: 0.8rem; }
 
 .panel { display: grid; gap: 0.7rem; align-content: start; padding: 1rem 1.1rem; overflow-wrap: anywhere; }

@@ -39,9 +39,12 @@ test "one more rider needs a whole bus" {
 
 test "a count that makes no sense changes nothing" {
   tab = open_wedding()
-  type_in_cell(tab, 1, "Reception adults", each("-1", "1.5", "two", "1000"))
-  expect tab.has_text(css(".grid-news"), "Reception adults")
-  expect totals(tab) == first_totals
+  for mistake in ["-1", "1.5", "two", "1000"] {
+    type_in_cell(tab, 1, "Reception adults", mistake)
+    expect tab.has_text(css(".grid-news"), "Reception adults")
+    tab.press("escape")
+    expect totals(tab) == first_totals
+  }
 }
 
 test "a cancellation after the deadline doesn't lower the caterer's bill" {

@@ -1,8 +1,10 @@
 // The Guests tab.
+import icons { Icon }
 import extra/data_table
 import ../wedding
 import ./guest_grid { GuestGrid }
 import ./guest_rows { Row }
+import ./household_form { HouseholdForm }
 import ./seating_plan { SeatingPanel }
 import ./selection { SelectionPanel }
 
@@ -21,12 +23,17 @@ live list = data_table.table(
 live selected_ids = Set.of(@list.selected_rows().map(row => row.id))
 
 pub view GuestList() {
+  var is_adding = false
+
   <div class="with-panel">
     <section class="sheet" aria-label="Households">
       <div class="sheet-bar">
         <data_table.Search table={@list}/>
         <data_table.Filter table={@list} field="group"/>
         <data_table.Filter table={@list} field="progress"/>
+        <button class="primary end" on.click={@is_adding = true}>
+          <Icon name={icons.plus}/>"Add household"
+        </button>
       </div>
       <GuestGrid table={@list}/>
       <p class="sheet-hint">
@@ -39,4 +46,7 @@ pub view GuestList() {
       <SeatingPanel/>
     }
   </div>
+  if @is_adding {
+    <HouseholdForm key="new" first={none} on.close={@is_adding = false}/>
+  }
 }

@@ -1,0 +1,96 @@
+// The form that adds a household or changes one, and prices it as it's typed.
+import ../rules/estimate { Estimate }
+import ../rules/guests { Event, Household, Name, Party, Reply }
+import ../rules/plan { no_id }
+import ../wedding
+import ../words { dollars }
+import ./form_parts { FormDialog, NameField }
+import ./guest_rows { PartyCells }
+
+// `first` is none for a new household, which starts as two adults at the reception.
+pub view HouseholdForm(first: Household?, on.close) {
+  var name: Text = first?.name else ""
+  var group: Text = first?.group else ""
+  var rides_shuttle = first?.rides_shuttle else false
+  var dinner = fields_for(first?.dinner else Party {})
+  var reception = fields_for(first?.reception else Party { adults: 2 })
+  var brunch = fields_for(first?.brunch else Party {})
+
+  // The form can't be sent with a blank name, but it's priced before it has one.
+  live household = Household {
+    id: first?.id else no_id,
+    name: Name.of(@name.trim()) else "Unnamed",
+    group: @group.trim(),
+    rides_shuttle: @rides_shuttle,
+    dinner: @dinner.party(),
+    reception: @reception.party(),
+    brunch: @brunch.party(),
+  }
+
+  <FormDialog
+    title={if first is none { "New household" } else { "Household" }}
+    accept="Save"
+    on.accept={
+      wedding.put_households([@household])
+      on.close()
+    }
+    on.close={on.close()}
+  >
+    <div class="pair">
+      <NameField label="Name" name={edit @name}/>
+      <label>"Group" <input list="groups" autocomplete="off" value={edit @group}/></label>
+    </div>
+    <datalist id="groups">
+      for known in Set.of(wedding.current.households.map(it => it.group)) {
+        <option value={known}></option>
+      }
+    </datalist>
+    <PartyFields occasion={:dinner} party={edit @dinner}/>
+    <PartyFields occasion={:reception} party={edit @reception}/>
+    <PartyFields occasion={:brunch} party={edit @brunch}/>
+    <label>
+      <input type="checkbox" role="switch" checked={edit @rides_shuttle}/>"Takes the shuttle"
+    </label>
+    <p class="preview" role="status">{preview(@household)}</p>
+  </FormDialog>
+}
+
+fn fields_for(party: Party) -> PartyCells { PartyCells { ..PartyCells(party), reply: party.reply } }
+
+view PartyFields(occasion: Event, edit party: PartyCells) {
+  <div class="party event-{occasion.name}" role="group" aria-label={occasion.label}>
+    <strong>{occasion.label}</strong>
+    <label>
+      "Adults"
+      <input
+        inputmode="numeric"
+        placeholder="0"
+        aria-label="{occasion.short_label} adults"
+        value={edit @party.adults}
+      />
+    </label>
+    <label>
+      "Children"
+      <input
+        inputmode="numeric"
+        placeholder="0"
+        aria-label="{occasion.short_label} children"
+        value={edit @party.children}
+      />
+    </label>
+    <label>
+      "Reply"
+      <select aria-label="{occasion.short_label} reply" value={edit @party.reply}>
+        for reply in Reply.all { <option value={reply.name}>{reply.label}</option> }
+      </select>
+    </label>
+  </div>
+}
+
+fn preview(household: Household) -> Text {
+  var changed = copy wedding.current
+  changed.put_household(household)
+  rise = Estimate(changed, wedding.outlook).total() - wedding.assumed.total()
+  total = "the {wedding.outlook.name} total"
+  if rise < 0 { "Takes {dollars(-rise)} off {total}." } else { "Adds {dollars(rise)} to {total}." }
+}

@@ -1,0 +1,37 @@
+import test_tabs { css }
+import ../helpers { first_totals, open_wedding, totals }
+
+with test_tabs
+
+test "a new household adds what the form said it would" {
+  tab = open_wedding()
+  tab.click("Add household")
+  expect tab.is_visible("Adds $220 to the high total.")
+  tab.type("Name", " Diaz ")
+  tab.type("Reception reply", "Yes")
+  tab.type("Brunch children", "7")
+  tab.click("Takes the shuttle")
+  expect tab.is_visible("Adds $530 to the high total.")
+  tab.double_click("Save")
+  expect totals(tab) == ["$1,705.00", "$1,825.00"]
+  expect tab.texts(css("td.household")) == ["Abara", "Berg", "Cruz", "Diaz"]
+}
+
+test "a household needs a name, and a canceled form starts over" {
+  tab = open_wedding()
+  tab.click("Add household")
+  tab.type("Reception adults", "9")
+  for control in ["Save", "Cancel", "Add household"] { tab.click(control) }
+  expect tab.value("Reception adults") == "2"
+  tab.press("escape")
+  expect totals(tab) == first_totals
+}
+
+test "a selected household can be changed in the form" {
+  tab = open_wedding()
+  for control in ["Select Berg", "Edit"] { tab.click(control) }
+  tab.type("Reception reply", "No")
+  expect tab.is_visible("Takes $310 off the high total.")
+  tab.click("Save")
+  expect totals(tab) == ["$875.00", "$985.00"] and tab.count(css("td.household")) == 3
+}
