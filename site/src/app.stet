@@ -1,9 +1,12 @@
 import widgets/dialog
+import widgets/shortcuts
 import widgets/tabs
+import widgets/toasts
 import widgets/tooltips
 import ./rules/guests { Event }
 import ./views/event_card { EventCard }
 import ./views/guest_list { GuestList }
+import ./views/masthead { Masthead }
 import ./views/next_guests { NextGuests }
 import ./views/outlook_switch { OutlookSwitch }
 import ./views/totals { Totals }
@@ -16,11 +19,27 @@ table Section | label: Str {
   next_guests | "One more guest"
 }
 
+type Shortcut = undo | redo
+
+const commands: List<shortcuts.Command<Shortcut>> = [
+  shortcuts.Command { id: Shortcut.undo, label: "Undo", keys: "mod+z" },
+  shortcuts.Command { id: Shortcut.redo, label: "Redo", keys: "mod+shift+z" },
+]
+
 var section = Section.guests
+var listener = shortcuts.Listener()
+
+fn run_shortcut(key: KeyEvent) {
+  shortcut = @listener.press(key, commands) else return
+  match shortcut {
+    :undo => wedding.undo_change()
+    :redo => wedding.redo_change()
+  }
+}
 
 view Page() {
-  <main class="page">
-    <h1>{wedding.current.details.title}</h1>
+  <main class="page" on.keydown={run_shortcut(event)}>
+    <Masthead/>
     <div class="overview">
       <Totals/>
       for occasion in Event.all { <EventCard occasion={occasion}/> }
@@ -45,6 +64,7 @@ view Page() {
       }
     </tabs.Panel>
     <tooltips.Tooltips/>
+    <toasts.ToastList/>
     <dialog.ConfirmDialog/>
   </main>
 }

@@ -2,18 +2,24 @@
 import locale
 import storage
 import time { Date }
-import ./rules/estimate { Estimate }
+import extra/undo { History }
+import widgets/toasts
+import ./rules/estimate { Effect, Estimate }
 import ./rules/example
 import ./rules/guests { Household, Outlook }
 import ./rules/plan { Plan }
+import ./words { dollars }
 
 var today = read_date()
+var history = History<Plan>.new(max_steps: 200)
 
-live saved = storage.slot("wedding", example.wedding(@today))
+live saved = storage.slot("wedding", example.wedding(@today), on.outside_change: @history.clear())
 
 pub live current = as_of(@saved.value, @today)
 pub live low = Estimate(@current, :low)
 pub live high = Estimate(@current, :high)
+pub live can_undo = @history.can_undo()
+pub live can_redo = @history.can_redo()
 
 // The outlook in which single households and guests are priced.
 pub var outlook = Outlook.high
@@ -21,31 +27,72 @@ pub live assumed = if @outlook == :low { @low } else { @high }
 
 pub fn assume(chosen: Outlook) { @outlook = chosen }
 
+pub fn change(make_change: fn(edit Plan)) {
+  var changed = newest()
+  @history.change(edit changed, make_change)
+  @saved.set(changed)
+}
+
+pub fn undo_change() {
+  var changed = newest()
+  if @history.undo(edit changed) { @saved.set(changed) }
+}
+
+pub fn redo_change() {
+  var changed = newest()
+  if @history.redo(edit changed) { @saved.set(changed) }
+}
+
+// Warns of each table or bus that the change triggers.
+pub fn put_households(households: [Household]) {
+  before = Estimate(newest(), @outlook)
+  change(it => for household in households { it.put_household(household) })
+  for i, line in @assumed.lines {
+    effect = Effect { vendor: line.vendor, before: before.lines[i].count, after: line.count }
+    if line.vendor.step() is some(step) and effect.added_steps() > 0 {
+      needed = words.more_units(effect.added_steps(), step.unit)
+      toasts.show(
+        "That takes {needed} from {line.vendor.name}, adding {dollars(effect.cost())}.",
+        kind: :warning,
+      )
+    }
+  }
+}
+
+pub fn remove_households(ids: Set<Int>) {
+  before = Estimate(newest(), @outlook).total()
+  change(it => it.remove_households(ids))
+  removed = ids.size.with_noun("household", "households")
+  toasts.show(
+    "Removed {removed}, saving {dollars(before - @assumed.total())} on the {@outlook.name} total."
+  )
+}
+
+// The plan as any tab last saved it, with every deadline that has passed locked.
+fn newest() -> Plan {
+  check_date()
+  @saved.read_again()
+  @current
+}
+
+// Undo stops at midnight, since going back to before a deadline would change what it guaranteed.
+fn check_date() {
+  date = read_date()
+  if date == @today { return }
+  @today = date
+  @history.clear()
+}
+
+task follow_the_date {
+  loop {
+    await sleep(1m)
+    check_date()
+  }
+}
+
 fn read_date() -> Date { locale.local_date(Clock.now()) else time.date(Clock.now()) }
 
 fn as_of(take dated: Plan, day: Date) -> Plan {
   dated.move_to(day)
   dated
-}
-
-// Any deadline that has passed is locked before the change is made.
-pub fn change(make_change: fn(edit Plan)) {
-  @today = read_date()
-  @saved.read_again()
-  var changed = copy @current
-  make_change(edit changed)
-  @saved.set(changed)
-}
-
-pub fn put_households(households: [Household]) {
-  change(it => for household in households { it.put_household(household) })
-}
-
-pub fn remove_households(ids: Set<Int>) { change(it => it.remove_households(ids)) }
-
-task follow_the_date {
-  loop {
-    await sleep(1m)
-    @today = read_date()
-  }
 }

@@ -37,6 +37,10 @@ pub fn people(count: Count) -> Text {
 
 pub fn units(count: Int, unit: Unit) -> Text { count.with_noun(unit.one, unit.many) }
 
+pub fn more_units(count: Int, unit: Unit) -> Text {
+  count.with_noun("more {unit.one}", "more {unit.many}")
+}
+
 // The warning to give when a single guest decides how many tables or buses there are.
 pub fn tipping_point(seats: Seating) -> Text? {
   unit = seats.step.unit

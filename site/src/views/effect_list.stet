@@ -1,5 +1,6 @@
 // What some guests cost at each vendor, with the reason wherever it isn't the price a head.
 import ../rules/estimate { Effect }
+import ../words
 import ./money { Money }
 
 pub view EffectList(effects: [Effect]) {
@@ -24,9 +25,6 @@ fn reason(effect: Effect) -> Text? {
   }
 
   unit = (try effect.vendor.step()).unit
-  match effect.added_steps() {
-    0 => "No extra {unit.one}"
-    1 => "1 more {unit.one}"
-    else => "{effect.added_steps()} more {unit.many}"
-  }
+  added = effect.added_steps()
+  if added == 0 { "No extra {unit.one}" } else { words.more_units(added, unit) }
 }

@@ -1,0 +1,3 @@
+.masthead { display: flex; flex-wrap: wrap; align-items: center; gap: 0.25rem 1rem; }
+h1 { margin: 0; font: italic 2rem/1.2 var(--font-heading); letter-spacing: 0; overflow-wrap: anywhere; }
+.tools { margin-inline-start: auto; }
