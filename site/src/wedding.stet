@@ -18,6 +18,7 @@ live saved = storage.slot("wedding", example.wedding(@today), on.outside_change:
 pub live current = as_of(@saved.value, @today)
 pub live low = Estimate(@current, :low)
 pub live high = Estimate(@current, :high)
+pub live is_example = @saved.found is none
 pub live can_undo = @history.can_undo()
 pub live can_redo = @history.can_redo()
 
