@@ -5,6 +5,7 @@ import ../wedding
 import ./guest_grid { GuestGrid }
 import ./guest_rows { Row }
 import ./household_form { HouseholdForm }
+import ./paste_form { PasteForm }
 import ./seating_plan { SeatingPanel }
 import ./selection { SelectionPanel }
 
@@ -24,6 +25,7 @@ live selected_ids = Set.of(@list.selected_rows().map(row => row.id))
 
 pub view GuestList() {
   var is_adding = false
+  var is_pasting = false
 
   <div class="with-panel">
     <section class="sheet" aria-label="Households">
@@ -31,7 +33,10 @@ pub view GuestList() {
         <data_table.Search table={@list}/>
         <data_table.Filter table={@list} field="group"/>
         <data_table.Filter table={@list} field="progress"/>
-        <button class="primary end" on.click={@is_adding = true}>
+        <button class="ghost end" on.click={@is_pasting = true}>
+          <Icon name={icons.clipboard_paste}/>"Paste a list"
+        </button>
+        <button class="primary" on.click={@is_adding = true}>
           <Icon name={icons.plus}/>"Add household"
         </button>
       </div>
@@ -46,6 +51,7 @@ pub view GuestList() {
       <SeatingPanel/>
     }
   </div>
+  if @is_pasting { <PasteForm on.close={@is_pasting = false}/> }
   if @is_adding {
     <HouseholdForm key="new" first={none} on.close={@is_adding = false}/>
   }

@@ -1,0 +1,119 @@
+// The guest list as a spreadsheet's text.
+import csv
+import ./guests { Event, Household, Name, Party, PartySize, Reply }
+import ./plan { no_id }
+
+pub data Mistake { message: Text }
+
+// One row's cells, by their headings in lower case.
+type Cells = Map<Text, Text>
+
+// The columns of a list that has no headings.
+const short_form: List<Text> = ["household", "reception adults", "reception children"]
+
+fn headings() -> List<Text> {
+  var all: List<Text> = ["Household", "Group", "Shuttle"]
+  for event in Event.all {
+    for part in ["adults", "children", "reply"] { all.push("{event.short_label} {part}") }
+  }
+
+  all
+}
+
+pub fn write(households: [Household]) -> Text {
+  var writer = csv.Writer.for_people(',')
+  writer.write_row(headings())
+  for household in households {
+    var row: List<Text> = [
+      household.name,
+      household.group,
+      if household.rides_shuttle { "Yes" } else { "No" },
+    ]
+    for event in Event.all {
+      party = household.party(event)
+      row.append(["{party.adults}", "{party.children}", party.reply.label])
+    }
+
+    writer.write_row(row)
+  }
+
+  writer.take_text()
+}
+
+// One mistake refuses the whole list, so that nobody is left off it unnoticed.
+pub fn parse(text: Str) -> List<Household> {
+  has_tabs = text.cut('\n').0.has('\t')
+  var rows = csv.rows(text, if has_tabs { '\t' } else { csv.guess_separator(text) }) catch e {
+    fail Mistake { message: "Check the quotation marks on line {e.line}." }
+  }
+
+  rows.retain(row => row.any(cell => not cell.is_blank()))
+  first = (rows.first() else return []).map(cell => heading_for(cell))
+  if not first.has("household") { return rows.map(row => read_household(short_form, row)) }
+
+  known = headings().map(heading => heading.lower_ascii())
+  if first.first_where(heading => not known.has(heading)) is some(heading) {
+    fail Mistake { message: "There's no column called “{heading}”." }
+  }
+
+  if Set.of(first).size < first.size {
+    fail Mistake { message: "Two columns have the same heading." }
+  }
+
+  rows[1..].map(row => read_household(first, row))
+}
+
+fn heading_for(cell: Str) -> Text {
+  heading = cell.trim().lower_ascii()
+  match heading {
+    "name" => "household"
+    "adults" | "children" | "reply" => "reception {heading}"
+    else => heading
+  }
+}
+
+fn read_household(columns: [Text], row: [Text]) -> Household {
+  var cells = Cells()
+  for i, cell in row {
+    if cell.is_blank() { continue }
+    heading = columns.get(i)
+      else fail Mistake { message: "The row for {row[0]} has too many cells." }
+    cells[heading] = csv.unescape_formula(cell.trim())
+  }
+
+  name = Name.of(cells.get("household") else "")
+    else fail Mistake { message: "One row has no name." }
+  Household {
+    id: no_id,
+    name,
+    group: cells.get("group") else "",
+    rides_shuttle: read_reply(cells, "shuttle", name) == :yes,
+    dinner: read_party(cells, :dinner, name),
+    reception: read_party(cells, :reception, name),
+    brunch: read_party(cells, :brunch, name),
+  }
+}
+
+fn read_party(cells: Cells, event: Event, name: Str) -> Party {
+  Party {
+    adults: read_size(cells, "{event.name} adults", name),
+    children: read_size(cells, "{event.name} children", name),
+    reply: read_reply(cells, "{event.name} reply", name),
+  }
+}
+
+fn read_size(cells: Cells, heading: Str, name: Str) -> PartySize {
+  cell = cells.get(heading) else return 0
+  if cell.to_int() is some(number) and PartySize.of(number) is some(size) { return size }
+  fail Mistake { message: "For {name}, “{cell}” isn't a number of {heading}." }
+}
+
+fn read_reply(cells: Cells, heading: Str, name: Str) -> Reply {
+  cell = cells.get(heading) else return :unknown
+  match cell.lower_ascii() {
+    "yes" | "y" => :yes
+    "no" | "n" => :no
+    "unknown" | "?" => :unknown
+    else => fail Mistake { message: "For {name}, “{cell}” isn't yes, no or unknown." }
+  }
+}

@@ -1,0 +1,45 @@
+import time { Date }
+import ./example
+
+test "a list that's written reads back" {
+  var households = example.wedding(Date { year: 2027, month: 3, day: 1 }).households
+    .map(it => Household { ..it, id: no_id })
+  households.push(Household { id: no_id, name: `=Smith, "Jo"; Al`, group: "+1s" })
+  households.push(Household { id: no_id, name: "Tab\tand\nline" })
+  expect parse(write(households)) == households
+}
+
+test "a short list is for the reception" {
+  text = each(
+    "Abara, 2, 1\n\nBerg,1",
+    "Abara\t2\t1\r\nBerg\t1\t\r\n",
+    "Children,Name,Adults\n1,Abara,2\n,Berg,1",
+  )
+  expect parse(text) == [
+    Household { id: no_id, name: "Abara", reception: Party { adults: 2, children: 1 } },
+    Household { id: no_id, name: "Berg", reception: Party { adults: 1 } },
+  ]
+}
+
+test "a name from a spreadsheet may have a comma" {
+  expect parse("Berg, Jo\t1").map(it => it.name) == ["Berg, Jo"]
+}
+
+test "a mistake is named" {
+  expect parse(" \n").is_empty()
+  expect parse("Abara,2\nBerg,-1") fails Mistake {
+    message: "For Berg, “-1” isn't a number of reception adults.",
+  }
+
+  expect parse(",2") fails Mistake { message: "One row has no name." }
+  expect parse("Berg,1,1,1") fails Mistake { message: "The row for Berg has too many cells." }
+  expect parse("Name,Kids") fails Mistake { message: "There's no column called “kids”." }
+  expect parse("Name,Adults,Adults") fails Mistake { message: "Two columns have the same heading." }
+  expect parse("Name,Reply\nBerg,maybe") fails Mistake {
+    message: "For Berg, “maybe” isn't yes, no or unknown.",
+  }
+}
+
+test "no text causes a panic" (text: Text) {
+  _ = parse(text) catch _ { return }
+}

@@ -1,0 +1,16 @@
+import test_tabs
+import ../helpers { open_wedding, totals }
+
+with test_tabs
+
+test "a pasted list is added once its mistake is mended" {
+  tab = open_wedding()
+  tab.click("Paste a list")
+  tab.type("List", "Diaz, 1, 1\nEng, one")
+  tab.click("Add them")
+  expect tab.is_visible("For Eng, “one” isn't a number of reception adults.")
+  tab.type("List", "Diaz, 1, 1\nEng, 1")
+  expect tab.is_visible("2 households, with 2 adults, 1 child for the reception.")
+  tab.click("Add them")
+  expect totals(tab) == ["$985.00", "$1,570.00"]
+}
