@@ -40,6 +40,11 @@ fn run_shortcut(key: KeyEvent) {
 view Page() {
   <main class="page" on.keydown={run_shortcut(event)}>
     <Masthead/>
+    if wedding.is_unreadable {
+      <p class="alert danger" role="alert">
+        "Your saved plan couldn't be read, so this is the example. Open a backup if you have one."
+      </p>
+    }
     <div class="overview">
       <Totals/>
       for occasion in Event.all { <EventCard occasion={occasion}/> }

@@ -19,6 +19,7 @@ pub live current = as_of(@saved.value, @today)
 pub live low = Estimate(@current, :low)
 pub live high = Estimate(@current, :high)
 pub live is_example = @saved.found is none
+pub live is_unreadable = @saved.is_unreadable
 pub live can_undo = @history.can_undo()
 pub live can_redo = @history.can_redo()
 

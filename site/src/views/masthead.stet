@@ -2,7 +2,9 @@
 import icons { Icon }
 import locale
 import time { Date }
+import uploads
 import widgets/menus { Menu, MenuItem }
+import ../files
 import ../rules/plan { Details, Plan }
 import ../wedding
 import ../words
@@ -70,9 +72,28 @@ view Tools() {
     >
       <Icon name={icons.redo_2}/>
     </button>
+    <button
+      class="ghost icon"
+      aria-label="Save a backup"
+      data-tip="Save a backup"
+      on.click={files.save_backup()}
+    >
+      <Icon name={icons.download}/>
+    </button>
+    <uploads.FileButton
+      class="ghost icon"
+      aria-label="Open a backup"
+      data-tip="Open a backup"
+      accept=".json"
+      multiple={false}
+      on.files={for file in value { files.open_backup(file) }}
+    >
+      <Icon name={icons.folder_open}/>
+    </uploads.FileButton>
     <Menu>
       view label() { "Plan" <Icon name={icons.chevron_down}/> }
       <MenuItem on.click={@open_form = :details}>"Name, date and budget…"</MenuItem>
+      <MenuItem on.click={files.download_guest_list()}>"Download the guest list"</MenuItem>
       <MenuItem on.click={@open_form = :new_wedding}>"New wedding…"</MenuItem>
     </Menu>
   </div>

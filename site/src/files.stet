@@ -1,0 +1,32 @@
+// Taking a plan out of the browser, and bringing one back.
+import browser
+import json
+import widgets/dialog
+import widgets/toasts
+import ./rules/guest_sheet
+import ./rules/plan { Plan }
+import ./wedding
+
+pub fn download_guest_list() {
+  // Excel needs the byte-order mark to read accents.
+  Files.download(File(["\u{feff}{guest_sheet.write(wedding.current.households)}"], "guests.csv"))
+}
+
+pub fn save_backup() {
+  Files.download(File([json.encode(wedding.current)], "wedding-{wedding.current.today}.json"))
+}
+
+pub action open_backup(file: File) {
+  queue if running
+
+  text = await Files.read_text(file)
+  opened = json.try_decode<Plan>(text else "") else {
+    toasts.show("That file isn't a backup from this page.", kind: :error)
+    return
+  }
+
+  detail = "It replaces the plan that's open now."
+  if await dialog.confirm("Open {opened.details.title}?", detail: detail, accept: "Open") {
+    wedding.change(it => it = opened)
+  }
+}

@@ -1,0 +1,33 @@
+import test_tabs { css }
+import ./helpers { first_totals, open_wedding, totals }
+
+with test_tabs
+
+test "a backup brings back the plan as it was" {
+  tab = open_wedding()
+  for control in ["Save a backup", "Shuttle for Berg"] { tab.click(control) }
+  expect totals(tab) != first_totals
+  tab.add_file("backup.json", "application/json", tab.downloads()[0].body)
+  tab.type(css("input[type=file]"), "backup.json")
+  tab.click("Open")
+  expect totals(tab) == first_totals
+}
+
+test "any other file is refused" {
+  tab = open_wedding()
+  tab.add_file("other.json", "application/json", "\{}".bytes)
+  tab.type(css("input[type=file]"), "other.json")
+  expect tab.is_visible("That file isn't a backup from this page.") and totals(tab) == first_totals
+}
+
+test "the guest list downloads for a spreadsheet" {
+  tab = open_wedding()
+  for control in ["Plan", "Download the guest list"] { tab.click(control) }
+  expect tab.downloads()[0].text().lines()[1] == "Abara,Family,Yes,0,0,Unknown,2,1,Yes,2,0,Yes"
+}
+
+test "a damaged save is reported" {
+  tab = open_wedding()
+  tab.store(:local, "wedding", "damaged")
+  expect tab.has_text(css(".alert"), "couldn't be read")
+}
