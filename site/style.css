@@ -5,7 +5,7 @@
 :root {
   --font-heading: "Iowan Old Style", "Palatino Linotype", Palatino, Georgia, "Liberation Serif", serif;
   --card-radius: 14px;
-  --paper: light-dark(#f8f5ee, #151412);
+  --paper: light-dark(#f4f0e6, #100f0d);
   --dinner-ink: light-dark(#84465f, #e6abc3);
   --dinner-tint: light-dark(#f7e9ee, #38242c);
   --reception-ink: light-dark(#2f604d, #9bd0b8);
@@ -21,9 +21,9 @@
 html, body { background: var(--paper); }
 h2 { font-family: var(--font-heading); letter-spacing: 0; }
 
-.page { display: grid; grid-template-columns: minmax(0, 1fr); gap: 1rem; max-width: 100rem; margin: auto; padding: 1rem 1.5rem 1.5rem; }
+.page { display: grid; grid-template-columns: minmax(0, 1fr); gap: 1rem; max-width: 100rem; margin: auto; padding: 0.8rem 1rem 1rem; }
 
-.overview { display: grid; grid-template-columns: 1.35fr repeat(3, 1fr); gap: 1rem; }
+.overview { display: grid; grid-template-columns: 1.3fr repeat(3, 1fr); gap: 0.75rem; }
 
 .tab-bar { display: flex; flex-wrap: wrap; align-items: center; justify-content: space-between; gap: 0.5rem 1rem; margin-block: -0.3rem; }
 .tab-bar [role="tablist"] { border: 0; box-shadow: none; }
@@ -31,9 +31,8 @@ h2 { font-family: var(--font-heading); letter-spacing: 0; }
 [role="tabpanel"] { margin: 0; padding: 0; }
 
 /* Each tab is a wide sheet, with a panel beside it if there's room. */
-.with-panel { display: grid; grid-template-columns: minmax(0, 1fr) 22rem; gap: 1rem; align-items: start; }
-.sheet, .panel { border: 1px solid var(--border); border-radius: var(--card-radius); background: var(--card); }
-.sheet .data-table { --background: var(--card); --table-background: var(--card); }
+.with-panel { display: grid; grid-template-columns: minmax(0, 1fr) clamp(16rem, 100vw - 66rem, 22rem); gap: 1rem; align-items: start; }
+.sheet, .panel { border: 1px solid var(--border); border-radius: var(--card-radius); background: var(--background); }
 .sheet-bar { display: flex; flex-wrap: wrap; align-items: center; gap: 0.5rem; padding: 0.7rem 0.9rem; }
 .sheet-bar > .end { margin-inline-start: auto; }
 .sheet-hint { margin: 0; padding: 0.6rem 1rem; color: var(--muted-foreground); font-size: 0.8rem; }
@@ -54,3 +53,18 @@ h2 { font-family: var(--font-heading); letter-spacing: 0; }
 
 .form-dialog { width: min(34rem, 100vw - 2rem); }
 .pair { display: grid; grid-template-columns: repeat(2, minmax(0, 1fr)); gap: 0.75rem; }
+
+@media screen and (width >= 79rem) {
+  .panel { max-height: max(29.8rem, 100dvh - 19.7rem); overflow-y: auto; }
+}
+
+@media (width < 79rem) {
+  .with-panel { grid-template-columns: minmax(0, 1fr); }
+  .overview { grid-template-columns: repeat(3, minmax(0, 1fr)); gap: 0.6rem; }
+  .overview > :first-child { grid-column: 1 / -1; }
+}
+
+@media (width < 42rem) {
+  .page { padding-inline: 0.6rem; }
+  .overview { grid-template-columns: minmax(0, 1fr); }
+}

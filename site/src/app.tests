@@ -7,3 +7,26 @@ test "a first visit shows the example's totals" {
   expect tab.texts(css(".total")) == ["$32,239.00", "$37,339.12"]
   expect tab.is_visible("Could go $1,339.12 over the $36,000 budget.")
 }
+
+test "every tab fits a phone" {
+  tab = open_tab("/")
+  tab.resize(390, 800)
+  for control in ["Select Nani Rao", "Vendors", "One more guest"] {
+    tab.click(control)
+    expect not tab.overflows_horizontally(css("html"))
+  }
+}
+
+test "the whole grid fits a small laptop, and stays put when it's first clicked" {
+  tab = open_tab("/")
+  tab.resize(1280, 720)
+  expect not tab.overflows_horizontally(css(".data-grid"))
+  before = tab.bounding_box(css("h1"))
+  tab.click("The Mehtas, Reception: Unknown")
+  expect tab.bounding_box(css("h1")) == before
+}
+
+test "random use doesn't break the page" {
+  set_time_limit(3m)
+  open_tab("/").run_random_steps(80)
+}

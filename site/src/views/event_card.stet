@@ -12,6 +12,9 @@ pub view EventCard(occasion: Event) {
   live crowd = Crowd { event: occasion }
   live confirmed = head_count(wedding.current.households, @crowd, :low).heads()
   live possible = head_count(wedding.current.households, @crowd, :high).heads()
+  live has_shuttle = wedding.current.vendors.any(
+    vendor => vendor.crowd() == Crowd { event: occasion, riders_only: true }
+  )
   live effects = Newcomer { event: occasion }.effects(wedding.assumed)
 
   <section class="event-card event-{occasion.name}" aria-label={occasion.label}>
@@ -20,19 +23,27 @@ pub view EventCard(occasion: Event) {
       <p class="heads"><strong>"{@confirmed} yes"</strong> " · {@possible - @confirmed} unknown"</p>
     </header>
     <p class="next-guest">
-      <span>"One more adult"</span> " " <strong><Money cents={total_cost(@effects)}/></strong>
+      <span>
+        "One more adult" if @has_shuttle { " " <small>"not on the shuttle"</small> }
+      </span> " "
+      <strong><Money cents={total_cost(@effects)}/></strong>
     </p>
     if total_cost(@effects) == 0 { <p class="free">{why_free(@effects)}</p> }
     for line in wedding.assumed.lines key line.vendor.id {
-      if line.vendor.event == occasion
-          and Seating.at(line.vendor, line.count) is some(seats)
-          and words.tipping_point(seats) is some(warning) {
-        <p class="caution" data-tip={line.vendor.name}>
-          <UnitIcon unit={seats.step.unit}/><span>{warning}</span>
-        </p>
-      }
+      if line.vendor.event == occasion { <SeatsNote line={line}/> }
     }
   </section>
+}
+
+view SeatsNote(line: estimate.Line) {
+  seats = Seating.at(line.vendor, line.count) else return
+  warning = words.tipping_point(seats)
+  spare = seats.spare_seats().with_noun("spare seat", "spare seats")
+
+  <p class="caution" class.calm={warning is none} data-tip={line.vendor.name}>
+    <UnitIcon unit={seats.step.unit}/>
+    <span>{warning else "{words.units(seats.booked, seats.step.unit)}, with {spare}."}</span>
+  </p>
 }
 
 fn why_free(effects: [estimate.Effect]) -> Text {

@@ -15,6 +15,8 @@ test "each event has its head count, the next adult's price and its warnings" {
   tab.click("Say no")
   expect tab.texts(css(".next-guest strong")) == ["$0.00", "$310.00", "$0.00"]
   expect tab.is_visible("One more guest needs another table.")
+  tab.click("Berg, Reception: Yes")
+  expect tab.texts(css(".calm")) == ["1 table, with 1 spare seat."]
 }
 
 test "the example shows every kind of term at work" {

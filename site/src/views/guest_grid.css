@@ -5,11 +5,11 @@
 }
 
 @media screen {
-  .guest-grid :global(.data-table) { max-height: max(24rem, 100dvh - 25rem); }
+  .guest-grid :global(.data-table) { max-height: max(24rem, 100dvh - 25.5rem); }
 }
 
 .guest-grid :global(th:last-child), .guest-grid :global(td:last-child) { padding-inline-end: 0.9rem; }
-.guest-grid :global(table) { min-width: 62rem; }
+.guest-grid :global(table) { min-width: 59.5rem; }
 .guest-grid :global(:is(th, td)) { padding-inline: 0.4rem; }
 .guest-grid :global(.table-select) { padding-inline: 0.9rem 0; }
 .guest-grid :global(td.household) { font-weight: 600; }
@@ -54,6 +54,11 @@
 
 .guest-grid :global(.table-sort svg) { width: 0.75rem; height: 0.75rem; }
 .guest-grid :global(th:not([aria-sort$="ending"]) .table-sort svg) { display: none; }
+
+/* A press scrolls a half-hidden cell into view. These buttons cover their cells, so that they're
+   still under the pointer when it's released. */
+.guest-grid :global(td:has(> button)) { position: relative; }
+.reply::before, .shuttle::before { content: ""; position: absolute; inset: 0; }
 
 .reply { display: inline-block; width: 2.7rem; border-radius: 1rem; font-size: 0.78rem; font-weight: 600; line-height: 1.4rem; text-align: center; }
 .reply-yes { background: var(--success-soft); color: var(--success); }

@@ -1,4 +1,5 @@
 // The guest list, as a spreadsheet.
+import browser
 import icons { Icon }
 import extra/data_table
 import extra/data_table/grid
@@ -16,7 +17,7 @@ pub view GuestGrid(table: data_table.table<Row>) {
     on.edit: wedding.put_households(value.map(change => change.after.household())),
   )
 
-  <div class="guest-grid">
+  <div class="guest-grid" on.mount={focus_without_scrolling(element)}>
     <grid.Grid
       table={table}
       cursor={@cursor}
@@ -37,6 +38,16 @@ pub view GuestGrid(table: data_table.table<Row>) {
       }
     </grid.Grid>
   </div>
+}
+
+// A press gives the grid the focus, and the browser would then scroll the page to show all of it,
+// so that the click landed on another row. This gets there first.
+fn focus_without_scrolling(frame: HTMLElement) {
+  frame.on_pointerdown(_ => {
+    if frame.query_selector("[role=grid]:not(:focus-within)") is some(cells) {
+      cells.focus(prevent_scroll: true)
+    }
+  }, capture: true)
 }
 
 table after(reply: Reply) -> Reply {

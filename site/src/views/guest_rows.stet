@@ -63,11 +63,11 @@ pub fn Row.household(self) -> Household {
 pub fn columns() -> List<Column> {
   var all: List<Column> = [
     column("name", "Household", cell_class: "household"),
-    column("group", "Group", filter: true, width: 100),
+    column("group", "Group", filter: true, width: 92),
     column("rides_shuttle", "Shuttle", width: 64, searchable: false),
   ]
   for event in Event.all { all.append(columns_for(event)) }
-  all.push(column("adds", "Adds", width: 140, searchable: false))
+  all.push(column("adds", "Adds", width: 128, searchable: false))
   all.push(column("progress", "Replies", filter: true, hidden: true, searchable: false))
   all
 }

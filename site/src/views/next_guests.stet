@@ -24,7 +24,7 @@ pub view NextGuests() {
       <h2>"What each of the next {guests_charted} would cost"</h2>
       <Chart dearest={@costs.max() else 0}/>
       <p class="sheet-hint">
-        "Amber is a new table or bus. A guest with no bar costs nothing more. Click one to see why."
+        "Amber is a new table or bus. Click a guest to see where their cost comes from."
       </p>
     </section>
     <aside class="panel" aria-label="This guest's bill">
@@ -80,17 +80,16 @@ view Bar(place: Place, effects: [Effect], dearest: Int) {
   <button
     class="plain bar"
     aria-label="Guest {place}: {dollars(@cost)}"
-    data-tip={dollars(@cost)}
     aria-pressed={place == @chosen}
     on.click={@chosen = place}
   >
     <span class="bar-stack">
-      if not @units.is_empty() {
-        <span class="peak">
-          for unit in @units { <UnitIcon unit={unit}/> }
-          {dollars(@cost)}
-        </span>
-      }
+      <span class="bar-label" class.peak={not @units.is_empty()}>
+        for unit in @units { <UnitIcon unit={unit}/> }
+        if place == 1 or @cost != cost_at(place - 1) {
+          <span class="amount">{dollars(@cost)}</span>
+        }
+      </span>
       <span class="for-steps" style.height="{height(@for_steps, dearest)}%"></span>
       <span class="for-heads" style.height="{height(@cost - @for_steps, dearest)}%"></span>
     </span>
@@ -99,4 +98,4 @@ view Bar(place: Place, effects: [Effect], dearest: Int) {
 }
 
 // The tallest bar leaves room for its label.
-fn height(cents: Int, dearest: Int) -> F64 { 78.0 * F64(cents) / F64(max(dearest, 1)) }
+fn height(cents: Int, dearest: Int) -> F64 { 66.0 * F64(cents) / F64(max(dearest, 1)) }

@@ -99,7 +99,7 @@ view Bus(load: Load) {
     class="bus"
     class.lone={load.is_lone}
     viewBox="-1 -1 {@length + 2} 48"
-    width="{@length * 4 / 3}"
+    width="{@length * 5 / 4}"
   >
     <rect class="body" width="{@length}" height="46" rx="8"/>
     <path class="windshield" d="M {@length - 8} 7 q 6 16 0 32"/>

@@ -9,7 +9,7 @@ import ../words { dollars }
 import ./money { Money }
 
 pub view VendorPanel(low: Line, high: Line, on.edit) {
-  <aside class="panel" aria-label="Vendor's bill">
+  <aside id="vendor-bill" class="panel" aria-label="Vendor's bill">
     <header>
       <h2>{low.vendor.name}</h2>
     </header>

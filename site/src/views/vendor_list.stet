@@ -60,6 +60,12 @@ fn row_at(at: Size) -> Row {
   }
 }
 
+// On a narrow screen, the bill is below the list.
+fn choose(id: Int) {
+  @chosen_id = id
+  if Window.matches_media("(width < 79rem)") { Window.scroll_into_view("vendor-bill") }
+}
+
 pub view VendorList() {
   var editing: Draft? = none
   live table = data_table.table(@rows, row => "{row.id}", columns, is_paged: false)
@@ -72,12 +78,7 @@ pub view VendorList() {
           <Icon name={icons.plus}/>"Add vendor"
         </button>
       </div>
-      <data_table.Table
-        table={@table}
-        label="Vendor list"
-        class="in-pane"
-        empty="There are no vendors yet."
-      >
+      <data_table.Table table={@table} label="Vendor list" empty="There are no vendors yet.">
         view cell(row, field) { <Cell row={row} field={field}/> }
       </data_table.Table>
       <p class="sheet-hint">
@@ -99,7 +100,7 @@ view Cell(row: Row, field: Str) {
     "name" => <button
       class="plain row-link"
       aria-current={row.at == @chosen_at}
-      on.click={@chosen_id = row.id}
+      on.click={choose(row.id)}
     >
       {row.name}
     </button>
