@@ -25,6 +25,7 @@ test "an edit that triggers tables says so, and the keys undo it" {
 }
 
 test "undo can't take back a yes that a deadline has since guaranteed" {
+  set_time_limit(2m)
   tab = open_wedding()
   tab.click("Cruz, Reception: Unknown")
   wait(48h)

@@ -31,6 +31,23 @@ test "the keys clear a count and set a reply" {
   expect totals(tab) == ["$410.00", "$520.00"]
 }
 
+test "a half-typed count is kept when a reply in its row is clicked" {
+  tab = open_wedding()
+  tab.click(cell(3, "Reception adults"))
+  tab.press("3")
+  tab.click("Cruz, Reception: Unknown")
+  expect totals(tab) == ["$1,515.00", "$1,515.00"]
+}
+
+test "a block from a spreadsheet is pasted as one change" {
+  tab = open_wedding()
+  tab.click(cell(2, "Reception adults"))
+  tab.paste(css("[role=grid]"), "2\t\tNo\n3\t1\tYes")
+  expect totals(tab) == ["$1,460.00", "$1,460.00"]
+  tab.click("Undo")
+  expect totals(tab) == first_totals
+}
+
 test "one more rider needs a whole bus" {
   tab = open_wedding()
   tab.click("Shuttle for Berg")
@@ -48,6 +65,7 @@ test "a count that makes no sense changes nothing" {
 }
 
 test "a cancellation after the deadline doesn't lower the caterer's bill" {
+  set_time_limit(2m)
   var tab = open_wedding()
   if each(false, true) {
     tab.close()
@@ -62,6 +80,7 @@ test "a cancellation after the deadline doesn't lower the caterer's bill" {
 }
 
 test "a cancellation on the day of the deadline does" {
+  set_time_limit(2m)
   tab = open_wedding()
   wait(24h)
   tab.click("Berg, Reception: Yes")

@@ -1,4 +1,5 @@
 // The form that adds a household or changes one, and prices it as it's typed.
+import widgets/toasts
 import ../rules/estimate { Estimate }
 import ../rules/guests { Event, Household, Name, Party, Reply }
 import ../rules/plan { no_id }
@@ -27,13 +28,18 @@ pub view HouseholdForm(first: Household?, on.close) {
     brunch: @brunch.party(),
   }
 
+  fn save() {
+    wedding.put_households([@household])
+
+    // The new row may be out of sight, at the end of the list or behind a filter.
+    if first is none { toasts.show("Added {@household.name}.", kind: :success) }
+    on.close()
+  }
+
   <FormDialog
     title={if first is none { "New household" } else { "Household" }}
     accept="Save"
-    on.accept={
-      wedding.put_households([@household])
-      on.close()
-    }
+    on.accept={save()}
     on.close={on.close()}
   >
     <div class="pair">

@@ -13,6 +13,7 @@ test "a new household adds what the form said it would" {
   tab.click("Takes the shuttle")
   expect tab.is_visible("Adds $530 to the high total.")
   tab.double_click("Save")
+  expect tab.is_visible("Added Diaz.")
   expect totals(tab) == ["$1,705.00", "$1,825.00"]
   expect tab.texts(css("td.household")) == ["Abara", "Berg", "Cruz", "Diaz"]
 }

@@ -29,3 +29,13 @@ test "the budget is compared with the totals, in words and on the bar" {
   expect (tab.bounding_box(css(".range-low")).width * per_pixel).round() == 985.0
   expect (tab.bounding_box(css(".range-high")).width * per_pixel).round() == 1295.0
 }
+
+test "a new wedding's households don't take over the last one's selection" {
+  tab = open_wedding()
+  for control in ["Select Abara", "Plan", "New wedding…"] { tab.click(control) }
+  tab.type("Couple", "Ana & Bo")
+  for control in ["Start", "Add household"] { tab.click(control) }
+  tab.type("Name", "Diaz")
+  tab.click("Save")
+  expect not tab.is_checked("Select Diaz")
+}
