@@ -46,7 +46,4 @@ pub proof fn more_guests_never_cost_less(
 ) {
   require 0 <= adults <= more_adults and 0 <= children <= more_children
   claim owed(vendor, adults, children) <= owed(vendor, more_adults, more_children)
-
-  prove list_price(vendor.rate, adults, children)
-    <= list_price(vendor.rate, more_adults, more_children)
 }

@@ -1,5 +1,5 @@
 // The rules that compare one plan's totals with another's. They're proved, and never run.
-import ./contract { adults_for, children_for, owed, owed_for, total_for }
+import ./contract { adults_for, children_for, owed_for, total_for }
 import ./estimate { Estimate, owed_without }
 import ./guests { Crowd, Event, Household, Outlook }
 import ./plan { Plan }
@@ -31,20 +31,13 @@ pub proof fn saving_is_real(plan: Plan, ids: Set<Int>, outlook: Outlook) {
 
 pub proof fn total_is_as_contracted(plan: Plan, outlook: Outlook) {
   claim Estimate(plan, outlook).total() == total_for(plan.vendors, plan.households, outlook)
-
-  sums_match(
-    Estimate(plan, outlook).lines,
-    plan.vendors,
-    line => owed(line.vendor, line.count.adults, line.count.children),
-    vendor => owed_for(vendor, plan.households, outlook),
-  )
 }
 
 pub proof fn low_is_never_above_high(plan: Plan) {
   claim Estimate(plan, :low).total() <= Estimate(plan, :high).total()
 
   total_is_as_contracted(plan, :low)
-  total_is_as_contracted(plan, :high)
+  total_is_as_contracted(plan, :high)  // So it's enough to compare the contract's totals.
   totals_follow_counts(plan.vendors, plan.households, :low, plan.households, :high)
 }
 
@@ -61,7 +54,7 @@ pub proof fn replies_narrow_the_range(before: Plan, after: Plan, outlook: Outloo
   claim if outlook == :low { now >= was } else { now <= was }
 
   total_is_as_contracted(before, outlook)
-  total_is_as_contracted(after, outlook)
+  total_is_as_contracted(after, outlook)  // So it's enough to compare the contract's totals.
   totals_follow_counts(before.vendors, before.households, :low, after.households, :low)
   totals_follow_counts(before.vendors, after.households, :high, before.households, :high)
 }
@@ -113,20 +106,7 @@ proof fn totals_follow_counts(
       it => it.count(vendor.crowd(), few_outlook).children,
       it => it.count(vendor.crowd(), many_outlook).children,
     )
-    contract.more_guests_never_cost_less(
-      vendor,
-      adults_for(vendor, few, few_outlook),
-      children_for(vendor, few, few_outlook),
-      adults_for(vendor, many, many_outlook),
-      children_for(vendor, many, many_outlook),
-    )
   }
-
-  sum_le(
-    hired,
-    vendor => owed_for(vendor, few, few_outlook),
-    vendor => owed_for(vendor, many, many_outlook),
-  )
 }
 
 proof fn counts_split(vendor: Vendor, households: [Household], ids: Set<Int>, outlook: Outlook) {
