@@ -1,4 +1,6 @@
 // The form that adds a household or changes one, and prices it as it's typed.
+import text_search
+import widgets/combobox
 import widgets/toasts
 import ../rules/estimate { Estimate }
 import ../rules/guests { Event, Household, Name, Party, Reply }
@@ -44,13 +46,8 @@ pub view HouseholdForm(first: Household?, on.close) {
   >
     <div class="pair">
       <NameField label="Name" name={edit @name}/>
-      <label>"Group" <input list="groups" autocomplete="off" value={edit @group}/></label>
+      <GroupField group={edit @group}/>
     </div>
-    <datalist id="groups">
-      for known in Set.of(wedding.current.households.map(it => it.group)) {
-        <option value={known}></option>
-      }
-    </datalist>
     <PartyFields occasion={:dinner} party={edit @dinner}/>
     <PartyFields occasion={:reception} party={edit @reception}/>
     <PartyFields occasion={:brunch} party={edit @brunch}/>
@@ -62,6 +59,33 @@ pub view HouseholdForm(first: Household?, on.close) {
 }
 
 fn fields_for(party: Party) -> PartyCells { PartyCells { ..PartyCells(party), reply: party.reply } }
+
+view GroupField(edit group: Text) {
+  <label>
+    "Group"
+    <combobox.Combobox
+      aria-label="Group"
+      text={@group}
+      options={groups_like(@group)}
+      on.input={@group = value}
+      on.pick={@group = value}
+    >
+      view row(known) { {known} }
+    </combobox.Combobox>
+  </label>
+}
+
+fn groups_like(typed: Str) -> List<Text> {
+  var found = List<Text>()
+  for household in wedding.current.households {
+    group = household.group
+    if group != "" and not found.has(group) and text_search.contains(group, typed) {
+      found.push(group)
+    }
+  }
+
+  found
+}
 
 view PartyFields(occasion: Event, edit party: PartyCells) {
   <div class="party event-{occasion.name}" role="group" aria-label={occasion.label}>

@@ -1,4 +1,4 @@
-import test_tabs { css }
+import test_tabs { css, role }
 import ../helpers { first_totals, open_wedding, totals }
 
 with test_tabs
@@ -35,4 +35,13 @@ test "a selected household can be changed in the form" {
   expect tab.is_visible("Takes $310 off the high total.")
   tab.click("Save")
   expect totals(tab) == ["$875.00", "$985.00"] and tab.count(css("td.household")) == 3
+}
+
+test "the groups that are in use are suggested" {
+  tab = open_wedding()
+  for control in ["Select Abara", "Edit"] { tab.click(control) }
+  tab.type(css("[role=combobox]"), "wo")
+  tab.click(role(:option, "Work"))
+  tab.click("Save")
+  expect tab.texts(css("td[data-label=Group]")) == ["Work", "Work", "Work"]
 }
