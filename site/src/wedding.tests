@@ -1,5 +1,7 @@
-import test_tabs { css, open_tab, wait }
-import ./helpers { first_totals, open_wedding, totals, type_in_cell }
+import json
+import test_tabs { BrowserTab, css, open_blank_tab, open_tab, wait }
+import ./helpers { first_totals, in_days, open_wedding, small_wedding, totals, type_in_cell }
+import ./rules/vendors { Vendor }
 
 with test_tabs
 
@@ -40,4 +42,60 @@ test "undo can't erase another tab's work" {
   expect first.is_enabled("Undo")
   second.click("Shuttle for Berg")
   expect first.is_disabled("Undo")
+}
+
+// The clock starts at 09:00 UTC on March 1, and the caterer's count is due on March 2.
+const until_deadline_ends_in_utc = 39h
+
+// The totals once Berg has said no, with the caterer's count locked and without.
+const berg_is_still_charged: List<Text> = ["$985.00", "$985.00"]
+const berg_is_let_off: List<Text> = ["$875.00", "$985.00"]
+
+fn reopen_wedding(after: Duration, zone: Str = "UTC") -> BrowserTab {
+  open_wedding().close()
+  wait(after)
+  tab = open_blank_tab()
+  tab.set_time_zone(zone)
+  tab.visit("/")
+  tab
+}
+
+fn wait_until_just_after_midnight() { wait(Clock.now().round_up(24h) - Clock.now() + 10ms) }
+
+test "a count locks at the device's midnight, west or east of UTC" {
+  set_time_limit(3m)
+  (zone, until_midnight) = each(("America/Los_Angeles", 47h), ("Asia/Tokyo", 30h))
+  (lateness, expected) = each((-2m, berg_is_let_off), (2m, berg_is_still_charged))
+  tab = reopen_wedding(until_midnight + lateness, zone)
+  tab.click("Berg, Reception: Yes")
+  expect totals(tab) == expected
+}
+
+// In the next two tests, the click comes before the page's timer has noticed the new day.
+test "a cancellation just after midnight doesn't get in ahead of the lock" {
+  tab = reopen_wedding(until_deadline_ends_in_utc - 30s)
+  tab.click("Select Berg")
+  wait_until_just_after_midnight()
+  tab.click(each("Berg, Reception: Yes", "Remove from the list"))
+  expect totals(tab) == berg_is_still_charged
+}
+
+test "an undo or a redo just after midnight doesn't change the guarantee" {
+  tab = reopen_wedding(until_deadline_ends_in_utc - 30s)
+  for control in ["Cruz, Reception: Unknown", "Berg, Reception: Yes", "Undo", "Vendors"] {
+    tab.click(control)
+  }
+
+  wait_until_just_after_midnight()
+  tab.click(each("Undo", "Redo"))
+  expect tab.texts(css(".locked small")) == ["4 adults, 1 child"]
+}
+
+test "a change builds on another tab's, even if this tab didn't hear of it" {
+  tab = open_wedding()
+  var elsewhere = small_wedding()
+  elsewhere.put_vendor(Vendor { ..elsewhere.vendors[0], deadline: :due(in_days(-1)) })
+  tab.store(:local, "wedding", json.encode(elsewhere), is_heard: false)
+  tab.click("Berg, Reception: Yes")
+  expect totals(tab) == berg_is_still_charged
 }
