@@ -92,6 +92,17 @@ task follow_the_date {
   }
 }
 
+live has_unsaved_lock = not @is_example and @current.vendors != @saved.value.vendors
+
+// If a lock waited for the next change to be saved, it would lift when the device's date went back,
+// as it can on a flight west.
+task save_new_locks {
+  run while @has_unsaved_lock
+
+  locked = newest()
+  if @has_unsaved_lock { @saved.set(locked) }
+}
+
 fn read_date() -> Date { locale.local_date(Clock.now()) else time.date(Clock.now()) }
 
 fn as_of(take dated: Plan, day: Date) -> Plan {

@@ -54,6 +54,10 @@ const berg_is_let_off: List<Text> = ["$875.00", "$985.00"]
 fn reopen_wedding(after: Duration, zone: Str = "UTC") -> BrowserTab {
   open_wedding().close()
   wait(after)
+  open_in(zone)
+}
+
+fn open_in(zone: Str) -> BrowserTab {
   tab = open_blank_tab()
   tab.set_time_zone(zone)
   tab.visit("/")
@@ -98,4 +102,27 @@ test "a change builds on another tab's, even if this tab didn't hear of it" {
   tab.store(:local, "wedding", json.encode(elsewhere), is_heard: false)
   tab.click("Berg, Reception: Yes")
   expect totals(tab) == berg_is_still_charged
+}
+
+test "a lock that has been shown holds when the device's date goes back" {
+  set_time_limit(2m)
+  tab = reopen_wedding(until_deadline_ends_in_utc + each(-1m, 1m))
+  wait(3m)
+  tab.click("Vendors")
+  expect tab.texts(css(".locked small")) == ["3 adults, 1 child"]
+  tab.close()
+
+  further_west = open_in("America/Los_Angeles")
+  further_west.click("Berg, Reception: Yes")
+  expect totals(further_west) == berg_is_still_charged
+}
+
+test "two tabs that are open at midnight agree on the lock" {
+  first = reopen_wedding(until_deadline_ends_in_utc - 1m)
+  second = open_tab("/")
+  first.click("Cruz, Reception: Unknown")
+  wait(3m)
+  second.click("Cruz, Reception: Yes")
+  expect totals(first) == ["$1,095.00", "$1,095.00"] and totals(second) == totals(first)
+  expect second.is_enabled("Undo")
 }
