@@ -85,9 +85,12 @@ fn check_date() {
   @history.clear()
 }
 
+// This looks just after each minute begins, so that no saving is shown once a lock has ruled it
+// out. One long sleep until midnight would run late on a laptop that had been closed.
 task follow_the_date {
   loop {
-    await sleep(1m)
+    now = Clock.now()
+    await sleep(now.round_down(1m) + 1m + 500ms - now)
     check_date()
   }
 }

@@ -77,6 +77,7 @@ test "a count locks at the device's midnight, west or east of UTC" {
 
 // In the next two tests, the click comes before the page's timer has noticed the new day.
 test "a cancellation just after midnight doesn't get in ahead of the lock" {
+  set_time_limit(2m)
   tab = reopen_wedding(until_deadline_ends_in_utc - 30s)
   tab.click("Select Berg")
   wait_until_just_after_midnight()
@@ -85,6 +86,7 @@ test "a cancellation just after midnight doesn't get in ahead of the lock" {
 }
 
 test "an undo or a redo just after midnight doesn't change the guarantee" {
+  set_time_limit(2m)
   tab = reopen_wedding(until_deadline_ends_in_utc - 30s)
   for control in ["Cruz, Reception: Unknown", "Berg, Reception: Yes", "Undo", "Vendors"] {
     tab.click(control)
@@ -125,4 +127,13 @@ test "two tabs that are open at midnight agree on the lock" {
   second.click("Cruz, Reception: Yes")
   expect totals(first) == ["$1,095.00", "$1,095.00"] and totals(second) == totals(first)
   expect second.is_enabled("Undo")
+}
+
+test "a selection's saving follows a lock within a second of midnight" {
+  tab = reopen_wedding(until_deadline_ends_in_utc - 10s)
+  tab.click("Select Berg")
+  expect tab.texts(css(".savings dd")) == ["$110.00", "$310.00"]
+  wait_until_just_after_midnight()
+  wait(1s)
+  expect tab.texts(css(".savings dd")) == ["$0.00", "$310.00"]
 }
