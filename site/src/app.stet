@@ -13,6 +13,10 @@ import ./views/totals { Totals }
 import ./views/vendor_list { VendorList }
 import ./wedding
 
+// No handler saves a plan without first looking at the date, which is what locks a deadline.
+claim before wedding.save(_) { wedding.check_date called }
+claim never uses Storage.set except [wedding.save]
+
 table Section | label: Str {
   guests      | "Guests"
   vendors     | "Vendors"

@@ -32,17 +32,17 @@ pub fn assume(chosen: Outlook) { @outlook = chosen }
 pub fn change(make_change: fn(edit Plan)) {
   var changed = newest()
   @history.change(edit changed, make_change)
-  @saved.set(changed)
+  save(changed)
 }
 
 pub fn undo_change() {
   var changed = newest()
-  if @history.undo(edit changed) { @saved.set(changed) }
+  if @history.undo(edit changed) { save(changed) }
 }
 
 pub fn redo_change() {
   var changed = newest()
-  if @history.redo(edit changed) { @saved.set(changed) }
+  if @history.redo(edit changed) { save(changed) }
 }
 
 // Warns of each table or bus that the change triggers.
@@ -69,6 +69,8 @@ pub fn remove_households(ids: Set<Int>) {
     "Removed {removed}, saving {dollars(before - @assumed.total())} on the {@outlook.name} total."
   )
 }
+
+fn save(changed: Plan) { @saved.set(changed) }
 
 // The plan as any tab last saved it, with every deadline that has passed locked.
 fn newest() -> Plan {
@@ -103,7 +105,7 @@ task save_new_locks {
   run while @has_unsaved_lock
 
   locked = newest()
-  if @has_unsaved_lock { @saved.set(locked) }
+  if @has_unsaved_lock { save(locked) }
 }
 
 fn read_date() -> Date { locale.local_date(Clock.now()) else time.date(Clock.now()) }
