@@ -1,6 +1,7 @@
 // What a wedding costs, stated on numbers that have no limit. The code claims to agree with this,
-// and promises.stet reasons about it. None of it is run.
-import ./guests { Household, Outlook }
+// and promises.stet reasons about it. None of it is run, and it calls none of the code, so that one
+// slip can't change both.
+import ./guests { Count, Household, Outlook, Party }
 import ./vendors { Rate, Vendor }
 
 spec fn list_price(rate: Rate, adults: Int, children: Int) -> Int {
@@ -21,12 +22,36 @@ pub spec fn owed(vendor: Vendor, adults: Int, children: Int) -> Int {
   spend + (spend * vendor.service_rate + 5_000) / 10_000
 }
 
+// A vendor serves those who are coming to its event, and a bus only those who take the shuttle.
+pub spec fn served_by(vendor: Vendor, household: Household, outlook: Outlook) -> Party {
+  party = match vendor.event {
+    :dinner => household.dinner
+    :reception => household.reception
+    :brunch => household.brunch
+  }
+
+  is_coming = party.reply == :yes or (party.reply == :unknown and outlook == :high)
+  is_bus = vendor.rate is :per_step(step) and step.unit == :bus
+  if is_coming and (household.rides_shuttle or not is_bus) { party } else { Party {} }
+}
+
 pub spec fn adults_for(vendor: Vendor, households: [Household], outlook: Outlook) -> Int {
-  households.sum(household => household.count(vendor.crowd(), outlook).adults)
+  households.sum(household => served_by(vendor, household, outlook).adults)
 }
 
 pub spec fn children_for(vendor: Vendor, households: [Household], outlook: Outlook) -> Int {
-  households.sum(household => household.count(vendor.crowd(), outlook).children)
+  households.sum(household => served_by(vendor, household, outlook).children)
+}
+
+// Whether `count` is just those whom the vendor serves.
+pub spec fn is_count_for(
+  count: Count,
+  vendor: Vendor,
+  households: [Household],
+  outlook: Outlook,
+) -> Bool {
+  count.adults == adults_for(vendor, households, outlook)
+    and count.children == children_for(vendor, households, outlook)
 }
 
 pub spec fn owed_for(vendor: Vendor, households: [Household], outlook: Outlook) -> Int {

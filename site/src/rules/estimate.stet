@@ -1,6 +1,6 @@
 // What a plan costs, and how that would change with fewer guests or more.
 import ./contract { adults_for, children_for, owed }
-import ./guests { Count, Household, Outlook, head_count }
+import ./guests { Count, Household, Outlook }
 import ./plan { Plan }
 import ./seating { Seating }
 import ./vendors { Unit, Vendor }
@@ -21,10 +21,7 @@ pub fn Estimate.new(plan: Plan, outlook: Outlook) -> Estimate {
       and line.count.children == children_for(plan.vendors[i], plan.households, outlook)
   }
 
-  lines = plan.vendors.map(vendor => Line {
-    vendor,
-    count: head_count(plan.households, vendor.crowd(), outlook),
-  })
+  lines = plan.vendors.map(vendor => Line { vendor, count: vendor.count(plan.households, outlook) })
 
   Estimate { outlook, lines }
 }
@@ -67,7 +64,7 @@ pub fn added_units(effects: [Effect]) -> List<Unit> {
 pub fn total_cost(effects: [Effect]) -> Int { effects.sum(effect => effect.cost()) }
 
 fn Line.effect_of(self, chosen: [Household], outlook: Outlook) -> Effect {
-  theirs = head_count(chosen, @vendor.crowd(), outlook)
+  theirs = @vendor.count(chosen, outlook)
   Effect { vendor: @vendor, before: @count.minus(theirs), after: @count }
 }
 

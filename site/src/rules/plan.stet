@@ -2,7 +2,8 @@
 // here, each of which has to keep the plan's claims.
 import json { Json }
 import time { Date }
-import ./guests { Household, head_count }
+import ./contract { is_count_for }
+import ./guests { Household }
 import ./vendors { Price, Vendor }
 
 // The id of a household or a vendor that has yet to be put in a plan.
@@ -41,7 +42,7 @@ pub fn Plan.new(today: Date) -> Plan { Plan { today } }
 fn lock_if_past(vendor: Vendor, households: [Household], today: Date) -> Vendor {
   :due(date) = vendor.deadline else return vendor
   if date >= today { return vendor }
-  Vendor { ..vendor, deadline: :locked(date, head_count(households, vendor.crowd(), :low)) }
+  Vendor { ..vendor, deadline: :locked(date, vendor.count(households, :low)) }
 }
 
 // The page may have been closed when a deadline passed. Nobody can have changed the list since, so
@@ -50,7 +51,7 @@ pub fn Plan.move_to(edit self, today: Date) {
   claim @today == today and @households == old @households and @vendors.size == old @vendors.size
   claim every i, before in old @vendors {
     if before.deadline is :due(date) and date < today {
-      @vendors[i].guarantee() == head_count(@households, before.crowd(), :low)
+      @vendors[i].deadline is :locked(_, count) and is_count_for(count, before, @households, :low)
     } else {
       @vendors[i] == before
     }

@@ -1,7 +1,7 @@
 // The rules that compare one plan's totals with another's. They're proved, and never run.
-import ./contract { adults_for, children_for, owed_for, total_for }
+import ./contract { adults_for, children_for, owed_for, served_by, total_for }
 import ./estimate { Estimate, owed_without }
-import ./guests { Crowd, Event, Household, Outlook }
+import ./guests { Event, Household, Outlook }
 import ./plan { Plan }
 import ./vendors { Vendor }
 
@@ -83,9 +83,11 @@ proof fn totals_follow_counts(
   many_outlook: Outlook,
 ) {
   require few.size == many.size
-  require every crowd: Crowd {
+  require every vendor in hired {
     every i, household in few {
-      household.count(crowd, few_outlook).is_within(many[i].count(crowd, many_outlook))
+      fewer = served_by(vendor, household, few_outlook)
+      more = served_by(vendor, many[i], many_outlook)
+      fewer.adults <= more.adults and fewer.children <= more.children
     }
   }
 
@@ -97,14 +99,14 @@ proof fn totals_follow_counts(
     sums_in_order(
       few,
       many,
-      it => it.count(vendor.crowd(), few_outlook).adults,
-      it => it.count(vendor.crowd(), many_outlook).adults,
+      it => served_by(vendor, it, few_outlook).adults,
+      it => served_by(vendor, it, many_outlook).adults,
     )
     sums_in_order(
       few,
       many,
-      it => it.count(vendor.crowd(), few_outlook).children,
-      it => it.count(vendor.crowd(), many_outlook).children,
+      it => served_by(vendor, it, few_outlook).children,
+      it => served_by(vendor, it, many_outlook).children,
     )
   }
 }

@@ -2,7 +2,7 @@
 import json { Json }
 import time { Date }
 import ./contract
-import ./guests { Count, Crowd, Event, Heads, Name }
+import ./guests { Count, Crowd, Event, Heads, Household, Name, Outlook, head_count }
 
 // Up to a million dollars, which keeps every total far from overflowing.
 pub type Price = Int where 0 <= it <= 1_000_000_00
@@ -82,6 +82,12 @@ pub fn Vendor.guarantee(self) -> Count? {
 }
 
 pub fn Vendor.crowd(self) -> Crowd { Crowd { event: @event, riders_only: @step()?.unit == :bus } }
+
+pub fn Vendor.count(self, households: [Household], outlook: Outlook) -> Count {
+  claim contract.is_count_for(result, self, households, outlook)
+
+  head_count(households, @crowd(), outlook)
+}
 
 pub fn Vendor.bill(self, count: Count) -> Bill {
   claim result.total == contract.owed(self, count.adults, count.children)

@@ -1,7 +1,6 @@
 // A drawing of every table and bus, with a dot for each seat.
 import math
 import ../rules/estimate { Line }
-import ../rules/guests { head_count }
 import ../rules/seating { Seating }
 import ../wedding
 import ../words
@@ -34,7 +33,7 @@ pub view SeatingPanel() {
 }
 
 view Fleet(line: Line) {
-  live confirmed = head_count(wedding.current.households, line.vendor.crowd(), :low).heads()
+  live confirmed = line.vendor.count(wedding.current.households, :low).heads()
 
   seats = Seating.at(line.vendor, line.count) else return
   unit = seats.step.unit
