@@ -33,12 +33,30 @@ pub type Plan {
   claim every i in 0..@vendors.size {
     no_id < @vendors[i].id < @next_id and every j in 0..i { @vendors[j].id != @vendors[i].id }
   }
+  // Only a change to a vendor can touch a lock. This covers a method that's added later, too.
+  claim every method except [put_vendor, remove_vendor] {
+    every i, vendor in old @vendors {
+      if vendor.deadline is :locked(_, _) { @vendors.get(i) == vendor }
+    }
+  }
+  claim every method except [move_to] { @today == old @today }
 
 pub Plan is Json
 
 pub fn Plan.new(today: Date) -> Plan { Plan { today } }
 
-// A deadline locks at the count of those who have said yes.
+// Whether `after` is the same vendor, except that a deadline that has passed is locked, at the
+// count of those who have said yes.
+spec fn is_settled(after: Vendor, before: Vendor, households: [Household], today: Date) -> Bool {
+  if before.deadline is :due(date) and date < today {
+    after.deadline is :locked(_, count)
+      and is_count_for(count, before, households, :low)
+      and after == Vendor { ..before, deadline: :locked(date, count) }
+  } else {
+    after == before
+  }
+}
+
 fn lock_if_past(vendor: Vendor, households: [Household], today: Date) -> Vendor {
   :due(date) = vendor.deadline else return vendor
   if date >= today { return vendor }
@@ -49,13 +67,7 @@ fn lock_if_past(vendor: Vendor, households: [Household], today: Date) -> Vendor 
 // the count that's locked now is the one that stood on that day.
 pub fn Plan.move_to(edit self, today: Date) {
   claim @today == today and @households == old @households and @vendors.size == old @vendors.size
-  claim every i, before in old @vendors {
-    if before.deadline is :due(date) and date < today {
-      @vendors[i].deadline is :locked(_, count) and is_count_for(count, before, @households, :low)
-    } else {
-      @vendors[i] == before
-    }
-  }
+  claim every i, before in old @vendors { is_settled(@vendors[i], before, @households, today) }
 
   @vendors = @vendors.map(vendor => lock_if_past(vendor, @households, today))
   @today = today
@@ -68,6 +80,7 @@ pub fn Plan.households_in(self, ids: Set<Int>) -> List<Household> {
 // The household is given a new id.
 pub fn Plan.add_household(edit self, household: Household) {
   claim @vendors == old @vendors
+  claim @households == old @households + [Household { ..household, id: old @next_id }]
 
   @households.push(Household { ..household, id: @next_id })
   @next_id += 1
@@ -76,6 +89,12 @@ pub fn Plan.add_household(edit self, household: Household) {
 // Replaces the household that has this one's id, or adds this one if there's none.
 pub fn Plan.put_household(edit self, household: Household) {
   claim @vendors == old @vendors
+  spec was = old @households
+  claim if was.any(other => other.id == household.id) {
+    @households == was.map(other => if other.id == household.id { household } else { other })
+  } else {
+    @households == was + [Household { ..household, id: old @next_id }]
+  }
 
   at = @households.find_where(other => other.id == household.id)
     else return @add_household(household)
@@ -91,6 +110,23 @@ pub fn Plan.remove_households(edit self, ids: Set<Int>) {
 
 // Replaces the vendor that has this one's id, or adds this one if there's none.
 pub fn Plan.put_vendor(edit self, vendor: Vendor) {
+  spec was = old @vendors
+  claim @households == old @households
+  claim if was.any(other => other.id == vendor.id) {
+    @vendors.size == was.size
+  } else {
+    @vendors.size == was.size + 1
+      and is_settled(@vendors[was.size], Vendor { ..vendor, id: old @next_id }, @households, @today)
+  }
+
+  claim every i, other in was {
+    if other.id == vendor.id {
+      is_settled(@vendors[i], vendor, @households, @today)
+    } else {
+      @vendors[i] == other
+    }
+  }
+
   settled = lock_if_past(vendor, @households, @today)
   if @vendors.find_where(other => other.id == vendor.id) is some(at) {
     @vendors[at] = settled
@@ -100,4 +136,9 @@ pub fn Plan.put_vendor(edit self, vendor: Vendor) {
   }
 }
 
-pub fn Plan.remove_vendor(edit self, id: Int) { @vendors.retain(vendor => vendor.id != id) }
+pub fn Plan.remove_vendor(edit self, id: Int) {
+  claim @households == old @households
+  claim @vendors == (old @vendors).filter(vendor => vendor.id != id)
+
+  @vendors.retain(vendor => vendor.id != id)
+}
