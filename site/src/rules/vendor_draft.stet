@@ -1,5 +1,6 @@
 // A vendor's terms while they're being typed, when any of them may be blank.
 import time { Date }
+import ./contract { adults_for, children_for }
 import ./guests { Count, Crowd, Event, Name, head_count }
 import ./plan { Plan, no_id }
 import ./vendors { Deadline, Rate, Seats, Step, Unit, Vendor }
@@ -56,6 +57,10 @@ pub fn Draft.new(vendor: Vendor) -> Draft {
 
 // This is none while something that's needed is blank.
 pub fn Draft.vendor(self, wedding: Plan) -> Vendor? {
+  claim if result is some(vendor) {
+    vendor.id == @id and has_right_deadline(vendor, self, wedding)
+  }
+
   Vendor {
     id: @id,
     name: try Name.of(@name.trim()),
@@ -65,6 +70,39 @@ pub fn Draft.vendor(self, wedding: Plan) -> Vendor? {
     service_rate: @service?.units else 0,
     deadline: @deadline(wedding),
   }
+}
+
+// What the form has to make of its date and its guarantee.
+spec fn has_right_deadline(vendor: Vendor, draft: Draft, wedding: Plan) -> Bool {
+  date = draft.due else return vendor.deadline == :open
+  was = wedding.vendors.first_where(saved => saved.id == draft.id)?.deadline
+  is_locked = date < wedding.today or (was is some(:locked(locked_on, _)) and locked_on == date)
+  if not is_locked { return vendor.deadline == :due(date) }
+
+  (adults, children) = if was is some(:locked(_, kept)) {
+    (Int(kept.adults), Int(kept.children))
+  } else {
+    (adults_for(vendor, wedding.households, :low), children_for(vendor, wedding.households, :low))
+  }
+
+  vendor.deadline is :locked(day, count)
+    and day == date
+    and count.adults == (draft.guaranteed_adults else adults)
+    and count.children == (draft.guaranteed_children else children)
+}
+
+// Whatever else is changed in a vendor's form, its deadline and its guarantee stay as they were.
+pub proof fn other_terms_leave_the_deadline_alone(wedding: Plan, at: Size, draft: Draft) {
+  require at < wedding.vendors.size
+
+  spec saved = wedding.vendors[at]
+  spec opened = Draft(saved)
+
+  require draft.id == opened.id and draft.due == opened.due
+  require draft.guaranteed_adults == opened.guaranteed_adults
+    and draft.guaranteed_children == opened.guaranteed_children
+
+  claim if draft.vendor(wedding) is some(vendor) { vendor.deadline == saved.deadline }
 }
 
 fn Draft.rate(self) -> Rate? {
