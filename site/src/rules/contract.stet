@@ -22,6 +22,13 @@ pub spec fn owed(vendor: Vendor, adults: Int, children: Int) -> Int {
   spend + (spend * vendor.service_rate + 5_000) / 10_000
 }
 
+// How many tables or buses are hired.
+pub spec fn steps(vendor: Vendor, heads: Int) -> Int {
+  :per_step(step) = vendor.rate else return 0
+  guaranteed = if vendor.deadline is :locked(_, count) { count.adults + count.children } else { 0 }
+  (max(heads, guaranteed) + step.seats - 1) / step.seats
+}
+
 // A vendor serves those who are coming to its event, and a bus only those who take the shuttle.
 pub spec fn served_by(vendor: Vendor, household: Household, outlook: Outlook) -> Party {
   party = match vendor.event {
@@ -56,6 +63,10 @@ pub spec fn is_count_for(
 
 pub spec fn owed_for(vendor: Vendor, households: [Household], outlook: Outlook) -> Int {
   owed(vendor, adults_for(vendor, households, outlook), children_for(vendor, households, outlook))
+}
+
+pub spec fn steps_for(vendor: Vendor, households: [Household], outlook: Outlook) -> Int {
+  steps(vendor, adults_for(vendor, households, outlook) + children_for(vendor, households, outlook))
 }
 
 pub spec fn total_for(hired: [Vendor], households: [Household], outlook: Outlook) -> Int {

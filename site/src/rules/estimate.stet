@@ -1,5 +1,5 @@
 // What a plan costs, and how that would change with fewer guests or more.
-import ./contract { adults_for, children_for, owed }
+import ./contract { adults_for, children_for, owed, steps }
 import ./guests { Count, Household, Outlook }
 import ./plan { Plan }
 import ./seating { Seating }
@@ -35,10 +35,23 @@ pub fn Estimate.total(self) -> Int {
 // What some guests mean to one vendor, as its counts without them and with them.
 pub data Effect { vendor: Vendor, before: Count, after: Count }
 
-pub fn Effect.cost(self) -> Int { @vendor.bill(@after).total - @vendor.bill(@before).total }
+pub spec fn rise(effect: Effect) -> Int {
+  owed(effect.vendor, effect.after.adults, effect.after.children)
+    - owed(effect.vendor, effect.before.adults, effect.before.children)
+}
+
+pub fn Effect.cost(self) -> Int {
+  claim result == rise(self)
+
+  @vendor.bill(@after).total - @vendor.bill(@before).total
+}
 
 // How many more tables or buses they need.
 pub fn Effect.added_steps(self) -> Int {
+  claim result
+    == steps(@vendor, @after.adults + @after.children)
+      - steps(@vendor, @before.adults + @before.children)
+
   Int(Seating.at(@vendor, @after)?.booked else 0) - (Seating.at(@vendor, @before)?.booked else 0)
 }
 
@@ -56,12 +69,35 @@ pub fn Effect.cushion(self) -> Cushion? {
 }
 
 pub fn added_units(effects: [Effect]) -> List<Unit> {
+  claim every unit: Unit {
+    result.has(unit) == any effect in effects {
+      effect.vendor.rate is :per_step(step) and step.unit == unit and effect.added_steps() > 0
+    }
+  }
+
   Unit.all.filter(
     unit => effects.any(effect => effect.added_steps() > 0 and effect.vendor.step()?.unit == unit)
   )
 }
 
-pub fn total_cost(effects: [Effect]) -> Int { effects.sum(effect => effect.cost()) }
+pub fn total_cost(effects: [Effect]) -> Int {
+  claim result == effects.sum(rise)
+
+  effects.sum(effect => effect.cost())
+}
+
+// Leaves out the vendors that don't serve these guests.
+pub fn without_unaffected(effects: [Effect]) -> List<Effect> {
+  claim result.sum(rise) == effects.sum(rise)
+
+  effects.filter(effect => effect.before != effect.after)
+}
+
+pub fn without_flat_fees(effects: [Effect]) -> List<Effect> {
+  claim result.sum(rise) == effects.sum(rise)
+
+  effects.filter(effect => effect.vendor.rate is not :flat(_))
+}
 
 fn Line.effect_of(self, chosen: [Household], outlook: Outlook) -> Effect {
   theirs = @vendor.count(chosen, outlook)
@@ -71,6 +107,16 @@ fn Line.effect_of(self, chosen: [Household], outlook: Outlook) -> Effect {
 // `chosen` are some of the households that this estimate has counted. Only they are counted again,
 // so it's cheap to call this for every row of the list.
 pub fn Estimate.effects_of(self, chosen: [Household]) -> List<Effect> {
+  claim result.size == @lines.size
+  claim every i, effect in result {
+    effect.vendor == @lines[i].vendor
+      and effect.after == @lines[i].count
+      and effect.before.adults
+        == effect.after.adults - adults_for(@lines[i].vendor, chosen, @outlook)
+      and effect.before.children
+        == effect.after.children - children_for(@lines[i].vendor, chosen, @outlook)
+  }
+
   @lines.map(line => line.effect_of(chosen, @outlook))
 }
 

@@ -97,4 +97,9 @@ test "totals and savings match the slow model" (
   half = households.size / 2
   rest = whole.vendors.sum(vendor => plain_bill(vendor, households[half..], outlook))
   expect Estimate(whole, outlook).saving(households[..half]) == total - rest
+  expect Estimate(whole, outlook).effects_of(households[..half]).map(effect => effect.cost())
+    == whole.vendors.map(
+      vendor => plain_bill(vendor, households, outlook)
+        - plain_bill(vendor, households[half..], outlook)
+    )
 }

@@ -1,6 +1,9 @@
 // The rules that compare one plan's totals with another's. They're proved, and never run.
-import ./contract { adults_for, children_for, owed_for, served_by, total_for }
-import ./estimate { Estimate, owed_without }
+import ./contract {
+  adults_for, children_for, more_guests_never_cost_less, owed, owed_for, served_by, steps_for,
+  total_for,
+}
+import ./estimate { Estimate, owed_without, rise }
 import ./guests { Event, Household, Outlook }
 import ./plan { Plan }
 import ./vendors { Vendor }
@@ -27,6 +30,61 @@ pub proof fn saving_is_real(plan: Plan, ids: Set<Int>, outlook: Outlook) {
     line => owed_without(line, chosen, outlook),
     vendor => owed_for(vendor, after.households, outlook),
   )
+}
+
+pub proof fn lines_add_up_to_the_saving(whole: Estimate, chosen: [Household]) {
+  claim if whole.effects_of(chosen) returns effects and whole.saving(chosen) returns saved {
+    effects.sum(rise) == saved
+  }
+
+  if whole.effects_of(chosen) returns effects {
+    sum_of_differences(
+      effects,
+      whole.lines,
+      rise,
+      line => owed(line.vendor, line.count.adults, line.count.children),
+      line => owed_without(line, chosen, whole.outlook),
+    )
+  }
+}
+
+// Each vendor's line has the money, and the tables or buses, that removing the selection frees.
+pub proof fn lines_are_real(plan: Plan, ids: Set<Int>, outlook: Outlook, at: Size) {
+  require at < plan.vendors.size
+
+  spec whole = Estimate(plan, outlook)
+  spec chosen = plan.households_in(ids)
+  spec rest = after_removing(plan, ids).households
+  spec vendor = plan.vendors[at]
+  spec bill = owed_for(vendor, plan.households, outlook)
+  spec booked = steps_for(vendor, plan.households, outlook)
+  claim if whole.effects_of(chosen) returns effects {
+    effects[at].vendor == vendor
+      and effects[at].cost() == bill - owed_for(vendor, rest, outlook)
+      and effects[at].added_steps() == booked - steps_for(vendor, rest, outlook)
+  }
+
+  // Removing guests never costs more, and never saves what would be owed even if nobody came.
+  claim if whole.effects_of(chosen) returns effects {
+    0 <= effects[at].cost() <= bill - owed(vendor, 0, 0)
+  }
+
+  counts_split(vendor, plan.households, ids, outlook)
+  (adults, children) = (adults_for(vendor, rest, outlook), children_for(vendor, rest, outlook))
+  more_guests_never_cost_less(vendor, 0, 0, adults, children)
+  more_guests_never_cost_less(
+    vendor,
+    adults,
+    children,
+    adults_for(vendor, plan.households, outlook),
+    children_for(vendor, plan.households, outlook),
+  )
+}
+
+// The grid prices each row by itself, which is the same as selecting just that household.
+pub proof fn a_row_is_a_selection(plan: Plan, at: Size) {
+  require at < plan.households.size
+  claim plan.households_in(Set.of([plan.households[at].id])) == [plan.households[at]]
 }
 
 pub proof fn total_is_as_contracted(plan: Plan, outlook: Outlook) {
@@ -132,4 +190,19 @@ proof fn sums_match<X: Exact, Y: Exact>(xs: [X], ys: [Y], f: fn(X) -> Int, g: fn
   claim xs.sum(f) == ys.sum(g)
 
   if xs.size > 0 { sums_match(xs[..xs.size - 1], ys[..ys.size - 1], f, g) }
+}
+
+proof fn sum_of_differences<X: Exact, Y: Exact>(
+  xs: [X],
+  ys: [Y],
+  difference: fn(X) -> Int,
+  more: fn(Y) -> Int,
+  less: fn(Y) -> Int,
+) {
+  require xs.size == ys.size and every i, x in xs { difference(x) == more(ys[i]) - less(ys[i]) }
+  claim xs.sum(difference) == ys.sum(more) - ys.sum(less)
+
+  if xs.size > 0 {
+    sum_of_differences(xs[..xs.size - 1], ys[..ys.size - 1], difference, more, less)
+  }
 }

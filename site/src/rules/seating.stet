@@ -1,4 +1,5 @@
 // How full a vendor's tables or buses are.
+import ./contract
 import ./guests { Heads }
 import ./vendors { Step, Vendor }
 
@@ -16,6 +17,15 @@ pub type Seating {
 pub fn Seating.at(vendor: Vendor, count: guests.Count) -> Seating? {
   claim (result is none) == (vendor.rate is not :per_step(_))
   claim if result is some(seating) { seating.heads == count.adults + count.children }
+  claim if result is some(seating) {
+    vendor.rate == :per_step(seating.step)
+      and seating.booked == contract.steps(vendor, seating.heads)
+  }
+
+  claim if result is some(seating) {
+    seating.guaranteed
+      == if vendor.deadline is :locked(_, it) { it.adults + it.children } else { 0 }
+  }
 
   // These are the tables or buses that the vendor charges for.
   claim if result is some(seating) and vendor.bill(count) returns bill {

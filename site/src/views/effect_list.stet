@@ -1,11 +1,11 @@
 // What some guests cost at each vendor, with the reason wherever it isn't the price a head.
-import ../rules/estimate { Effect }
+import ../rules/estimate { Effect, without_flat_fees }
 import ../words
 import ./money { Money }
 
 pub view EffectList(effects: [Effect]) {
   <ul class="ledger effects">
-    for effect in effects.filter(it => it.vendor.rate is not :flat(_)) key effect.vendor.id {
+    for effect in without_flat_fees(effects) key effect.vendor.id {
       <li>
         <span>
           {effect.vendor.name}

@@ -1,6 +1,6 @@
 // What the selected households add to the bill.
 import icons { Icon }
-import ../rules/estimate { Effect }
+import ../rules/estimate { Effect, without_unaffected }
 import ../rules/guests { Household }
 import ../rules/seating { Seating }
 import ../wedding
@@ -12,7 +12,7 @@ import ./money { Money }
 pub view SelectionPanel(ids: Set<Int>, on.clear) {
   var editing: Household? = none
   live chosen = wedding.current.households_in(ids)
-  live effects = wedding.assumed.effects_of(@chosen).filter(effect => effect.before != effect.after)
+  live effects = without_unaffected(wedding.assumed.effects_of(@chosen))
 
   <aside class="panel selection" aria-label="Selection">
     <header>
