@@ -1,6 +1,9 @@
 // What guests who aren't on the list yet would cost.
-import ./estimate { Effect, Estimate }
-import ./guests { Count, Crowd, Event, Heads }
+import ./contract { owed, served_by }
+import ./estimate { Effect, Estimate, Line, rise }
+import ./guests { Count, Crowd, Event, Heads, Household, Outlook, Party }
+import ./plan { no_id }
+import ./vendors { Vendor }
 
 pub data Newcomer { event: Event, is_child: Bool = false, rides_shuttle: Bool = false }
 
@@ -15,8 +18,41 @@ fn Newcomer.times(self, number: Heads) -> Count {
   if @is_child { Count { children: number } } else { Count { adults: number } }
 }
 
+// This guest as they'd be on the list: a household of one, who has said yes to just this event.
+pub spec fn Newcomer.household(self) -> Household {
+  one = if @is_child {
+    Party { children: 1, reply: :yes }
+  } else {
+    Party { adults: 1, reply: :yes }
+  }
+
+  Household {
+    id: no_id,
+    name: "One more guest",
+    rides_shuttle: @rides_shuttle,
+    dinner: if @event == :dinner { one } else { Party {} },
+    reception: if @event == :reception { one } else { Party {} },
+    brunch: if @event == :brunch { one } else { Party {} },
+  }
+}
+
+// What a line's vendor would be owed with `number` more guests like this one.
+pub spec fn owed_with(line: Line, guest: Newcomer, number: Int, outlook: Outlook) -> Int {
+  one = served_by(line.vendor, guest.household(), outlook)
+  owed(
+    line.vendor,
+    line.count.adults + number * one.adults,
+    line.count.children + number * one.children,
+  )
+}
+
 // What this guest means to each vendor that would serve them, after others who are just the same.
 pub fn Newcomer.effects(self, base: Estimate, place: Place = 1) -> List<Effect> {
+  claim result.sum(rise) == base.lines.sum(
+    line => owed_with(line, self, place, base.outlook)
+      - owed_with(line, self, place - 1, base.outlook)
+  )
+
   serving = base.lines.filter(line => @joins(line.vendor.crowd()))
   serving.map(line => Effect {
     vendor: line.vendor,

@@ -3,8 +3,9 @@ import ./contract {
   adults_for, children_for, more_guests_never_cost_less, owed, owed_for, served_by, steps_for,
   total_for,
 }
-import ./estimate { Estimate, owed_without, rise }
+import ./estimate { Estimate, owed_without, rise, total_cost }
 import ./guests { Event, Household, Outlook }
+import ./newcomer { Newcomer, Place, owed_with }
 import ./plan { Plan }
 import ./vendors { Vendor }
 
@@ -87,6 +88,34 @@ pub proof fn a_row_is_a_selection(plan: Plan, at: Size) {
   claim plan.households_in(Set.of([plan.households[at].id])) == [plan.households[at]]
 }
 
+// The price of the guest at `place` is what putting them on the list would add to the total, once
+// those before them were on it.
+pub proof fn price_of_a_guest_is_real(plan: Plan, guest: Newcomer, place: Place, outlook: Outlook) {
+  spec base = Estimate(plan, outlook)
+  spec before = with_guests(plan.households, guest, place - 1)
+  spec after = with_guests(plan.households, guest, place)
+  claim if guest.effects(base, place) returns effects {
+    total_cost(effects)
+      == total_for(plan.vendors, after, outlook) - total_for(plan.vendors, before, outlook)
+  }
+
+  prove every i, vendor in plan.vendors {
+    owed_with(base.lines[i], guest, place, outlook) == owed_for(vendor, after, outlook)
+      and owed_with(base.lines[i], guest, place - 1, outlook) == owed_for(vendor, before, outlook)
+  } by {
+    counts_grow(vendor, plan.households, guest, place, outlook)
+    counts_grow(vendor, plan.households, guest, place - 1, outlook)
+  }
+
+  sum_of_differences(
+    base.lines,
+    plan.vendors,
+    line => owed_with(line, guest, place, outlook) - owed_with(line, guest, place - 1, outlook),
+    vendor => owed_for(vendor, after, outlook),
+    vendor => owed_for(vendor, before, outlook),
+  )
+}
+
 pub proof fn total_is_as_contracted(plan: Plan, outlook: Outlook) {
   claim Estimate(plan, outlook).total() == total_for(plan.vendors, plan.households, outlook)
 }
@@ -121,6 +150,14 @@ fn after_removing(plan: Plan, ids: Set<Int>) -> Plan {
   var after = plan
   after.remove_households(ids)
   after
+}
+
+spec fn with_guests(households: [Household], guest: Newcomer, number: Int) -> [Household] {
+  if number <= 0 {
+    households
+  } else {
+    with_guests(households, guest, number - 1) + [guest.household()]
+  }
 }
 
 // Whether `after` is the same household, apart from unknown replies that have come in.
@@ -176,6 +213,25 @@ proof fn counts_split(vendor: Vendor, households: [Household], ids: Set<Int>, ou
     == adults_for(vendor, chosen, outlook) + adults_for(vendor, rest, outlook)
   claim children_for(vendor, households, outlook)
     == children_for(vendor, chosen, outlook) + children_for(vendor, rest, outlook)
+}
+
+proof fn counts_grow(
+  vendor: Vendor,
+  households: [Household],
+  guest: Newcomer,
+  number: Int,
+  outlook: Outlook,
+) {
+  require number >= 0
+
+  spec one = served_by(vendor, guest.household(), outlook)
+  spec grown = with_guests(households, guest, number)
+  claim adults_for(vendor, grown, outlook)
+    == adults_for(vendor, households, outlook) + number * one.adults
+  claim children_for(vendor, grown, outlook)
+    == children_for(vendor, households, outlook) + number * one.children
+
+  if number > 0 { counts_grow(vendor, households, guest, number - 1, outlook) }
 }
 
 proof fn sums_in_order<T: Exact>(xs: [T], ys: [T], f: fn(T) -> Int, g: fn(T) -> Int) {
