@@ -1,4 +1,4 @@
-import test_tabs { role }
+import test_tabs { open_tab, role, wait }
 import ../helpers { first_totals, in_days, open_wedding, totals }
 
 with test_tabs
@@ -57,4 +57,15 @@ test "vendors can be removed until there are none" {
   }
 
   expect totals(tab) == ["$0.00", "$0.00"] and tab.is_visible("There are no vendors yet.")
+}
+
+test "a form that's left open past the deadline doesn't undo the lock" {
+  set_time_limit(2m)
+  tab = open_wedding()
+  for control in ["Vendors", "Edit terms"] { tab.click(control) }
+  tab.type("Price per adult", "200")
+  wait(40h)
+  open_tab("/").click("Berg, Reception: Yes")
+  tab.click("Save")
+  expect totals(tab) == ["$1,315.00", "$1,315.00"] and tab.is_visible("3 adults, 1 child")
 }
