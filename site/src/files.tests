@@ -1,5 +1,6 @@
-import test_tabs { css }
-import ./helpers { first_totals, open_wedding, totals }
+import json
+import test_tabs { css, open_tab, wait }
+import ./helpers { first_totals, open_wedding, small_wedding, totals }
 
 with test_tabs
 
@@ -11,6 +12,16 @@ test "a backup brings back the plan as it was" {
   tab.type(css("input[type=file]"), "backup.json")
   tab.click("Open")
   expect totals(tab) == first_totals
+}
+
+test "a backup from before a deadline locks at its own count" {
+  backup = json.encode(small_wedding())
+  wait(48h)
+  tab = open_tab("/")
+  tab.add_file("backup.json", "application/json", backup.bytes)
+  tab.type(css("input[type=file]"), "backup.json")
+  for control in ["Open", "Berg, Reception: Yes"] { tab.click(control) }
+  expect totals(tab) == ["$985.00", "$985.00"]
 }
 
 test "any other file is refused" {
@@ -30,4 +41,13 @@ test "a damaged save is reported" {
   tab = open_wedding()
   tab.store(:local, "wedding", "damaged")
   expect tab.has_text(css(".alert"), "couldn't be read")
+}
+
+test "a passing deadline doesn't overwrite a damaged save" {
+  set_time_limit(3m)
+  tab = open_wedding()
+  tab.store(:local, "wedding", "damaged")
+  if each(false, true) { tab.reload() }
+  wait(24h * 7)
+  expect tab.stored(:local, "wedding") == "damaged"
 }
