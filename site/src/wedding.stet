@@ -98,7 +98,8 @@ task follow_the_date {
 }
 
 // Only the planner's own change may save the example, or replace a save that can't be read.
-live has_unsaved_lock = not @is_example and not @is_unreadable and @current.vendors != @saved.value.vendors
+live has_unsaved_lock =
+  not @is_example and not @is_unreadable and @current.vendors != @saved.value.vendors
 
 // If a lock waited for the next change to be saved, it would lift when the device's date went back,
 // as it can on a flight west.

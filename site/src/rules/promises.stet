@@ -37,16 +37,6 @@ pub proof fn lines_add_up_to_the_saving(whole: Estimate, chosen: [Household]) {
   claim if whole.effects_of(chosen) returns effects and whole.saving(chosen) returns saved {
     effects.sum(rise) == saved
   }
-
-  if whole.effects_of(chosen) returns effects {
-    sum_of_differences(
-      effects,
-      whole.lines,
-      rise,
-      line => owed(line.vendor, line.count.adults, line.count.children),
-      line => owed_without(line, chosen, whole.outlook),
-    )
-  }
 }
 
 // Each vendor's line has the money, and the tables or buses, that removing the selection frees.
@@ -103,6 +93,7 @@ pub proof fn price_of_a_guest_is_real(plan: Plan, guest: Newcomer, place: Place,
     owed_with(base.lines[i], guest, place, outlook) == owed_for(vendor, after, outlook)
       and owed_with(base.lines[i], guest, place - 1, outlook) == owed_for(vendor, before, outlook)
   } by {
+    // These are the vendor's counts with this guest, and without.
     counts_grow(vendor, plan.households, guest, place, outlook)
     counts_grow(vendor, plan.households, guest, place - 1, outlook)
   }
@@ -197,6 +188,8 @@ proof fn totals_follow_counts(
       it => served_by(vendor, it, few_outlook).adults,
       it => served_by(vendor, it, many_outlook).adults,
     )
+
+    // The same goes for children.
     sums_in_order(
       few,
       many,
