@@ -1,5 +1,5 @@
 import test_tabs { css, open_tab }
-import ../helpers { open_wedding, totals }
+import ../helpers { open_wedding, totals, type_in_cell }
 
 with test_tabs
 
@@ -54,4 +54,21 @@ test "each row says what it adds, and whether that includes a table or a bus" {
   expect tab.texts(css("td .adds .money")) == ["$575.00", "$110.00", "$0.00"]
   expect tab.count(css("td [aria-label='Needs an extra table']")) == 0
   expect tab.count(css("td [aria-label='Needs an extra bus']")) == 1
+}
+
+test "the tables in a warning are the ones that removing the selection frees" {
+  tab = open_wedding()
+  type_in_cell(tab, 2, "Reception adults", "9")
+  tab.click("Select Berg")
+  expect tab.texts(css(".selection .caution"))
+    == ["They tip Florist from 1 table to 4. Table 4 is for just one guest."]
+  tab.click("Remove from the list")
+  expect tab.texts(css("figcaption strong")) == ["1 table for 4 guests", "1 bus for 3 riders"]
+}
+
+test "a minimum spend can cover just part of what a selection uses" {
+  tab = open_wedding()
+  type_in_cell(tab, 1, "Brunch adults", "7")
+  tab.click("Select Abara")
+  expect tab.texts(css(".effects li")).last() == "Cafe Partly covered by the minimum spend $40.00"
 }
