@@ -29,7 +29,8 @@ At the top are Undo (Ctrl+Z), backups, the budget and a CSV of the list.
 - **The guaranteed count is those who had said yes when the deadline's day ended,** by the device's
   clock, even if the page was closed. If you gave the vendor another number, enter it in their
   terms. Guests who are added later are charged for, but don't raise the guarantee. Clearing the
-  date, or moving it to today or later, lifts the lock.
+  date, or moving it to today or later, lifts the lock. The device's date going back doesn't, so a
+  lock that a wrong clock made has to be lifted in that way too.
 - A guarantee is a floor on the charge, so children can't stand in for adults at a lower price.
 - The minimum applies before service. Service is charged on all of it, to the nearest cent.
 - A child takes a seat, a household can be split between tables, and a bus makes one trip.
@@ -39,29 +40,50 @@ At the top are Undo (Ctrl+Z), backups, the budget and a CSV of the list.
 
 ## The rules that it keeps
 
-The rules are in site/src/rules/, which has no vars or views. These are **proved**, for every
-calculation that finishes, as it wouldn't with numbers too large for 64 bits.
+The rules are in site/src/rules/, which has no vars or views. contract.stet says whom each vendor
+counts and what it's owed, and calls none of the code that's proved against it.
+
+These are **proved**, for every calculation that finishes. One wouldn't with numbers too large for
+64 bits, or with over a million adults or children to guarantee. That the rest do is only tested.
 
 | Rule | Where |
 |-|-|
+| A vendor counts those who said yes to its event, and the unknowns too in the high total. A bus counts only riders. | vendors.stet |
 | Tables and buses come in whole numbers, with room for everyone who's coming or guaranteed, and one fewer wouldn't do. They're the ones that are billed. | seating.stet |
 | Tables or buses count as full just when there are some and one more guest would need another. One has a lone guest just when one guest fewer would free it. | seating.stet |
-| Once the plan's date is past a deadline, that vendor is locked. Adding, changing or removing households never changes a guarantee. | plan.stet |
+| A deadline locks once the plan's date is past it, and no sooner, at the vendor's count of those who said yes. | plan.stet |
+| Adding, changing or removing a household or a vendor changes no other household or vendor, and so nobody else's guarantee. A change of date, either way, leaves a lock as it is. | plan.stet |
+| A vendor's form locks just when its date has passed, or is the one that's already locked. The guarantee is what's typed, or else the one that stands, or else the vendor's count of those who said yes. Editing only the other terms changes neither. | vendor_draft.stet |
 | However many cancel, a locked vendor's bill is at least what the guaranteed count would cost. | vendors.stet |
 | A bill's lines add up, none is negative, and it meets the minimum spend. | vendors.stet |
-| The saving that's worked out for a selection equals the change in the total from removing it, both low and high. | promises.stet |
+| The saving that's worked out for a selection, or for one row, equals the change in the total from removing it, both low and high. | promises.stet |
+| A selection's lines by vendor add up to its saving. Each has the money, and the tables or buses, that removing it frees. None is negative, or cuts into a guarantee or a minimum. | promises.stet |
+| Leaving out flat fees, and vendors that don't serve the guests, doesn't change what the lines add up to. | estimate.stet |
+| The price of one more guest, and of each one after, is what putting them on the list would add to the total. | promises.stet |
 | Low is never above high. As unknowns reply, low never falls and high never rises. | promises.stet |
+| No handler or task saves the plan without first calling the date check. This rests on Stet's experimental model of a page. | ../app.stet |
 
-These are **only tested**:
+The proofs stop there, and these are **only tested**:
 
-- Which guests each vendor counts. Totals and savings are compared with a slow model that seats one
-  guest at a time, on generated weddings.
-- That the price of one more guest is what adding them to the list would cost.
-- That the page gives the plan today's date before each change, and that Undo and the vendor's form
-  keep a guarantee.
-- All that's drawn. Page tests read back the figures, warnings, seats and bars, and compare them
-  with answers that were worked out by hand.
+- That the date check reads the device's own day, and that the plan is moved to it ahead of an edit,
+  an undo or a redo just after midnight.
+- That a lock is saved at once, and that Undo and a form that's left open keep it.
+- That the figures follow a lock within a second of midnight. After a laptop wakes they can be a
+  minute behind, though a change still can't get in ahead of the lock.
+- That the vendor's form accepts valid terms, and saves the prices that were typed.
+- How one more guest's price is split between vendors, which tables or buses they need, and the
+  reason that's given when a guarantee or a minimum covers someone.
+- All that's drawn, including which plan, selection and outlook each view gives the rules. Page tests
+  read back the figures, warnings, seats and bars, and compare them with answers that were worked
+  out by hand.
 - Saving, two tabs at once, backups, pasted lists and the CSV.
+
+Totals, savings and their lines are also compared with a slow model that seats one guest at a time,
+on generated weddings.
+
+These are **checked at run time**: a saved plan or a backup is refused if it repeats an id, has a
+number out of range, or has an unlocked deadline before its own date. An overflow stops the
+calculation, and never gives a wrong figure.
 
 ## Stet's parts
 
