@@ -69,3 +69,12 @@ test "a form that's left open past the deadline doesn't undo the lock" {
   tab.click("Save")
   expect totals(tab) == ["$1,315.00", "$1,315.00"] and tab.is_visible("3 adults, 1 child")
 }
+
+test "a price that's only a space doesn't lose the rest of the form" {
+  tab = open_wedding()
+  for control in ["Vendors", "Add vendor"] { tab.click(control) }
+  tab.type("Name", "Cake")
+  tab.type("Price per adult", " ")
+  tab.click("Save")
+  expect tab.is_visible("New vendor") and tab.value("Name") == "Cake"
+}
