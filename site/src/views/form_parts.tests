@@ -1,0 +1,42 @@
+import test_tabs { BrowserTab, css, role }
+import ../helpers { open_wedding }
+
+with test_tabs
+
+type Form = household | per_head_vendor | per_table_vendor | details
+
+table way_to(form: Form) -> List<Text> {
+  :household        => ["Add household"]
+  :per_head_vendor  => ["Vendors", "Edit terms"]
+  :per_table_vendor => ["Vendors", role(:button, "Florist"), "Edit terms"]
+  :details          => ["Plan", "Name, date and budget…"]
+}
+
+table numbers_in(form: Form) -> List<Text> {
+  :household        => ["Reception adults"]
+  :per_head_vendor  => ["Price per adult", "Price per child", "Minimum spend", "Service charge"]
+  :per_table_vendor => ["Seats per table"]
+  :details          => ["Budget"]
+}
+
+fn begin(tab: BrowserTab, form: Form, name: Str) {
+  for control in way_to(form) { tab.click(control) }
+  tab.type(if form == :details { "Couple" } else { "Name" }, name)
+}
+
+test "whatever is typed for a number, a form only closes if it has been saved" {
+  set_time_limit(3m)
+  form = each(Form.all)
+  tab = open_wedding()
+  for i, field in numbers_in(form) {
+    for j, text in ["", " ", "0", "x"] {
+      name = "Q{i}{j}"
+      begin(tab, form, name)
+      tab.type(field, text)
+      tab.click("Save")
+      is_saved = tab.stored(:local, "wedding")?.contains(name) == true
+      expect is_saved == (tab.count(css("dialog")) == 0)
+      if not is_saved { tab.click("Cancel") }
+    }
+  }
+}
