@@ -1,6 +1,9 @@
 import widgets/dialog
 import ../rules/vendor_draft { Dollars }
 
+// A browser takes a space for a filled-in field, so `required` needs this pattern beside it.
+pub const not_blank = `.*\S.*`
+
 // A stray click outside doesn't close it, so that a half-filled form isn't lost.
 pub view FormDialog(title: Str, accept: Str, children: view(), on.accept, on.close) {
   <dialog.AlertDialog class="form-dialog" aria-label={title} on.close={on.close()}>
@@ -17,7 +20,7 @@ pub view FormDialog(title: Str, accept: Str, children: view(), on.accept, on.clo
 
 pub view NameField(label: Str, edit name: Text) {
   <label>
-    {label} <input required autofocus pattern=`.*\S.*` autocomplete="off" value={edit @name}/>
+    {label} <input required autofocus pattern={not_blank} autocomplete="off" value={edit @name}/>
   </label>
 }
 
@@ -35,6 +38,7 @@ pub view DollarField(
         inputmode="decimal"
         aria-label={label}
         required={is_required}
+        pattern={if is_required { not_blank } else { none }}
         placeholder={blank_means}
         value={edit @amount}
       />

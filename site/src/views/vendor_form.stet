@@ -3,7 +3,7 @@ import ../rules/guests { Event }
 import ../rules/plan { no_id }
 import ../rules/vendor_draft { Basis, Draft }
 import ../wedding
-import ./form_parts { DollarField, FormDialog, NameField }
+import ./form_parts { DollarField, FormDialog, NameField, not_blank }
 
 pub view VendorForm(first: Draft, on.close) {
   var draft = first
@@ -51,7 +51,8 @@ view PriceFields(edit draft: Draft) {
       />
     } else if @draft.basis.unit is some(unit) {
       <label>
-        "Seats per {unit.one}" <input inputmode="numeric" required value={edit @draft.seats}/>
+        "Seats per {unit.one}"
+        <input inputmode="numeric" required pattern={not_blank} value={edit @draft.seats}/>
       </label>
     }
   </div>
