@@ -93,3 +93,10 @@ test "two tabs keep each other's changes" {
   second.click("Shuttle for Berg")
   expect totals(first) == ["$1,595.00", "$1,595.00"] and totals(second) == totals(first)
 }
+
+test "what a household adds is copied in dollars" {
+  tab = open_wedding()
+  tab.click(cell(1, "Adds"))
+  tab.press("ctrl+c")
+  expect tab.copied()?.trim() == "775.00"
+}
