@@ -100,3 +100,18 @@ test "what a household adds is copied in dollars" {
   tab.press("ctrl+c")
   expect tab.copied()?.trim() == "775.00"
 }
+
+test "every number in the grid is copied as it's shown" {
+  tab = open_tab("/")
+  tab.click(cell(1, "Household"))
+  for key in ["ctrl+shift+end", "ctrl+c"] { tab.press(key) }
+  lines = (tab.copied() else "").lines()
+  expect lines.size == 37
+
+  // Only the rows that are in view are drawn.
+  for row in 1..=8 {
+    copied = lines[row - 1].split('\t').list().filter_map(text => text.to_float())
+    shown = tab.texts(css("tr[aria-rowindex='{row + 1}'] td"))
+    expect copied == shown.filter_map(text => text.replace("$", "").replace(",", "").to_float())
+  }
+}
