@@ -103,6 +103,6 @@ view Adds(row: Row) {
         <UnitIcon unit={unit}/>
       </span>
     }
-    <Money cents={row.adds}/>
+    <Money cents={row.adds.units}/>
   </span>
 }

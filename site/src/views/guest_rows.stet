@@ -2,6 +2,7 @@
 import fields
 import extra/data_table { Column, column }
 import ../rules/guests { Event, Household, Name, Party, PartySize, Reply }
+import ../rules/vendor_draft { Hundredths }
 
 pub type Progress = waiting | replied
 
@@ -16,7 +17,8 @@ pub data Row {
   reception: PartyCells,
   brunch: PartyCells,
   progress: Progress,
-  adds: Int,
+  // This is in dollars, since the grid copies it to the clipboard as it is.
+  adds: Hundredths,
 }
 
 pub Row is fields.Fields
@@ -33,7 +35,7 @@ pub fn PartyCells.party(self) -> Party {
   Party { adults: @adults else 0, children: @children else 0, reply: @reply else :unknown }
 }
 
-pub fn Row.new(household: Household, adds: Int) -> Row {
+pub fn Row.new(household: Household, added_cents: Int) -> Row {
   Row {
     id: household.id,
     name: household.name,
@@ -43,7 +45,7 @@ pub fn Row.new(household: Household, adds: Int) -> Row {
     reception: PartyCells(household.reception),
     brunch: PartyCells(household.brunch),
     progress: if household.owes_reply() { :waiting } else { :replied },
-    adds,
+    adds: Hundredths.units(added_cents),
   }
 }
 
