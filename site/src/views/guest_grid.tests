@@ -115,3 +115,12 @@ test "every number in the grid is copied as it's shown" {
     expect copied == shown.filter_map(text => text.replace("$", "").replace(",", "").to_float())
   }
 }
+
+test "a half-typed count doesn't undo a reply from another tab" {
+  (first, second) = (open_wedding(), open_tab("/"))
+  first.click(cell(3, "Reception adults"))
+  first.press("3")
+  second.click("Cruz, Reception: Unknown")
+  first.press("enter")
+  expect totals(first) == ["$1,515.00", "$1,515.00"]
+}

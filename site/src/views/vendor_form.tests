@@ -78,3 +78,17 @@ test "a price that's only a space doesn't lose the rest of the form" {
   tab.click("Save")
   expect tab.is_visible("New vendor") and tab.value("Name") == "Cake"
 }
+
+test "renaming a vendor doesn't lift a lock that another tab has made meanwhile" {
+  (first, second) = (open_wedding(), open_tab("/"))
+  for tab in [first, second] {
+    for control in ["Vendors", "Edit terms"] { tab.click(control) }
+  }
+
+  second.type("Final count due", "{in_days(-1)}")
+  second.type("Guaranteed adults", "6")
+  second.click("Save")
+  first.type("Name", "Cook")
+  first.click("Save")
+  expect totals(first) == ["$1,315.00", "$1,515.00"] and first.is_visible(role(:button, "Cook"))
+}
