@@ -1,0 +1,90 @@
+// Edits that are under way while another tab changes the plan.
+import json
+import test_tabs { BrowserTab, css, open_tab, role }
+import ./helpers { open_plan, open_wedding, small_wedding, totals }
+import ./rules/guests { Count }
+import ./rules/vendors { Vendor }
+
+with test_tabs
+
+// The way to a form, and something new to type in each of its fields.
+data Form { way: List<Text>, entries: List<(Text, Text)> }
+
+fn forms() -> List<Form> {
+  [
+    Form {
+      way: ["Select Abara", "Edit"],
+      entries: [
+        ("Name", "Ada"), (css("[role=combobox]"), "Kin"),
+        ("Dinner adults", "3"), ("Dinner children", "4"), ("Dinner reply", "Yes"),
+        ("Reception adults", "5"), ("Reception children", "6"), ("Reception reply", "No"),
+        ("Brunch adults", "7"), ("Brunch children", "8"), ("Brunch reply", "Unknown"),
+      ],
+    },
+    Form {
+      way: ["Vendors", "Edit terms"],
+      entries: [
+        ("Name", "Cook"), ("For the", "Brunch"), ("Price per adult", "9"), ("Price per child", "8"),
+        ("Minimum spend", "7"), ("Service charge", "6"), ("Guaranteed adults", "5"),
+        ("Guaranteed children", "4"), ("Final count due", "2027-02-01"),
+      ],
+    },
+    Form {
+      way: ["Vendors", role(:button, "Florist"), "Edit terms"],
+      entries: [
+        ("Price per table", "9"), ("Seats per table", "8"), ("Final count due", "2027-04-01"),
+      ],
+    },
+    Form {
+      way: ["Plan", "Name, date and budget…"],
+      entries: [("Couple", "A & B"), ("Wedding day", "2027-05-01"), ("Budget", "9")],
+    },
+  ]
+}
+
+test "two tabs that each change half of a form save what one would that changed it all" {
+  set_time_limit(3m)
+  form = each(forms())
+  half = each(0, 1)
+  var start = small_wedding()
+  start.put_vendor(Vendor { ..start.vendors[0], deadline: :locked(helpers.in_days(-1), Count {}) })
+
+  first = open_plan(start)
+  for control in form.way { first.click(control) }
+  for (field, text) in form.entries { first.type(field, text) }
+  first.click("Save")
+  expected = first.stored(:local, "wedding")
+  expect expected != json.encode(start)
+
+  second = open_plan(start)
+  first.reload()
+  for tab in [first, second] {
+    for control in form.way { tab.click(control) }
+  }
+
+  for turn, tab in [first, second] {
+    for i, (field, text) in form.entries {
+      if (i + half) % 2 == turn { tab.type(field, text) }
+    }
+
+    tab.click("Save")
+  }
+
+  expect second.stored(:local, "wedding") == expected
+}
+
+test "a click in a row keeps a change to it that this tab didn't hear of" {
+  tab = open_wedding()
+  elsewhere = json.encode(small_wedding()).replace("Cruz", "Diaz")
+  tab.store(:local, "wedding", elsewhere, is_heard: false)
+  tab.click(each("Cruz, Reception: Unknown", "Shuttle for Cruz"))
+  expect tab.texts(css("td.household")) == ["Abara", "Berg", "Diaz"]
+}
+
+test "an edit doesn't bring back a vendor that another tab has removed" {
+  (first, second) = (open_wedding(), open_tab("/"))
+  for control in ["Vendors", "Edit terms"] { first.click(control) }
+  for control in ["Vendors", "Remove vendor", "Remove"] { second.click(control) }
+  first.click("Save")
+  expect totals(second) == ["$600.00", "$800.00"]
+}
