@@ -4,10 +4,11 @@ import storage
 import time { Date }
 import extra/undo { History }
 import widgets/toasts
+import ./rules/edits { Edit }
 import ./rules/estimate { Effect, Estimate }
 import ./rules/example
 import ./rules/guests { Household, Outlook }
-import ./rules/plan { Plan }
+import ./rules/plan { Plan, Refusal }
 import ./words { dollars }
 
 var today = read_date()
@@ -29,10 +30,16 @@ pub live assumed = if @outlook == :low { @low } else { @high }
 
 pub fn assume(chosen: Outlook) { @outlook = chosen }
 
-pub fn change(make_change: fn(edit Plan)) {
+// If the change is refused, this says why and returns false, and none of it is made.
+pub fn change(make_change: fn(edit Plan) fails Refusal) -> ignorable Bool {
   var changed = newest()
-  @history.change(edit changed, make_change)
+  @history.change(edit changed, make_change) catch refusal {
+    toasts.show("That wasn't saved. {refusal.reason}", kind: :error)
+    return false
+  }
+
   save(changed)
+  true
 }
 
 pub fn undo_change() {
@@ -45,10 +52,18 @@ pub fn redo_change() {
   if @history.redo(edit changed) { save(changed) }
 }
 
+pub fn add_households(households: [Household]) -> Bool {
+  change_guests(it => for household in households { it.add_household(household) })
+}
+
+pub fn edit_households(changes: [Edit<Household>]) -> ignorable Bool {
+  change_guests(it => for one in changes { it.edit_household(one.seen, one.typed) })
+}
+
 // Warns of each table or bus that the change triggers.
-pub fn put_households(households: [Household]) {
+fn change_guests(make_change: fn(edit Plan) fails Refusal) -> Bool {
   before = Estimate(newest(), @outlook)
-  change(it => for household in households { it.put_household(household) })
+  if not change(make_change) { return false }
   for i, line in @assumed.lines {
     effect = Effect { vendor: line.vendor, before: before.lines[i].count, after: line.count }
     if line.vendor.step() is some(step) and effect.added_steps() > 0 {
@@ -59,6 +74,8 @@ pub fn put_households(households: [Household]) {
       )
     }
   }
+
+  true
 }
 
 pub fn remove_households(ids: Set<Int>) {

@@ -1,5 +1,6 @@
 // Households, their replies, and how many people those come to.
 import json { Json }
+import ./edits { merged }
 
 pub table Event | label: Str         | short_label: Str {
   dinner        | "Rehearsal dinner" | "Dinner"
@@ -63,6 +64,30 @@ pub fn Household.party(self, event: Event) -> edit Party {
     :dinner => @dinner
     :reception => @reception
     :brunch => @brunch
+  }
+}
+
+fn Party.edited(self, seen: Party, typed: Party) -> Party {
+  Party {
+    adults: merged(@adults, seen.adults, typed.adults),
+    children: merged(@children, seen.children, typed.children),
+    reply: merged(@reply, seen.reply, typed.reply),
+  }
+}
+
+pub fn Household.edited(self, seen: Household, typed: Household) -> Household {
+  // These fail for a field that's added to Household and forgotten here.
+  claim if typed == seen { result == self }
+  claim if seen == self and typed.id == @id { result == typed }
+
+  Household {
+    id: @id,
+    name: merged(@name, seen.name, typed.name),
+    group: merged(@group, seen.group, typed.group),
+    rides_shuttle: merged(@rides_shuttle, seen.rides_shuttle, typed.rides_shuttle),
+    dinner: @dinner.edited(seen.dinner, typed.dinner),
+    reception: @reception.edited(seen.reception, typed.reception),
+    brunch: @brunch.edited(seen.brunch, typed.brunch),
   }
 }
 

@@ -3,6 +3,7 @@
 import json { Json }
 import time { Date }
 import ./contract { is_count_for }
+import ./edits { merged }
 import ./guests { Household }
 import ./vendors { Price, Vendor }
 
@@ -10,6 +11,22 @@ import ./vendors { Price, Vendor }
 pub const no_id = 0
 
 pub data Details { title: Text = "Our wedding", date: Date? = none, budget: Price? = none }
+
+pub fn Details.edited(self, seen: Details, typed: Details) -> Details {
+  claim if typed == seen { result == self }
+  claim if seen == self { result == typed }
+
+  Details {
+    title: merged(@title, seen.title, typed.title),
+    date: merged(@date, seen.date, typed.date),
+    budget: merged(@budget, seen.budget, typed.budget),
+  }
+}
+
+// Why a change can't be made.
+pub table Refusal | reason: Str {
+  gone            | "They're no longer in the plan, which another tab has changed."
+}
 
 pub type Plan {
   pub details: Details = Details {},
@@ -86,19 +103,15 @@ pub fn Plan.add_household(edit self, household: Household) {
   @next_id += 1
 }
 
-// Replaces the household that has this one's id, or adds this one if there's none.
-pub fn Plan.put_household(edit self, household: Household) {
-  claim @vendors == old @vendors
+pub fn Plan.edit_household(edit self, seen: Household, typed: Household) {
   spec was = old @households
-  claim if was.any(other => other.id == household.id) {
-    @households == was.map(other => if other.id == household.id { household } else { other })
-  } else {
-    @households == was + [Household { ..household, id: old @next_id }]
-  }
+  claim @vendors == old @vendors
+  claim succeeds == was.any(saved => saved.id == seen.id)
+  claim @households
+    == was.map(saved => if saved.id == seen.id { saved.edited(seen, typed) } else { saved })
 
-  at = @households.find_where(other => other.id == household.id)
-    else return @add_household(household)
-  @households[at] = household
+  at = @households.find_where(saved => saved.id == seen.id) else fail Refusal.gone
+  @households[at] = @households[at].edited(seen, typed)
 }
 
 pub fn Plan.remove_households(edit self, ids: Set<Int>) {

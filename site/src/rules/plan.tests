@@ -11,8 +11,8 @@ fn household(id: Int, adults: guests.PartySize, reply: Reply) -> Household {
 // Five have said yes and two haven't replied. The caterer's deadline is March 10.
 fn small_plan() -> Plan {
   var plan = Plan(march(1))
-  plan.put_household(household(no_id, 5, :yes))
-  plan.put_household(household(no_id, 2, :unknown))
+  plan.add_household(household(no_id, 5, :yes))
+  plan.add_household(household(no_id, 2, :unknown))
   plan.put_vendor(Vendor {
     id: no_id,
     name: "Caterer",
@@ -27,7 +27,7 @@ fn small_plan() -> Plan {
 test "a count can still fall on the day of the deadline, and is locked the day after" {
   var plan = small_plan()
   plan.move_to(march(10))
-  plan.put_household(household(1, 4, :yes))
+  plan.edit_household(plan.households[0], household(1, 4, :yes))
   expect plan.vendors[0].guarantee() is none
   plan.move_to(march(11))
   plan.remove_households(Set.of([1]))

@@ -1,8 +1,9 @@
 // A vendor's terms while they're being typed, when any of them may be blank.
 import time { Date }
 import ./contract { adults_for, children_for }
+import ./edits { merged }
 import ./guests { Count, Crowd, Event, Name, head_count }
-import ./plan { Plan, no_id }
+import ./plan { Plan, Refusal, no_id }
 import ./vendors { Deadline, Rate, Seats, Step, Unit, Vendor }
 
 pub type Hundredths = Decimal(2)
@@ -91,18 +92,64 @@ spec fn has_right_deadline(vendor: Vendor, draft: Draft, wedding: Plan) -> Bool 
     and count.children == (draft.guaranteed_children else children)
 }
 
-// Whatever else is changed in a vendor's form, its deadline and its guarantee stay as they were.
-pub proof fn other_terms_leave_the_deadline_alone(wedding: Plan, at: Size, draft: Draft) {
+// The vendor's terms as they're now saved, with what has been typed since the form showed `seen`.
+pub fn Draft.brought_up_to_date(self, seen: Draft, wedding: Plan) -> Draft {
+  claim fails == (@id != no_id and not wedding.vendors.any(vendor => vendor.id == @id))
+
+  if @id == no_id { return self }
+  Draft(@saved_in(wedding) else fail Refusal.gone).edited(seen, self)
+}
+
+fn Draft.edited(self, seen: Draft, typed: Draft) -> Draft {
+  claim if typed == seen { result == self }
+  claim if seen == self and typed.id == @id { result == typed }
+
+  // A price that was typed for a head is never charged for a table, and so on.
+  claim if typed.price != seen.price { result.basis == typed.basis and result.price == typed.price }
+
+  priced = if typed.basis != @basis and typed.prices() != seen.prices() { typed } else { self }
+  Draft {
+    id: @id,
+    name: merged(@name, seen.name, typed.name),
+    event: merged(@event, seen.event, typed.event),
+    basis: priced.basis,
+    price: merged(priced.price, seen.price, typed.price),
+    child_price: merged(priced.child_price, seen.child_price, typed.child_price),
+    seats: merged(priced.seats, seen.seats, typed.seats),
+    minimum: merged(@minimum, seen.minimum, typed.minimum),
+    service: merged(@service, seen.service, typed.service),
+    due: merged(@due, seen.due, typed.due),
+    guaranteed_adults: merged(@guaranteed_adults, seen.guaranteed_adults, typed.guaranteed_adults),
+    guaranteed_children: merged(
+      @guaranteed_children, seen.guaranteed_children, typed.guaranteed_children,
+    ),
+  }
+}
+
+fn Draft.prices(self) -> (Basis, Dollars?, Dollars?, Seats?) {
+  (@basis, @price, @child_price, @seats)
+}
+
+// Whatever else is changed in a vendor's form, and however long ago it was opened, the deadline and
+// the guarantee stay as they're now saved.
+pub proof fn other_terms_leave_the_deadline_alone(
+  wedding: Plan,
+  at: Size,
+  seen: Draft,
+  typed: Draft,
+) {
   require at < wedding.vendors.size
 
   spec saved = wedding.vendors[at]
-  spec opened = Draft(saved)
 
-  require draft.id == opened.id and draft.due == opened.due
-  require draft.guaranteed_adults == opened.guaranteed_adults
-    and draft.guaranteed_children == opened.guaranteed_children
+  require typed.id == saved.id and typed.due == seen.due
+  require typed.guaranteed_adults == seen.guaranteed_adults
+    and typed.guaranteed_children == seen.guaranteed_children
 
-  claim if draft.vendor(wedding) is some(vendor) { vendor.deadline == saved.deadline }
+  claim if typed.brought_up_to_date(seen, wedding) returns draft
+      and draft.vendor(wedding) is some(vendor) {
+    vendor.deadline == saved.deadline
+  }
 }
 
 fn Draft.rate(self) -> Rate? {

@@ -3,6 +3,7 @@ import browser
 import icons { Icon }
 import extra/data_table
 import extra/data_table/grid
+import ../rules/edits { Edit }
 import ../rules/guests { Event, Household, Party, Reply }
 import ../rules/estimate { added_units }
 import ../wedding
@@ -14,7 +15,10 @@ pub view GuestGrid(table: data_table.table<Row>) {
   live cursor = grid.cursor(
     table,
     can_edit: (_, field) => field != "adds",
-    on.edit: wedding.put_households(value.map(change => change.after.household())),
+    on.edit: wedding.edit_households(value.map(change => Edit {
+      seen: change.before.household(),
+      typed: change.after.household(),
+    })),
   )
 
   <div class="guest-grid" on.mount={focus_without_scrolling(element)}>
@@ -62,7 +66,7 @@ view ReplyButton(household: Household, occasion: Event) {
   fn cycle() {
     var changed = copy household
     changed.party(occasion).reply = after(@reply)
-    wedding.put_households([changed])
+    wedding.edit_households([Edit { seen: household, typed: changed }])
   }
 
   if household.party(occasion) != Party {} {
@@ -79,14 +83,17 @@ view ReplyButton(household: Household, occasion: Event) {
 }
 
 view ShuttleButton(household: Household) {
+  fn toggle() {
+    changed = Household { ..household, rides_shuttle: not household.rides_shuttle }
+    wedding.edit_households([Edit { seen: household, typed: changed }])
+  }
+
   <button
     class="plain shuttle"
     tabindex="-1"
     aria-label="Shuttle for {household.name}"
     aria-pressed={household.rides_shuttle}
-    on.click={wedding.put_households([
-      Household { ..household, rides_shuttle: not household.rides_shuttle },
-    ])}
+    on.click={toggle()}
     on.dblclick={event.stop_propagation()}
   >
     <Icon name={icons.bus}/>

@@ -2,6 +2,7 @@
 import text_search
 import widgets/combobox
 import widgets/toasts
+import ../rules/edits { Edit }
 import ../rules/estimate { Estimate }
 import ../rules/guests { Event, Household, Name, Party, Reply }
 import ../rules/plan { no_id }
@@ -31,11 +32,13 @@ pub view HouseholdForm(first: Household?, on.close) {
   }
 
   fn save() {
-    wedding.put_households([@household])
-
-    // The new row may be out of sight, at the end of the list or behind a filter.
-    if first is none { toasts.show("Added {@household.name}.", kind: :success) }
-    on.close()
+    if first is some(seen) {
+      if wedding.edit_households([Edit { seen, typed: @household }]) { on.close() }
+    } else if wedding.add_households([@household]) {
+      // The new row may be out of sight, at the end of the list or behind a filter.
+      toasts.show("Added {@household.name}.", kind: :success)
+      on.close()
+    }
   }
 
   <FormDialog
@@ -54,7 +57,9 @@ pub view HouseholdForm(first: Household?, on.close) {
     <label>
       <input type="checkbox" role="switch" checked={edit @rides_shuttle}/>"Takes the shuttle"
     </label>
-    <p class="preview" role="status">{preview(@household)}</p>
+    <p class="preview" role="status">
+      {preview(first, @household) catch refusal { refusal.reason }}
+    </p>
   </FormDialog>
 }
 
@@ -117,9 +122,14 @@ view PartyFields(occasion: Event, edit party: PartyCells) {
   </div>
 }
 
-fn preview(household: Household) -> Text {
+fn preview(first: Household?, household: Household) -> Text {
   var changed = copy wedding.current
-  changed.put_household(household)
+  if first is some(seen) {
+    changed.edit_household(seen, household)
+  } else {
+    changed.add_household(household)
+  }
+
   rise = Estimate(changed, wedding.outlook).total() - wedding.assumed.total()
   total = "the {wedding.outlook.name} total"
   if rise < 0 { "Takes {dollars(-rise)} off {total}." } else { "Adds {dollars(rise)} to {total}." }

@@ -10,7 +10,7 @@ import ../wedding
 import ../words
 import ./details_form { DetailsForm }
 
-type Form = details | new_wedding
+type Form = details(seen: Details) | new_wedding
 
 var open_form: Form? = none
 
@@ -26,13 +26,13 @@ pub view Masthead() {
     if @details.date is some(date) { <p class="muted">{describe_day(date)}</p> }
     <Tools/>
   </header>
-  if @open_form == :details {
+  if @open_form is some(:details(seen)) {
     <DetailsForm
       key="details"
       title="Name, date and budget"
       accept="Save"
-      first={@details}
-      on.accept={wedding.change(it => it.details = value)}
+      first={seen}
+      on.accept={wedding.change(it => it.details = it.details.edited(seen, value))}
       on.close={@open_form = none}
     />
   } else if @open_form == :new_wedding {
@@ -92,7 +92,9 @@ view Tools() {
     </uploads.FileButton>
     <Menu>
       view label() { "Plan" <Icon name={icons.chevron_down}/> }
-      <MenuItem on.click={@open_form = :details}>"Name, date and budget…"</MenuItem>
+      <MenuItem on.click={@open_form = :details(wedding.current.details)}>
+        "Name, date and budget…"
+      </MenuItem>
       <MenuItem on.click={files.download_guest_list()}>"Download the guest list"</MenuItem>
       <MenuItem on.click={@open_form = :new_wedding}>"New wedding…"</MenuItem>
     </Menu>

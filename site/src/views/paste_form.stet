@@ -13,8 +13,7 @@ pub view PasteForm(on.close) {
 
   fn add() {
     :found(households) = @reading else return
-    wedding.put_households(households)
-    on.close()
+    if wedding.add_households(households) { on.close() }
   }
 
   <FormDialog title="Paste a list" accept="Add them" on.accept={add()} on.close={on.close()}>

@@ -10,8 +10,13 @@ pub view VendorForm(first: Draft, on.close) {
 
   fn save() {
     typed = copy @draft
-    wedding.change(it => if typed.vendor(it) is some(vendor) { it.put_vendor(vendor) })
-    on.close()
+    is_saved = wedding.change(it => {
+      vendor = typed.brought_up_to_date(first, it).vendor(it)
+        else panic("the form can't be sent while something that's needed is blank")
+      it.put_vendor(vendor)
+    })
+
+    if is_saved { on.close() }
   }
 
   <FormDialog
