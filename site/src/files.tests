@@ -51,3 +51,12 @@ test "a passing deadline doesn't overwrite a damaged save" {
   wait(24h * 7)
   expect tab.stored(:local, "wedding") == "damaged"
 }
+
+test "a backup's households don't take over the last plan's ticks" {
+  tab = open_tab("/")
+  tab.click("Select Nani Rao")
+  tab.add_file("backup.json", "application/json", json.encode(small_wedding()).bytes)
+  tab.type(css("input[type=file]"), "backup.json")
+  tab.click("Open")
+  expect totals(tab) == first_totals and tab.texts(css(".selection h2")) == []
+}

@@ -88,3 +88,19 @@ test "an edit doesn't bring back a vendor that another tab has removed" {
   first.click("Save")
   expect totals(second) == ["$600.00", "$800.00"]
 }
+
+test "an edit doesn't land on a stranger in a wedding that another tab has started" {
+  (first, second) = (open_wedding(), open_tab("/"))
+  for control in ["Vendors", "Edit terms"] { first.click(control) }
+  first.type("Minimum spend", "900")
+
+  for control in ["Plan", "New wedding…"] { second.click(control) }
+  second.type("Couple", "Ana & Bo")
+  for control in ["Start", "Paste a list"] { second.click(control) }
+  second.type("List", "A\nB\nC")
+  for control in ["Add them", "Vendors", "Add vendor"] { second.click(control) }
+  second.type("Name", "Cake")
+  second.type("Price per adult", "5")
+  for tab in [second, first] { tab.click("Save") }
+  expect totals(second) == ["$0.00", "$0.00"]
+}
