@@ -137,3 +137,41 @@ test "a selection's saving follows a lock within a second of midnight" {
   wait(1s)
   expect tab.texts(css(".savings dd")) == ["$0.00", "$310.00"]
 }
+
+type Move = add | undo | redo | start_over | open_backup
+
+fn make_move(tab: BrowserTab, move: Move, name: Str) {
+  match move {
+    :add => {
+      tab.click("Paste a list")
+      tab.type("List", "{name},1")
+      tab.click("Add them")
+    }
+    :undo => tab.press("ctrl+z")
+    :redo => tab.press("ctrl+shift+z")
+    :start_over => {
+      for control in ["Plan", "New wedding…"] { tab.click(control) }
+      tab.type("Couple", name)
+      tab.click("Start")
+    }
+    :open_backup => {
+      backup = json.encode(small_wedding()).replace(`"name":"`, `"name":"` + name)
+      tab.add_file("{name}.json", "application/json", backup.bytes)
+      tab.type(css("input[type=file]"), "{name}.json")
+      tab.click("Open")
+    }
+  }
+}
+
+test "an id never stands for two households or vendors, however the plan is replaced" {
+  set_time_limit(3m)
+  first_move = each(Move.all)
+  tab = open_wedding()
+  var names = Map<Int, Text>()
+  for i, move in Move.all.flat_map(next => [Move.add, first_move, next]) {
+    make_move(tab, move, "N{i}")
+    stored = json.decode<Plan>(tab.stored(:local, "wedding") else "")
+    for it in stored.households { expect names.get_or_insert(it.id, it.name) == it.name }
+    for it in stored.vendors { expect names.get_or_insert(it.id, it.name) == it.name }
+  }
+}
