@@ -27,6 +27,6 @@ pub action open_backup(file: File) {
 
   detail = "It replaces the plan that's open now."
   if await dialog.confirm("Open {opened.details.title}?", detail: detail, accept: "Open") {
-    wedding.change(it => it = opened)
+    wedding.open(opened)
   }
 }

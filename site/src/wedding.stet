@@ -42,6 +42,8 @@ pub fn change(make_change: fn(edit Plan) fails Refusal) -> ignorable Bool {
   true
 }
 
+pub fn open(other: Plan) { change(it => it = other.numbered_after(it)) }
+
 pub fn undo_change() {
   var changed = newest()
   if @history.undo(edit changed) { save(changed) }
@@ -87,7 +89,10 @@ pub fn remove_households(ids: Set<Int>) {
   )
 }
 
-fn save(changed: Plan) { @saved.set(changed) }
+fn save(take changed: Plan) {
+  changed.skip_ids_of(@current)
+  @saved.set(changed)
+}
 
 // The plan as any tab last saved it, with every deadline that has passed locked.
 fn newest() -> Plan {

@@ -57,10 +57,45 @@ pub type Plan {
     }
   }
   claim every method except [move_to] { @today == old @today }
+  // A tick or an open form may outlast its record, so no id is given out twice.
+  claim every method { @next_id >= old @next_id }
 
 pub Plan is Json
 
 pub fn Plan.new(today: Date) -> Plan { Plan { today } }
+
+// The same wedding, with ids that `earlier` has never used, so that it can take that one's place.
+pub fn Plan.numbered_after(self, earlier: Plan) -> Plan {
+  claim result.details == @details and result.today == @today
+  claim result.households.size == @households.size and result.vendors.size == @vendors.size
+  claim result.next_id >= earlier.next_id
+  claim every i, household in result.households {
+    household.id >= earlier.next_id
+      and household == Household { ..@households[i], id: household.id }
+  }
+
+  claim every i, vendor in result.vendors {
+    vendor.id >= earlier.next_id and vendor == Vendor { ..@vendors[i], id: vendor.id }
+  }
+
+  first_vendor = earlier.next_id + @households.size
+  Plan {
+    ..self,
+    households: List.filled_by(@households.size, i => Household {
+      ..@households[i],
+      id: earlier.next_id + i,
+    }),
+    vendors: List.filled_by(@vendors.size, i => Vendor { ..@vendors[i], id: first_vendor + i }),
+    next_id: first_vendor + @vendors.size,
+  }
+}
+
+// For a plan that Undo or Redo has brought back in place of `other`.
+pub fn Plan.skip_ids_of(edit self, other: Plan) {
+  claim identical(self, Plan { ..old self, next_id: @next_id }) and @next_id >= other.next_id
+
+  @next_id = max(@next_id, other.next_id)
+}
 
 // Whether `after` is the same vendor, except that a deadline that has passed is locked, at the
 // count of those who have said yes.

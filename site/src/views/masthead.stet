@@ -102,10 +102,9 @@ view Tools() {
 }
 
 fn start(details: Details) {
-  wedding.change(it => {
-    it = Plan(it.today)
-    it.details = details
-  })
+  var empty = Plan(wedding.current.today)
+  empty.details = details
+  wedding.open(empty)
 }
 
 fn describe_day(date: Date) -> Text {
