@@ -1,5 +1,5 @@
-import test_tabs
-import ../helpers { open_wedding, totals }
+import test_tabs { open_tab, wait }
+import ../helpers { first_totals, open_wedding, totals }
 
 with test_tabs
 
@@ -13,4 +13,15 @@ test "a pasted list is added once its mistake is mended" {
   expect tab.is_visible("2 households, with 2 adults, 1 child for the reception.")
   tab.click("Add them")
   expect totals(tab) == ["$985.00", "$1,570.00"]
+}
+
+test "a list of over a million guests can't stop the page from opening after a deadline" {
+  set_time_limit(2m)
+  tab = open_wedding()
+  tab.click("Paste a list")
+  tab.paste("List", "Name,Adults,Reply" + "\nCrowd,999,Yes".repeat(1002))
+  tab.click("Add them")
+  tab.close()
+  wait(48h)
+  expect totals(open_tab("/")) == first_totals
 }
