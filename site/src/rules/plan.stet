@@ -121,6 +121,9 @@ pub fn Plan.move_to(edit self, today: Date) {
   claim @today == today and @households == old @households and @vendors.size == old @vendors.size
   claim every i, before in old @vendors { is_settled(@vendors[i], before, @households, today) }
 
+  // This runs whenever the page opens, so a panic would put the saved plan out of reach.
+  claim never panics
+
   @vendors = @vendors.map(vendor => lock_if_past(vendor, @households, today))
   @today = today
 }
