@@ -8,7 +8,10 @@ import ./vendors { Step, Vendor }
 pub fn wedding(today: Date) -> Plan {
   var example = Plan(today)
   example.details = Details { title: "Maya & Theo", date: days_from(today, 20), budget: 36_000_00 }
-  for household in households() { example.add_household(household) }
+  for household in households() {
+    example.add_household(household) catch _ { panic("the example is small") }
+  }
+
   for vendor in hired(today) { example.put_vendor(vendor) }
   example
 }

@@ -91,6 +91,11 @@ pub fn Household.edited(self, seen: Household, typed: Household) -> Household {
   }
 }
 
+// A guest has a place at each event that they're invited to, whatever they reply.
+pub fn Household.places(self) -> Int { @dinner.places() + @reception.places() + @brunch.places() }
+
+fn Party.places(self) -> Int { Int(@adults) + @children }
+
 pub fn Household.owes_reply(self) -> Bool {
   Event.all.any(event => @party(event).is_invited() and @party(event).reply == :unknown)
 }

@@ -10,6 +10,9 @@ import ./vendors { Price, Vendor }
 // The id of a household or a vendor that has yet to be put in a plan.
 pub const no_id = 0
 
+// No vendor's count can be more than this, so it always fits in a Guarantee.
+const most_places = 1_000_000
+
 pub data Details { title: Text = "Our wedding", date: Date? = none, budget: Price? = none }
 
 pub fn Details.edited(self, seen: Details, typed: Details) -> Details {
@@ -26,6 +29,7 @@ pub fn Details.edited(self, seen: Details, typed: Details) -> Details {
 // Why a change can't be made.
 pub table Refusal | reason: Str {
   gone            | "They're no longer in the plan, which another tab has changed."
+  too_many        | "The list can't have over a million places across the three events."
 }
 
 pub type Plan {
@@ -39,6 +43,7 @@ pub type Plan {
   claim every vendor in @vendors {
     if vendor.deadline is :due(date) { date >= @today }
   }
+  claim places(@households) <= most_places
   // No two households have the same id, and nor do two vendors.
   claim no_id < @next_id
   // allow(slow-guard): A wedding has hundreds of households at most.
@@ -61,6 +66,8 @@ pub type Plan {
   claim every method { @next_id >= old @next_id }
 
 pub Plan is Json
+
+fn places(households: [Household]) -> Int { households.sum(household => household.places()) }
 
 pub fn Plan.new(today: Date) -> Plan { Plan { today } }
 
@@ -135,8 +142,14 @@ pub fn Plan.households_in(self, ids: Set<Int>) -> List<Household> {
 // The household is given a new id.
 pub fn Plan.add_household(edit self, household: Household) {
   claim @vendors == old @vendors
-  claim @households == old @households + [Household { ..household, id: old @next_id }]
+  claim succeeds == (places(old @households) + household.places() <= most_places)
+  claim if fails {
+    identical(self, old self)
+  } else {
+    @households == old @households + [Household { ..household, id: old @next_id }]
+  }
 
+  if places(@households) + household.places() > most_places { fail Refusal.too_many }
   @households.push(Household { ..household, id: @next_id })
   @next_id += 1
 }
@@ -144,12 +157,23 @@ pub fn Plan.add_household(edit self, household: Household) {
 pub fn Plan.edit_household(edit self, seen: Household, typed: Household) {
   spec was = old @households
   claim @vendors == old @vendors
-  claim succeeds == was.any(saved => saved.id == seen.id)
-  claim @households
-    == was.map(saved => if saved.id == seen.id { saved.edited(seen, typed) } else { saved })
+  claim succeeds == any saved in was {
+    saved.id == seen.id
+      and places(was) - saved.places() + saved.edited(seen, typed).places() <= most_places
+  }
+
+  claim if fails {
+    identical(self, old self)
+  } else {
+    @households
+      == was.map(saved => if saved.id == seen.id { saved.edited(seen, typed) } else { saved })
+  }
 
   at = @households.find_where(saved => saved.id == seen.id) else fail Refusal.gone
-  @households[at] = @households[at].edited(seen, typed)
+  edited = @households[at].edited(seen, typed)
+  added = edited.places() - @households[at].places()
+  if places(@households) + added > most_places { fail Refusal.too_many }
+  @households[at] = edited
 }
 
 pub fn Plan.remove_households(edit self, ids: Set<Int>) {

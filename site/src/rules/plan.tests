@@ -55,3 +55,15 @@ test "a saved plan reads back, unless it breaks a claim" {
   expect json.try_decode<Plan>(saved.replace("2027-03-01", "2027-04-01")) is none
   expect json.try_decode<Plan>(saved.replace(`"id":2`, `"id":1`)) is none
 }
+
+test "a million places can be locked, and one more is refused" {
+  set_time_limit(2m)
+  var plan = small_plan()
+  for _ in 0..1000 { plan.add_household(household(no_id, 999, :yes)) }
+  plan.add_household(household(no_id, 993, :yes))
+  expect plan.add_household(household(no_id, 1, :no)) fails Refusal.too_many
+  expect plan.edit_household(household(1, 5, :yes), household(1, 6, :yes)) fails Refusal.too_many
+  expect json.try_decode<Plan>(json.encode(plan).replace(`"adults":993`, `"adults":994`)) is none
+  plan.move_to(march(11))
+  expect plan.vendors[0].guarantee() == Count { adults: 999_998 }
+}
