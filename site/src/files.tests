@@ -60,3 +60,20 @@ test "a backup's households don't take over the last plan's ticks" {
   tab.click("Open")
   expect totals(tab) == first_totals and tab.texts(css(".selection h2")) == []
 }
+
+test "the last good plan isn't called the example when its save is damaged" {
+  tab = open_wedding()
+  tab.store(:local, "wedding", "damaged")
+  expect totals(tab) == first_totals and not tab.has_text(css(".alert"), "example")
+  tab.reload()
+  expect tab.has_text(css(".alert"), "example")
+}
+
+test "a second change that can't be stored is reported too" {
+  tab = open_wedding()
+  tab.set_storage_full(true)
+  tab.click("Cruz, Reception: Unknown")
+  if tab.is_visible("Dismiss") { tab.click("Dismiss") }
+  tab.click("Cruz, Reception: Yes")
+  expect tab.screen().contains("couldn't be saved")
+}
