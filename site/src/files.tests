@@ -77,3 +77,26 @@ test "a second change that can't be stored is reported too" {
   tab.click("Cruz, Reception: Yes")
   expect tab.screen().contains("couldn't be saved")
 }
+
+type Mishap = nothing | storage_fills | save_is_damaged | storage_fills_and_clears
+
+test "the page warns, and asks before it closes, just when closing would lose the plan" {
+  set_time_limit(2m)
+  tab = open_wedding()
+  match each(Mishap.all) {
+    :nothing => {}
+    :storage_fills => tab.set_storage_full(true)
+    :save_is_damaged => tab.store(:local, "wedding", "damaged")
+    :storage_fills_and_clears => {
+      tab.set_storage_full(true)
+      tab.click("Shuttle for Berg")
+      tab.set_storage_full(false)
+    }
+  }
+
+  if each(false, true) { tab.click("Cruz, Reception: Unknown") }
+  (shown, warned) = (totals(tab), tab.screen().contains("Save a backup before you close"))
+  tab.reload()
+  is_lost = totals(tab) != shown
+  expect warned == is_lost and tab.browser_messages().has("Leave site?") == is_lost
+}
