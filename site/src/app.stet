@@ -44,7 +44,16 @@ fn run_shortcut(key: KeyEvent) {
 view Page() {
   <main class="page" on.keydown={run_shortcut(event)}>
     <Masthead/>
-    if wedding.is_unreadable {
+    if wedding.is_only_copy {
+      <p class="alert danger" role="alert">
+        if wedding.is_unreadable {
+          "Your saved plan couldn't be read, and the one here isn't saved."
+        } else {
+          "Your changes couldn't be saved on this device."
+        }
+        " Save a backup before you close the page."
+      </p>
+    } else if wedding.is_unreadable {
       <p class="alert danger" role="alert">
         "Your saved plan couldn't be read, so this is the example. Open a backup if you have one."
       </p>

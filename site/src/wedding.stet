@@ -4,6 +4,7 @@ import storage
 import time { Date }
 import extra/undo { History }
 import widgets/toasts
+import ./leaving
 import ./rules/edits { Edit }
 import ./rules/estimate { Effect, Estimate }
 import ./rules/example
@@ -14,13 +15,19 @@ import ./words { dollars }
 var today = read_date()
 var history = History<Plan>.new(max_steps: 200)
 
-live saved = storage.slot("wedding", example.wedding(@today), on.outside_change: @history.clear())
+live saved = storage.slot(
+  "wedding",
+  example.wedding(@today),
+  shows_notice: false,
+  on.outside_change: @history.clear(),
+)
 
 pub live current = as_of(@saved.value, @today)
 pub live low = Estimate(@current, :low)
 pub live high = Estimate(@current, :high)
 pub live is_example = @saved.found is none
 pub live is_unreadable = @saved.is_unreadable
+pub live is_only_copy = @saved.has_failed or (@is_unreadable and not @is_example)
 pub live can_undo = @history.can_undo()
 pub live can_redo = @history.can_redo()
 
@@ -130,6 +137,12 @@ task save_new_locks {
 
   locked = newest()
   if @has_unsaved_lock { save(locked) }
+}
+
+task guard_the_only_copy {
+  run while @is_only_copy
+
+  await leaving.ask_first()
 }
 
 fn read_date() -> Date { locale.local_date(Clock.now()) else time.date(Clock.now()) }
