@@ -25,3 +25,11 @@ test "a list of over a million guests can't stop the page from opening after a d
   wait(48h)
   expect totals(open_tab("/")) == first_totals
 }
+
+test "a reload asks before it loses a list that's been typed" {
+  tab = open_wedding()
+  tab.click("Paste a list")
+  tab.type("List", "Eng, 2")
+  tab.reload()
+  expect tab.browser_messages() == ["Leave site?"]
+}
