@@ -1,5 +1,5 @@
 import test_tabs { BrowserTab, css, role }
-import ../helpers { open_wedding }
+import ../helpers { cell, open_wedding }
 
 with test_tabs
 
@@ -39,4 +39,28 @@ test "whatever is typed for a number, a form only closes if it has been saved" {
       if not is_saved { tab.click("Cancel") }
     }
   }
+}
+
+test "a reload asks first just when a form or a cell has typing that isn't saved" {
+  set_time_limit(2m)
+  tab = open_wedding()
+  tab.click("Paste a list")
+  tab.reload()
+  for ending in ["Save", "Cancel"] {
+    begin(tab, :household, "Diaz")
+    tab.click(ending)
+    tab.reload()
+  }
+
+  expect tab.browser_messages() == []
+
+  for form in Form.all {
+    begin(tab, form, "Q")
+    tab.reload()
+  }
+
+  tab.click(cell(3, "Reception adults"))
+  tab.press("3")
+  tab.reload()
+  expect tab.browser_messages().count(message => message == "Leave site?") == Form.all.size + 1
 }
