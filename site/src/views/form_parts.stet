@@ -1,4 +1,5 @@
 import widgets/dialog
+import ../leaving
 import ../rules/vendor_draft { Dollars }
 
 // A browser takes a space for a filled-in field, so `required` needs this pattern beside it.
@@ -6,8 +7,16 @@ pub const not_blank = `.*\S.*`
 
 // A stray click outside doesn't close it, so that a half-filled form isn't lost.
 pub view FormDialog(title: Str, accept: Str, children: view(), on.accept, on.close) {
+  var has_typing = false
+
+  task guard_typing {
+    run while @has_typing
+
+    await leaving.ask_first()
+  }
+
   <dialog.AlertDialog class="form-dialog" aria-label={title} on.close={on.close()}>
-    <form on.submit={on.accept()}>
+    <form on.input={@has_typing = true} on.submit={on.accept()}>
       <h2>{title}</h2>
       children()
       <footer>

@@ -3,6 +3,7 @@ import browser
 import icons { Icon }
 import extra/data_table
 import extra/data_table/grid
+import ../leaving
 import ../rules/edits { Edit }
 import ../rules/guests { Event, Household, Party, Reply }
 import ../rules/estimate { added_units }
@@ -20,6 +21,12 @@ pub view GuestGrid(table: data_table.table<Row>) {
       typed: change.after.household(),
     })),
   )
+
+  task guard_typing {
+    run while @cursor.editing is not none
+
+    await leaving.ask_first()
+  }
 
   <div class="guest-grid" on.mount={focus_without_scrolling(element)}>
     <grid.Grid
