@@ -104,3 +104,14 @@ test "an edit doesn't land on a stranger in a wedding that another tab has start
   for tab in [second, first] { tab.click("Save") }
   expect totals(second) == ["$0.00", "$0.00"]
 }
+
+test "a household's form stays open when another tab's change takes its row out of a filter" {
+  (first, second) = (open_wedding(), open_tab("/"))
+  for control in ["Filter by Replies", css("label", showing: "Waiting")] { first.click(control) }
+  first.press("escape")
+  for control in ["Select Cruz", "Edit"] { first.click(control) }
+  first.type("Reception adults", "3")
+  second.click("Cruz, Reception: Unknown")
+  first.click("Save")
+  expect totals(first) == ["$1,515.00", "$1,515.00"]
+}
