@@ -1,8 +1,9 @@
 // Edits that are under way while another tab changes the plan.
 import json
 import test_tabs { BrowserTab, css, open_tab, role }
-import ./helpers { open_plan, open_wedding, small_wedding, totals }
+import ./helpers { in_days, open_plan, open_wedding, small_wedding, totals }
 import ./rules/guests { Count }
+import ./rules/plan { Plan }
 import ./rules/vendors { Vendor }
 
 with test_tabs
@@ -47,7 +48,7 @@ test "two tabs that each change half of a form save what one would that changed 
   form = each(forms())
   half = each(0, 1)
   var start = small_wedding()
-  start.put_vendor(Vendor { ..start.vendors[0], deadline: :locked(helpers.in_days(-1), Count {}) })
+  start.put_vendor(Vendor { ..start.vendors[0], deadline: :locked(in_days(-1), Count {}) })
 
   first = open_plan(start)
   for control in form.way { first.click(control) }
@@ -114,4 +115,14 @@ test "a household's form stays open when another tab's change takes its row out 
   second.click("Cruz, Reception: Unknown")
   first.click("Save")
   expect totals(first) == ["$1,515.00", "$1,515.00"]
+}
+
+test "every form keeps its typing, even if another tab empties the plan" {
+  form = each(forms())
+  tab = open_wedding()
+  for control in form.way { tab.click(control) }
+  (field, text) = form.entries[0]
+  tab.type(field, text)
+  tab.store(:local, "wedding", json.encode(Plan(in_days(0))))
+  expect tab.value(field) == text
 }
