@@ -1,6 +1,7 @@
 // The Guests tab.
 import icons { Icon }
 import extra/data_table
+import ../rules/guests { Household }
 import ../wedding
 import ./guest_grid { GuestGrid }
 import ./guest_rows { Row }
@@ -26,6 +27,7 @@ live selected_ids = Set.of(@list.selected_rows().map(row => row.id))
 pub view GuestList() {
   var is_adding = false
   var is_pasting = false
+  var editing: Household? = none
 
   <div class="with-panel">
     <section class="sheet" aria-label="Households">
@@ -46,7 +48,7 @@ pub view GuestList() {
       </p>
     </section>
     if @selected_ids.size > 0 {
-      <SelectionPanel ids={@selected_ids} on.clear={@list.clear_selection()}/>
+      <SelectionPanel ids={@selected_ids} on.clear={@list.clear_selection()} on.edit={@editing = value}/>
     } else {
       <SeatingPanel/>
     }
@@ -54,5 +56,8 @@ pub view GuestList() {
   if @is_pasting { <PasteForm on.close={@is_pasting = false}/> }
   if @is_adding {
     <HouseholdForm key="new" first={none} on.close={@is_adding = false}/>
+  }
+  if @editing is some(household) {
+    <HouseholdForm key={household.id} first={household} on.close={@editing = none}/>
   }
 }

@@ -6,11 +6,9 @@ import ../rules/seating { Seating }
 import ../wedding
 import ../words
 import ./effect_list { EffectList }
-import ./household_form { HouseholdForm }
 import ./money { Money }
 
-pub view SelectionPanel(ids: Set<Int>, on.clear) {
-  var editing: Household? = none
+pub view SelectionPanel(ids: Set<Int>, on.clear, on.edit: Household) {
   live chosen = wedding.current.households_in(ids)
   live effects = without_unaffected(wedding.assumed.effects_of(@chosen))
 
@@ -41,13 +39,10 @@ pub view SelectionPanel(ids: Set<Int>, on.clear) {
         <Icon name={icons.user_minus}/>"Remove from the list"
       </button>
       if @chosen is [only] {
-        <button class="ghost" on.click={@editing = only}><Icon name={icons.pencil}/>"Edit"</button>
+        <button class="ghost" on.click={on.edit(only)}><Icon name={icons.pencil}/>"Edit"</button>
       }
     </footer>
   </aside>
-  if @editing is some(household) {
-    <HouseholdForm key={household.id} first={household} on.close={@editing = none}/>
-  }
 }
 
 fn title(chosen: [Household]) -> Text {
