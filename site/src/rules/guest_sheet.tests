@@ -43,3 +43,9 @@ test "a mistake is named" {
 test "no text causes a panic" (text: Text) {
   _ = parse(text) catch _ { return }
 }
+
+test "a line that's typed under a spreadsheet's rows doesn't become a household of nobody" {
+  expect parse("Abara\t2\nBerg, 1") fails Mistake {
+    message: "“Berg, 1” would be a name with no guests. Put commas between the cells of every line, or tabs.",
+  }
+}
