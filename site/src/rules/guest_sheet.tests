@@ -49,3 +49,26 @@ test "a line that's typed under a spreadsheet's rows doesn't become a household 
     message: "“Berg, 1” would be a name with no guests. Put commas between the cells of every line, or tabs.",
   }
 }
+
+table Gap   | text: Str {
+  comma     | ", "
+  tab       | "\t"
+  semicolon | ";"
+  space     | " "
+  dash      | " - "
+}
+
+test "a list is refused unless all its guests are counted" (
+  rows: List<(Gap, PartySize, PartySize)>,
+) {
+  text = rows
+    .map(((gap, adults, children)) => "Al Berg{gap.text}{adults}{gap.text}{children}")
+    .join("\n")
+  found = parse(text) catch _ {
+    for gap in [Gap.comma, Gap.tab, Gap.semicolon] { expect rows.any(row => row.0 != gap) }
+    return
+  }
+
+  expect found.map(it => it.reception)
+    == rows.map(((_, adults, children)) => Party { adults, children })
+}
