@@ -73,6 +73,13 @@ fn heading_for(cell: Str) -> Text {
 }
 
 fn read_household(columns: [Text], row: [Text]) -> Household {
+  // A line that has a number and didn't split was separated in some other way than the rest.
+  if columns.size > 1 and row is [line] and has_number(line) {
+    fail Mistake {
+      message: "“{line}” would be a name with no guests. Put commas between the cells of every line, or tabs.",
+    }
+  }
+
   var cells = Cells()
   for i, cell in row {
     if cell.is_blank() { continue }
@@ -92,6 +99,11 @@ fn read_household(columns: [Text], row: [Text]) -> Household {
     reception: read_party(cells, :reception, name),
     brunch: read_party(cells, :brunch, name),
   }
+}
+
+fn has_number(line: Str) -> Bool {
+  spaced = line.replace(",", " ").replace(";", " ")
+  spaced.words().list().any(word => word.parse_digits(10) is not none)
 }
 
 fn read_party(cells: Cells, event: Event, name: Str) -> Party {

@@ -72,3 +72,9 @@ test "a list is refused unless all its guests are counted" (
   expect found.map(it => it.reception)
     == rows.map(((_, adults, children)) => Party { adults, children })
 }
+
+test "a name may stand alone, or have a number if its line has other cells" {
+  expect parse("Abara\nJo +1\nClass of 2012, 0").map(it => it.name)
+    == ["Abara", "Jo +1", "Class of 2012"]
+  expect parse("Name\nClass of 2012").size == 1
+}
