@@ -78,3 +78,10 @@ test "a name may stand alone, or have a number if its line has other cells" {
     == ["Abara", "Jo +1", "Class of 2012"]
   expect parse("Name\nClass of 2012").size == 1
 }
+
+test "a name may have a nickname in quotation marks" {
+  name = each(`Robert "Bob" Berg`, `"Nana" Berg`)
+  expect parse(name + each("\t2", ", 2"))
+    == [Household { id: no_id, name, reception: Party { adults: 2 } }]
+  expect parse("\"Berg, 2\nCruz, 1") fails Mistake { .. }
+}
