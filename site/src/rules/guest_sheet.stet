@@ -43,7 +43,9 @@ pub fn write(households: [Household]) -> Text {
 // One mistake refuses the whole list, so that nobody is left off it unnoticed.
 pub fn parse(text: Str) -> List<Household> {
   has_tabs = text.cut('\n').0.has('\t')
-  var rows = csv.rows(text, if has_tabs { '\t' } else { csv.guess_separator(text) }) catch e {
+  separator: csv.Separator = if has_tabs { '\t' } else { csv.guess_separator(text) }
+  strict = csv.repair(text, separator, csv.Leniency { quotes: :allow_stray })
+  var rows = csv.rows(strict, separator) catch e {
     fail Mistake { message: "Check the quotation marks on line {e.line}." }
   }
 
