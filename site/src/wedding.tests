@@ -138,6 +138,13 @@ test "a selection's saving follows a lock within a second of midnight" {
   expect tab.texts(css(".savings dd")) == ["$0.00", "$310.00"]
 }
 
+test "a selection that's made before the page's timer has noticed midnight follows the lock" {
+  tab = reopen_wedding(until_deadline_ends_in_utc - 10s)
+  wait_until_just_after_midnight()
+  tab.click("Select Berg")
+  expect tab.texts(css(".savings dd")) == ["$0.00", "$310.00"]
+}
+
 type Move = add | undo | redo | start_over | open_backup
 
 fn make_move(tab: BrowserTab, move: Move, name: Str) {

@@ -48,7 +48,11 @@ pub view GuestList() {
       </p>
     </section>
     if @selected_ids.size > 0 {
-      <SelectionPanel ids={@selected_ids} on.clear={@list.clear_selection()} on.edit={@editing = value}/>
+      <SelectionPanel
+        ids={@selected_ids}
+        on.clear={@list.clear_selection()}
+        on.edit={@editing = value}
+      />
     } else {
       <SeatingPanel/>
     }
