@@ -145,6 +145,24 @@ test "a selection that's made before the page's timer has noticed midnight follo
   expect tab.texts(css(".savings dd")) == ["$0.00", "$310.00"]
 }
 
+fn cents_in(tab: BrowserTab, selector: Str) -> List<Int> {
+  tab.texts(css(selector)).map(
+    text => text.replace("$", "").replace(",", "").replace(".", "").to_int()
+      else panic("it's money")
+  )
+}
+
+test "whenever a selection is made around midnight, removing it saves what's shown" {
+  set_time_limit(2m)
+  tab = reopen_wedding(until_deadline_ends_in_utc - 10s)
+  wait(Clock.now().round_up(24h) - Clock.now() + each(-1s, 10ms, 1s))
+  tab.click("Select Abara")
+  wait(each(0s, 2s))
+  (before, shown) = (cents_in(tab, ".total"), cents_in(tab, ".savings dd"))
+  tab.click("Remove from the list")
+  expect cents_in(tab, ".total") == [before[0] - shown[0], before[1] - shown[1]]
+}
+
 type Move = add | undo | redo | start_over | open_backup
 
 fn make_move(tab: BrowserTab, move: Move, name: Str) {
