@@ -116,15 +116,17 @@ fn check_date() {
   @history.clear()
 }
 
-// This looks just after each minute begins, so that no saving is shown once a lock has ruled it
-// out. One long sleep until midnight would run late on a laptop that had been closed.
-task follow_the_date {
+// This looks now, and just after each period begins, so that no saving is shown once a lock has
+// ruled it out. One long sleep until midnight would run late on a laptop that had been closed.
+pub fn watch_the_date(period: Duration) {
   loop {
-    now = Clock.now()
-    await sleep(now.round_down(1m) + 1m + 500ms - now)
     check_date()
+    now = Clock.now()
+    await sleep(now.round_down(period) + period + 500ms - now)
   }
 }
+
+task follow_the_date { await watch_the_date(1m) }
 
 // Only the planner's own change may save the example, or replace a save that can't be read.
 live has_unsaved_lock =

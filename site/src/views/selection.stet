@@ -12,6 +12,9 @@ pub view SelectionPanel(ids: Set<Int>, on.clear, on.edit: Household) {
   live chosen = wedding.current.households_in(ids)
   live effects = without_unaffected(wedding.assumed.effects_of(@chosen))
 
+  // The planner acts on these figures, so they can't be a minute behind after a laptop wakes.
+  task follow_the_date { await wedding.watch_the_date(1s) }
+
   <aside class="panel selection" aria-label="Selection">
     <header>
       <h2>{title(@chosen)}</h2>
