@@ -1,5 +1,5 @@
 import test_tabs { css, open_tab }
-import ../helpers { open_wedding, totals, type_in_cell }
+import ../helpers { open_plan, open_wedding, small_wedding, totals, type_in_cell }
 
 with test_tabs
 
@@ -71,4 +71,18 @@ test "a minimum spend can cover just part of what a selection uses" {
   type_in_cell(tab, 1, "Brunch adults", "7")
   tab.click("Select Abara")
   expect tab.texts(css(".effects li")).last() == "Cafe Partly covered by the minimum spend $40.00"
+}
+
+test "400 households are all priced and removed, though few of their rows are drawn" {
+  set_time_limit(2m)
+  var large = small_wedding()
+  for _ in 0..397 { large.add_household(copy large.households[1]) }
+  tab = open_plan(large)
+
+  // There are 400 adults who said yes, a child and an unknown, at 101 tables.
+  expect totals(tab) == ["$64,655.00", "$64,765.00"]
+  tab.click("Select all rows shown")
+  expect tab.texts(css(".savings dd")) == ["$64,555.00", "$64,665.00"]
+  tab.click("Remove from the list")
+  expect totals(tab) == ["$100.00", "$100.00"]
 }
