@@ -126,6 +126,7 @@ fn lock_if_past(vendor: Vendor, households: [Household], today: Date) -> Vendor 
 // the count that's locked now is the one that stood on that day.
 pub fn Plan.move_to(edit self, today: Date) {
   claim @today == today and @households == old @households and @vendors.size == old @vendors.size
+  claim @details == old @details
   claim every i, before in old @vendors { is_settled(@vendors[i], before, @households, today) }
 
   // This runs whenever the page opens, so a panic would put the saved plan out of reach.
@@ -141,7 +142,7 @@ pub fn Plan.households_in(self, ids: Set<Int>) -> List<Household> {
 
 // The household is given a new id.
 pub fn Plan.add_household(edit self, household: Household) {
-  claim @vendors == old @vendors
+  claim @vendors == old @vendors and @details == old @details
   claim succeeds == (places(old @households) + household.places() <= most_places)
   claim if fails {
     identical(self, old self)
@@ -156,7 +157,7 @@ pub fn Plan.add_household(edit self, household: Household) {
 
 pub fn Plan.edit_household(edit self, seen: Household, typed: Household) {
   spec was = old @households
-  claim @vendors == old @vendors
+  claim @vendors == old @vendors and @details == old @details
   claim succeeds == any saved in was {
     saved.id == seen.id
       and places(was) - saved.places() + saved.edited(seen, typed).places() <= most_places
@@ -177,7 +178,7 @@ pub fn Plan.edit_household(edit self, seen: Household, typed: Household) {
 }
 
 pub fn Plan.remove_households(edit self, ids: Set<Int>) {
-  claim @vendors == old @vendors
+  claim @vendors == old @vendors and @details == old @details
   claim @households == (old @households).filter(household => not ids.has(household.id))
 
   @households.retain(household => not ids.has(household.id))
@@ -186,7 +187,7 @@ pub fn Plan.remove_households(edit self, ids: Set<Int>) {
 // Replaces the vendor that has this one's id, or adds this one if there's none.
 pub fn Plan.put_vendor(edit self, vendor: Vendor) {
   spec was = old @vendors
-  claim @households == old @households
+  claim @households == old @households and @details == old @details
   claim if was.any(other => other.id == vendor.id) {
     @vendors.size == was.size
   } else {
@@ -212,7 +213,7 @@ pub fn Plan.put_vendor(edit self, vendor: Vendor) {
 }
 
 pub fn Plan.remove_vendor(edit self, id: Int) {
-  claim @households == old @households
+  claim @households == old @households and @details == old @details
   claim @vendors == (old @vendors).filter(vendor => vendor.id != id)
 
   @vendors.retain(vendor => vendor.id != id)

@@ -62,6 +62,10 @@ pub fn Draft.vendor(self, wedding: Plan) -> Vendor? {
     vendor.id == @id and has_right_deadline(vendor, self, wedding)
   }
 
+  claim if result is some(vendor) { has_typed_terms(vendor, self) }
+  claim (result is none)
+    == (@name.trim().is_blank() or @price is none or (@basis is :table | :bus and @seats is none))
+
   Vendor {
     id: @id,
     name: try Name.of(@name.trim()),
@@ -71,6 +75,23 @@ pub fn Draft.vendor(self, wedding: Plan) -> Vendor? {
     service_rate: @service?.units else 0,
     deadline: @deadline(wedding),
   }
+}
+
+spec fn has_typed_terms(vendor: Vendor, draft: Draft) -> Bool {
+  price = draft.price?.units else return false
+  has_rate = match vendor.rate {
+    :per_head(adult, child) =>
+      draft.basis == :head and adult == price and child == (draft.child_price?.units else price)
+    :per_step(step) => (draft.basis, step.unit) is (:table, :table) | (:bus, :bus)
+      and step.price == price
+      and step.seats == draft.seats
+    :flat(fee) => draft.basis == :flat and fee == price
+  }
+
+  has_rate
+    and vendor.event == draft.event
+    and vendor.minimum == (draft.minimum?.units else 0)
+    and vendor.service_rate == (draft.service?.units else 0)
 }
 
 // What the form has to make of its date and its guarantee.
