@@ -73,7 +73,7 @@ test "a second change that can't be stored is reported too" {
   tab = open_wedding()
   tab.set_storage_full(true)
   tab.click("Cruz, Reception: Unknown")
-  if tab.is_visible("Dismiss") { tab.click("Dismiss") }
+  tab.click("Dismiss")
   tab.click("Cruz, Reception: Yes")
   expect tab.screen().contains("couldn't be saved")
 }

@@ -15,12 +15,7 @@ import ./words { dollars }
 var today = read_date()
 var history = History<Plan>.new(max_steps: 200)
 
-live saved = storage.slot(
-  "wedding",
-  example.wedding(@today),
-  shows_notice: false,
-  on.outside_change: @history.clear(),
-)
+live saved = storage.slot("wedding", example.wedding(@today), on.outside_change: @history.clear())
 
 pub live current = as_of(@saved.value, @today)
 pub live low = Estimate(@current, :low)
