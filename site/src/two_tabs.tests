@@ -126,3 +126,12 @@ test "every form keeps its typing, even if another tab empties the plan" {
   tab.store(:local, "wedding", json.encode(Plan(in_days(0))))
   expect tab.value(field) == text
 }
+
+test "a form whose household or vendor has gone says so, and stays open" {
+  tab = open_wedding()
+  for control in each(["Select Berg", "Edit"], ["Vendors", "Edit terms"]) { tab.click(control) }
+  tab.store(:local, "wedding", json.encode(Plan(in_days(0))))
+  tab.click("Save")
+  expect tab.has_text(css(".toast"), "That wasn't saved. They're no longer in the plan")
+  expect tab.count(css("dialog")) == 1
+}

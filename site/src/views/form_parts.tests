@@ -29,7 +29,7 @@ test "whatever is typed for a number, a form only closes if it has been saved" {
   form = each(Form.all)
   tab = open_wedding()
   for i, field in numbers_in(form) {
-    for j, text in ["", " ", "0", "x"] {
+    for j, text in ["", " ", "0", "x", "$"] {
       name = "Q{i}{j}"
       begin(tab, form, name)
       tab.type(field, text)
