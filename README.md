@@ -24,6 +24,26 @@ household or a guest is priced against.
 
 At the top are Undo (Ctrl+Z), backups, the budget and a CSV of the list.
 
+## Questions for the owner
+
+The first four can make a bill differ from what's really owed, and the proofs allow them all. They
+need an answer before a release.
+
+1. **Should a guest who's added after a deadline raise the guarantee?** They don't, so if they then
+   cancel, the bill falls back. Many contracts only let a count rise. The cost of following those
+   is that a stray click would raise the bill for good.
+2. **Should opening a backup keep today's locks?** It doesn't. One from before a deadline locks at
+   its own count, which may be lower, and nothing says so. It could warn, or keep the higher one.
+3. **Should a lock lift when a wrong clock is put right?** It doesn't, and each date has to be
+   cleared or moved by hand. It could lift once the date is back by more than a day.
+4. **Should a locked vendor keep their guarantee when moved to another event, or from tables to
+   buses?** They do. It could be counted again.
+5. Should "0 buses" warn that the first rider needs one? Only a full table or bus warns.
+6. Should ticks outlast a search? They don't, so households can't be gathered from two searches.
+7. Is more care wanted for the save? A browser that's killed can lose its last minute of changes,
+   which Stet's `:unsent` storage would prevent, though saves would have to be moved there. And the
+   first change after a damaged save sets that aside, where only a programmer can reach it.
+
 ## What it decides where the brief is silent
 
 - **The guaranteed count is those who had said yes when the deadline's day ended,** by the device's
@@ -36,7 +56,13 @@ At the top are Undo (Ctrl+Z), backups, the budget and a CSV of the list.
 - A child takes a seat, a household can be split between tables, and a bus makes one trip.
 - Undo stops at midnight, since going back past a deadline would change its guarantee. It also stops
   at a reload, or at another tab's change. A backup from before a deadline locks at its own count.
-- Money is in dollars. A price, a minimum or the budget can be up to $1,000,000.
+- Money is in dollars. A price, a minimum or the budget can be up to $1,000,000. The list can have
+  a million places across the three events.
+- An edit saves only the fields that it changed. If two tabs change the same one, the later wins, and
+  an edit of a household or a vendor that another tab has removed is refused.
+- The browser asks before it closes a page that has typing, or a plan that couldn't be saved. Escape
+  cancels a form without asking.
+- A pasted line that has a number and only one cell is refused, so write `Class of 2012, 0`.
 
 ## The rules that it keeps
 
@@ -44,7 +70,7 @@ The rules are in site/src/rules/, which has no vars or views. contract.stet says
 counts and what it's owed, and calls none of the code that's proved against it.
 
 These are **proved**, for every calculation that finishes. One wouldn't with numbers too large for
-64 bits, or with over a million adults or children to guarantee. That the rest do is only tested.
+64 bits. Locking a deadline is proved never to panic, and that the rest finish is only tested.
 
 | Rule | Where |
 |-|-|
@@ -53,7 +79,9 @@ These are **proved**, for every calculation that finishes. One wouldn't with num
 | Tables or buses count as full just when there are some and one more guest would need another. One has a lone guest just when one guest fewer would free it. | seating.stet |
 | A deadline locks once the plan's date is past it, and no sooner, at the vendor's count of those who said yes. | plan.stet |
 | Adding, changing or removing a household or a vendor changes no other household or vendor, and so nobody else's guarantee. A change of date, either way, leaves a lock as it is. | plan.stet |
-| A vendor's form locks just when its date has passed, or is the one that's already locked. The guarantee is what's typed, or else the one that stands, or else the vendor's count of those who said yes. Editing only the other terms changes neither. | vendor_draft.stet |
+| A backup opens with the same households, vendors and details, under ids that the last plan never used. | plan.stet |
+| A vendor's terms are accepted just when they have a name, a price and any seats that are needed. The event, prices, minimum and service charge are the ones that were given. | vendor_draft.stet |
+| A vendor's form locks just when its date has passed, or is the one that's already locked. The guarantee is what's typed, or else the one that stands, or else the vendor's count of those who said yes. Editing only the other terms changes neither, however long the form has been open. | vendor_draft.stet |
 | However many cancel, a locked vendor's bill is at least what the guaranteed count would cost. | vendors.stet |
 | A bill's lines add up, none is negative, and it meets the minimum spend. | vendors.stet |
 | The saving that's worked out for a selection, or for one row, equals the change in the total from removing it, both low and high. | promises.stet |
@@ -68,9 +96,11 @@ The proofs stop there, and these are **only tested**:
 - That the date check reads the device's own day, and that the plan is moved to it ahead of an edit,
   an undo or a redo just after midnight.
 - That a lock is saved at once, and that Undo and a form that's left open keep it.
-- That the figures follow a lock within a second of midnight. After a laptop wakes they can be a
+- That the figures follow a lock within a second of midnight. After a laptop wakes, a selection
+  should too, but no test can put one to sleep. With nothing ticked, the other figures can then be a
   minute behind, though a change still can't get in ahead of the lock.
-- That the vendor's form accepts valid terms, and saves the prices that were typed.
+- That each form gives the rules what was typed, and only closes once that's saved.
+- That two tabs' edits to different fields are both kept, and that Undo gives no id out twice.
 - How one more guest's price is split between vendors, which tables or buses they need, and the
   reason that's given when a guarantee or a minimum covers someone.
 - All that's drawn, including which plan, selection and outlook each view gives the rules. Page tests
@@ -82,8 +112,8 @@ Totals, savings and their lines are also compared with a slow model that seats o
 on generated weddings.
 
 These are **checked at run time**: a saved plan or a backup is refused if it repeats an id, has a
-number out of range, or has an unlocked deadline before its own date. An overflow stops the
-calculation, and never gives a wrong figure.
+number out of range or too many places, or has an unlocked deadline before its own date. An overflow
+stops the calculation, and never gives a wrong figure.
 
 ## Stet's parts
 
