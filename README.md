@@ -70,7 +70,7 @@ The rules are in site/src/rules/, which has no vars or views. contract.stet says
 counts and what it's owed, and calls none of the code that's proved against it.
 
 These are **proved**, for every calculation that finishes. One wouldn't with numbers too large for
-64 bits. Locking a deadline is proved never to panic, and that the rest finish is only tested.
+64 bits. A change of date is proved never to panic, and that the rest finish is only tested.
 
 | Rule | Where |
 |-|-|
