@@ -24,33 +24,17 @@ household or a guest is priced against.
 
 At the top are Undo (Ctrl+Z), backups, the budget and a CSV of the list.
 
-## Questions for the owner
-
-The first four can make a bill differ from what's really owed, and the proofs allow them all. They
-need an answer before a release.
-
-1. **Should a guest who's added after a deadline raise the guarantee?** They don't, so if they then
-   cancel, the bill falls back. Many contracts only let a count rise. The cost of following those
-   is that a stray click would raise the bill for good.
-2. **Should opening a backup keep today's locks?** It doesn't. One from before a deadline locks at
-   its own count, which may be lower, and nothing says so. It could warn, or keep the higher one.
-3. **Should a lock lift when a wrong clock is put right?** It doesn't, and each date has to be
-   cleared or moved by hand. It could lift once the date is back by more than a day.
-4. **Should a locked vendor keep their guarantee when moved to another event, or from tables to
-   buses?** They do. It could be counted again.
-5. Should "0 buses" warn that the first rider needs one? Only a full table or bus warns.
-6. Should ticks outlast a search? They don't, so households can't be gathered from two searches.
-7. Is more care wanted for the save? A browser that's killed can lose its last minute of changes,
-   which Stet's `:unsent` storage would prevent, though saves would have to be moved there. And the
-   first change after a damaged save sets that aside, where only a programmer can reach it.
-
-## What it decides where the brief is silent
+## Rules that the brief doesn't give
 
 - **The guaranteed count is those who had said yes when the deadline's day ended,** by the device's
-  clock, even if the page was closed. If you gave the vendor another number, enter it in their
-  terms. Guests who are added later are charged for, but don't raise the guarantee. Clearing the
-  date, or moving it to today or later, lifts the lock. The device's date going back doesn't, so a
-  lock that a wrong clock made has to be lifted in that way too.
+  clock, even if the page was closed, unless you type another in the vendor's terms. A guest who's
+  added later is charged for, but doesn't raise it. If you've given the vendor a higher number, type
+  that.
+- Clearing the date, or moving it to today or later, lifts the lock. The device's date going back
+  doesn't, so a lock that a wrong clock made stays until its date is cleared or moved.
+- A locked vendor keeps their guarantee when their event or way of charging changes. Where that
+  changes whom they count, as another event does, or a change to or from buses, the form says before
+  saving that the guarantee was for other guests, and how many of the new ones have said yes.
 - A guarantee is a floor on the charge, so children can't stand in for adults at a lower price.
 - The minimum applies before service. Service is charged on all of it, to the nearest cent.
 - A child takes a seat, a household can be split between tables, and a bus makes one trip.
@@ -62,6 +46,8 @@ need an answer before a release.
   an edit of a household or a vendor that another tab has removed is refused.
 - The browser asks before it closes a page that has typing, or a plan that couldn't be saved. Escape
   cancels a form without asking.
+- A browser that's killed can lose its last minute of changes. The first change after a damaged save
+  sets that save aside, where only a programmer can reach it.
 - A pasted line that has a number and only one cell is refused, so write `Class of 2012, 0`.
 
 ## The rules that it keeps

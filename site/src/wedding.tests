@@ -200,3 +200,12 @@ test "an id never stands for two households or vendors, however the plan is repl
     for it in stored.vendors { expect names.get_or_insert(it.id, it.name) == it.name }
   }
 }
+
+test "a yes after the deadline is charged for, but doesn't raise the guarantee" {
+  tab = reopen_wedding(48h)
+  for control in ["Cruz, Reception: Unknown", "Vendors"] { tab.click(control) }
+  expect totals(tab) == ["$1,295.00", "$1,295.00"]
+  expect tab.texts(css(".locked small")) == ["3 adults, 1 child"]
+  for control in ["Guests", "Cruz, Reception: Yes"] { tab.click(control) }
+  expect totals(tab) == ["$985.00", "$985.00"]
+}
