@@ -1,5 +1,5 @@
 import json
-import test_tabs { css, open_tab, wait }
+import test_tabs { BrowserTab, css, open_tab, wait }
 import ./helpers { first_totals, open_wedding, small_wedding, totals }
 
 with test_tabs
@@ -99,4 +99,35 @@ test "the page warns, and asks before it closes, just when closing would lose th
   tab.reload()
   is_lost = totals(tab) != shown
   expect warned == is_lost and tab.browser_messages().has("Leave site?") == is_lost
+}
+
+fn choose_backup(tab: BrowserTab, backup: Str) {
+  tab.add_file("backup.json", "application/json", backup.bytes)
+  tab.type(css("input[type=file]"), "backup.json")
+}
+
+// The locks that the question gives for now, and for once the backup is open.
+fn listed(tab: BrowserTab) -> (List<Text>, List<Text>) {
+  (
+    tab.texts(css(`[aria-label="Locked now"] li`)),
+    tab.texts(css(`[aria-label="Locked once it's open"] li`)),
+  )
+}
+
+test "the question shows a guarantee that a backup would lower" {
+  set_time_limit(2m)
+  tab = open_wedding()
+  for control in ["Save a backup", "Cruz, Reception: Unknown"] { tab.click(control) }
+  wait(48h)
+  expect totals(tab) == ["$1,295.00", "$1,295.00"]
+  (backup, saved) = (tab.downloads()[0].text(), tab.stored(:local, "wedding"))
+
+  choose_backup(tab, backup)
+  expect listed(tab) == (["Caterer 4 adults, 1 child"], ["Caterer 3 adults, 1 child"])
+  tab.click("Cancel")
+  expect totals(tab) == ["$1,295.00", "$1,295.00"] and tab.stored(:local, "wedding") == saved
+
+  choose_backup(tab, backup)
+  tab.click("Open")
+  expect totals(tab) == first_totals
 }
