@@ -1,6 +1,8 @@
 import json
 import test_tabs { BrowserTab, css, open_tab, wait }
-import ./helpers { first_totals, open_wedding, small_wedding, totals }
+import ./helpers { first_totals, in_days, open_plan, open_wedding, small_wedding, totals }
+import ./rules/guests { Count }
+import ./rules/vendors { Deadline, Vendor }
 
 with test_tabs
 
@@ -130,4 +132,51 @@ test "the question shows a guarantee that a backup would lower" {
   choose_backup(tab, backup)
   tab.click("Open")
   expect totals(tab) == first_totals
+}
+
+fn wedding_with(caterer: Deadline, coach: Deadline) -> Plan {
+  var changed = small_wedding()
+  changed.put_vendor(Vendor { ..changed.vendors[0], deadline: caterer })
+  changed.put_vendor(Vendor { ..changed.vendors[2], deadline: coach })
+  changed
+}
+
+fn locks_in_vendor_list(tab: BrowserTab) -> List<Text> {
+  (names, counts) = (tab.texts(css("tr:has(.locked) .row-link")), tab.texts(css(".locked small")))
+  List.filled_by(names.size, i => "{names[i]} {counts[i]}")
+}
+
+// What can happen while the question waits. The page has yet to notice the last two.
+type Meanwhile = nothing | midnight | lock_elsewhere | midnight_just_now | unheard_lock_elsewhere
+
+test "a backup opens only once the question has listed the locks from before and after" {
+  set_time_limit(3m)
+  meanwhile = each(Meanwhile.all)
+  wait(Clock.now().round_up(24h) - Clock.now() - 30s)
+  (tonight, locked) = (Deadline.due(in_days(0)), Deadline.locked(in_days(-1), Count { adults: 7 }))
+  (current, backup) = each(
+    (wedding_with(:open, :open), wedding_with(tonight, locked)),
+    (wedding_with(locked, tonight), wedding_with(:open, :open)),
+  )
+  elsewhere = json.encode(wedding_with(locked, locked))
+  tab = open_plan(current)
+  tab.click("Vendors")
+  choose_backup(tab, json.encode(backup))
+  match meanwhile {
+    :nothing => {}
+    :midnight => wait(1m)
+    :lock_elsewhere => tab.store(:local, "wedding", elsewhere)
+    :midnight_just_now => wait(Clock.now().round_up(24h) - Clock.now() + 10ms)
+    :unheard_lock_elsewhere => tab.store(:local, "wedding", elsewhere, is_heard: false)
+  }
+
+  if meanwhile is :midnight_just_now | :unheard_lock_elsewhere {
+    tab.click("Open")
+    expect tab.has_text(css(".toast"), "The guarantees have just changed")
+  }
+
+  (now, once_open) = listed(tab)
+  expect now == locks_in_vendor_list(tab)
+  tab.click("Open")
+  expect once_open == locks_in_vendor_list(tab) and once_open != now
 }
