@@ -39,7 +39,10 @@ At the top are Undo (Ctrl+Z), backups, the budget and a CSV of the list.
 - The minimum applies before service. Service is charged on all of it, to the nearest cent.
 - A child takes a seat, a household can be split between tables, and a bus makes one trip.
 - Undo stops at midnight, since going back past a deadline would change its guarantee. It also stops
-  at a reload, or at another tab's change. A backup from before a deadline locks at its own count.
+  at a reload, or at another tab's change.
+- A backup opens with its own counts, so one from before a deadline locks at its own yeses. The
+  question that comes first lists any guarantees that stand now, and any that will once it's open.
+  If they've changed since they were drawn, **Open** shows the new ones and has to be pressed again.
 - Money is in dollars. A price, a minimum or the budget can be up to $1,000,000. The list can have
   a million places across the three events.
 - An edit saves only the fields that it changed. If two tabs change the same one, the later wins, and
@@ -66,6 +69,7 @@ These are **proved**, for every calculation that finishes. One wouldn't with num
 | A deadline locks once the plan's date is past it, and no sooner, at the vendor's count of those who said yes. | plan.stet |
 | Adding, changing or removing a household or a vendor changes no other household or vendor, and so nobody else's guarantee. A change of date, either way, leaves a lock as it is. | plan.stet |
 | A backup opens with the same households, vendors and details, under ids that the last plan never used. | plan.stet |
+| A backup opens just when the lists that were agreed to are up to date. They have every locked vendor with their guarantee, and no others, in the plan that's replaced and in the one that opens. | backups.stet |
 | A vendor's terms are accepted just when they have a name, a price and any seats that are needed. The event, prices, minimum and service charge are the ones that were given. | vendor_draft.stet |
 | A vendor's form locks just when its date has passed, or is the one that's already locked. The guarantee is what's typed, or else the one that stands, or else the vendor's count of those who said yes. Editing only the other terms changes neither, however long the form has been open. | vendor_draft.stet |
 | However many cancel, a locked vendor's bill is at least what the guaranteed count would cost. | vendors.stet |

@@ -1,11 +1,13 @@
 // Taking a plan out of the browser, and bringing one back.
 import browser
 import json
-import widgets/dialog
 import widgets/toasts
 import ./rules/guest_sheet
 import ./rules/plan { Plan }
 import ./wedding
+
+// A backup that has been read, and that the planner has yet to open or turn down.
+pub var offered: Plan? = none
 
 pub fn download_guest_list() {
   // Excel needs the byte-order mark to read accents.
@@ -16,17 +18,17 @@ pub fn save_backup() {
   Files.download(File([json.encode(wedding.current)], "wedding-{wedding.current.today}.json"))
 }
 
-pub action open_backup(file: File) {
+pub action offer_backup(file: File) {
   queue if running
 
   text = await Files.read_text(file)
-  opened = json.try_decode<Plan>(text else "") else {
+  backup = json.try_decode<Plan>(text else "") else {
     toasts.show("That file isn't a backup from this page.", kind: :error)
     return
   }
 
-  detail = "It replaces the plan that's open now."
-  if await dialog.confirm("Open {opened.details.title}?", detail: detail, accept: "Open") {
-    wedding.open(opened)
-  }
+  wedding.check_date()
+  @offered = backup
 }
+
+pub fn end_offer() { @offered = none }

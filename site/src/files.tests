@@ -152,6 +152,7 @@ type Meanwhile = nothing | midnight | lock_elsewhere | midnight_just_now | unhea
 test "a backup opens only once the question has listed the locks from before and after" {
   set_time_limit(3m)
   meanwhile = each(Meanwhile.all)
+  open_tab("/").close()  // After a wait before the first tab, the page's clock runs ahead.
   wait(Clock.now().round_up(24h) - Clock.now() - 30s)
   (tonight, locked) = (Deadline.due(in_days(0)), Deadline.locked(in_days(-1), Count { adults: 7 }))
   (current, backup) = each(
@@ -179,4 +180,14 @@ test "a backup opens only once the question has listed the locks from before and
   expect now == locks_in_vendor_list(tab)
   tab.click("Open")
   expect once_open == locks_in_vendor_list(tab) and once_open != now
+}
+
+test "with no lock on either side, the question says nothing of them" {
+  tab = open_wedding()
+  choose_backup(tab, json.encode(small_wedding()))
+  expect tab.texts(css("dialog"))
+    == ["Open Our wedding? It replaces the plan that's open now. Cancel Open"]
+  expect tab.is_focused("Cancel")
+  tab.press("escape")
+  expect tab.count(css("dialog")) == 0 and tab.is_disabled("Undo")
 }

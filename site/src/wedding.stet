@@ -5,6 +5,7 @@ import time { Date }
 import extra/undo { History }
 import widgets/toasts
 import ./leaving
+import ./rules/backups { Preview }
 import ./rules/edits { Edit }
 import ./rules/estimate { Effect, Estimate }
 import ./rules/example
@@ -45,6 +46,10 @@ pub fn change(make_change: fn(edit Plan) fails Refusal) -> ignorable Bool {
 }
 
 pub fn open(other: Plan) { change(it => it = other.numbered_after(it)) }
+
+pub fn open_backup(backup: Plan, shown: Preview) -> Bool {
+  change(it => it = backups.opened(it, backup, shown))
+}
 
 pub fn undo_change() {
   var changed = newest()
@@ -104,7 +109,7 @@ fn newest() -> Plan {
 }
 
 // Undo stops at midnight, since going back to before a deadline would change what it guaranteed.
-fn check_date() {
+pub fn check_date() {
   date = read_date()
   if date == @today { return }
   @today = date

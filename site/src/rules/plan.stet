@@ -30,6 +30,7 @@ pub fn Details.edited(self, seen: Details, typed: Details) -> Details {
 pub table Refusal | reason: Str {
   gone            | "They're no longer in the plan, which another tab has changed."
   too_many        | "The list can't have over a million places across the three events."
+  locks_changed   | "The guarantees have just changed, so look at them again."
 }
 
 pub type Plan {

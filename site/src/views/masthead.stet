@@ -8,6 +8,7 @@ import ../files
 import ../rules/plan { Details, Plan }
 import ../wedding
 import ../words
+import ./backup_question { BackupQuestion }
 import ./details_form { DetailsForm }
 
 type Form = details(seen: Details) | new_wedding
@@ -26,6 +27,9 @@ pub view Masthead() {
     if @details.date is some(date) { <p class="muted">{describe_day(date)}</p> }
     <Tools/>
   </header>
+  if files.offered is some(backup) {
+    <BackupQuestion backup={backup} on.close={files.end_offer()}/>
+  }
   if @open_form is some(:details(seen)) {
     <DetailsForm
       key="details"
@@ -86,7 +90,7 @@ view Tools() {
       data-tip="Open a backup"
       accept=".json"
       multiple={false}
-      on.files={for file in value { files.open_backup(file) }}
+      on.files={for file in value { files.offer_backup(file) }}
     >
       <Icon name={icons.folder_open}/>
     </uploads.FileButton>

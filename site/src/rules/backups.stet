@@ -1,0 +1,48 @@
+// What opening a backup does to the guarantees.
+import ./guests { Count, Name }
+import ./plan { Plan, Refusal }
+
+pub data Lock { vendor: Name, guarantee: Count }
+
+// What the planner is shown before a backup takes the current plan's place.
+pub data Preview { now: List<Lock>, once_open: List<Lock> }
+
+pub fn Preview.new(current: Plan, backup: Plan) -> Preview {
+  Preview { now: locks_in(current), once_open: locks_in(in_place_of(current, backup)) }
+}
+
+// A deadline may pass, or another tab may change a lock, just after `shown` was drawn.
+pub fn opened(current: Plan, backup: Plan, shown: Preview) -> Plan {
+  claim succeeds == (shown == Preview(current, backup))
+  claim if succeeds {
+    shown.now == locks_in(current) and shown.once_open == locks_in(result)
+  }
+
+  // It has today's date, so no deadline is left to lock after it's open.
+  claim if succeeds { result.today == current.today }
+
+  if shown != Preview(current, backup) { fail Refusal.locks_changed }
+  in_place_of(current, backup)
+}
+
+fn in_place_of(current: Plan, backup: Plan) -> Plan {
+  var replacement = backup.numbered_after(current)
+  replacement.move_to(current.today)
+  replacement
+}
+
+fn locks_in(wedding: Plan) -> List<Lock> {
+  claim result.size == wedding.vendors.count(vendor => vendor.deadline is :locked(_, _))
+  claim every lock: Lock {
+    result.has(lock) == any vendor in wedding.vendors {
+      vendor.name == lock.vendor
+        and vendor.deadline is :locked(_, count)
+        and count == lock.guarantee
+    }
+  }
+
+  wedding.vendors.filter_map(vendor => Lock {
+    vendor: vendor.name,
+    guarantee: try vendor.guarantee(),
+  })
+}
