@@ -1,5 +1,5 @@
 import test_tabs { css, open_tab }
-import ../helpers { open_wedding }
+import ../helpers { open_wedding, totals }
 
 with test_tabs
 
@@ -27,4 +27,15 @@ test "the example shows every kind of term at work" {
     "Bus 3 is for just one rider.",
     "Already paid for by the minimum spend.",
   ]
+}
+
+test "with no riders, the card warns that the first needs a bus" {
+  tab = open_wedding()
+  tab.click("Shuttle for Abara")
+  expect totals(tab) == ["$685.00", "$995.00"]
+  expect tab.texts(css(".event-card .caution:not(.calm)"))
+    == ["Table 2 is for just one guest.", "The first rider needs a bus."]
+  for control in ["Select all rows shown", "Remove from the list"] { tab.click(control) }
+  expect tab.texts(css(".event-card .caution:not(.calm)"))
+    == ["The first guest needs a table.", "The first rider needs a bus."]
 }
