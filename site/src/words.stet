@@ -1,7 +1,8 @@
 // How the page words its numbers.
+import ./rules/contract
 import ./rules/guests { Count }
 import ./rules/seating { Seating }
-import ./rules/vendors { Unit }
+import ./rules/vendors { Unit, Vendor }
 
 // Whole dollars are written without their cents.
 pub fn dollars(cents: Int) -> Text {
@@ -50,4 +51,14 @@ pub fn tipping_point(seats: Seating) -> Text? {
   }
 
   none
+}
+
+// No table or bus comes as a surprise.
+pub proof fn every_step_is_warned_of(vendor: Vendor, count: Count) {
+  spec heads = count.adults + count.children
+  claim if contract.steps(vendor, heads + 1) > contract.steps(vendor, heads) {
+    Seating.at(vendor, count) is some(seats)
+      and seats.is_full()
+      and tipping_point(seats) is not none
+  }
 }
