@@ -38,6 +38,8 @@ At the top are Undo (Ctrl+Z), backups, the budget and a CSV of the list.
 - A guarantee is a floor on the charge, so children can't stand in for adults at a lower price.
 - The minimum applies before service. Service is charged on all of it, to the nearest cent.
 - A child takes a seat, a household can be split between tables, and a bus makes one trip.
+- An event's card warns whenever one more guest would need another table or bus, or the first. A
+  selection's warnings are just for the vendors that count someone in it.
 - Undo stops at midnight, since going back past a deadline would change its guarantee. It also stops
   at a reload, or at another tab's change.
 - A backup opens with its own counts, so one from before a deadline locks at its own yeses. The
@@ -65,7 +67,7 @@ These are **proved**, for every calculation that finishes. One wouldn't with num
 |-|-|
 | A vendor counts those who said yes to its event, and the unknowns too in the high total. A bus counts only riders. | vendors.stet |
 | Tables and buses come in whole numbers, with room for everyone who's coming or guaranteed, and one fewer wouldn't do. They're the ones that are billed. | seating.stet |
-| Tables or buses count as full just when there are some and one more guest would need another. One has a lone guest just when one guest fewer would free it. | seating.stet |
+| Tables or buses count as full just when one more guest would need another, the first included, and there's then a warning to give. One has a lone guest just when one guest fewer would free it. | seating.stet, ../words.stet |
 | A deadline locks once the plan's date is past it, and no sooner, at the vendor's count of those who said yes. | plan.stet |
 | Adding, changing or removing a household or a vendor changes no other household or vendor, and so nobody else's guarantee. A change of date, either way, leaves a lock as it is. | plan.stet |
 | A backup opens with the same households, vendors and details, under ids that the last plan never used. | plan.stet |

@@ -45,6 +45,7 @@ pub fn more_units(count: Int, unit: Unit) -> Text {
 // The warning to give when a single guest decides how many tables or buses there are.
 pub fn tipping_point(seats: Seating) -> Text? {
   unit = seats.step.unit
+  if seats.booked == 0 { return "The first {unit.user} needs a {unit.one}." }
   if seats.is_full() { return "One more {unit.user} needs another {unit.one}." }
   if seats.has_lone_guest() {
     return "{unit.title} {seats.booked} is for just one {unit.user}."

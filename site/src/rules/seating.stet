@@ -44,11 +44,11 @@ pub fn Seating.at(vendor: Vendor, count: guests.Count) -> Seating? {
 
 pub fn Seating.spare_seats(self) -> Heads { @booked * @step.seats - @heads }
 
-// Whether one more guest would need another table or bus.
+// Whether one more guest would need another table or bus, or the first.
 pub fn Seating.is_full(self) -> Bool {
-  claim result == (@booked > 0 and @heads + 1 > @booked * @step.seats)
+  claim result == (@heads + 1 > @booked * @step.seats)
 
-  @heads > 0 and @spare_seats() == 0
+  @spare_seats() == 0
 }
 
 // Whether one guest fewer would free a table or a bus.

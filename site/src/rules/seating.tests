@@ -15,7 +15,7 @@ fn seat(vendor: Vendor, adults: Heads) -> Seating {
 const crowds: List<Heads> = [0, 1, 2, 3, 4, 5, 6, 7, 8, 9]
 
 test "a bus is full at a multiple of its seats, and has a lone guest just after" {
-  expect crowds.filter(heads => seat(coach, heads).is_full()) == [4, 8]
+  expect crowds.filter(heads => seat(coach, heads).is_full()) == [0, 4, 8]
   expect crowds.filter(heads => seat(coach, heads).has_lone_guest()) == [1, 5, 9]
   expect [0, 1, 4, 5].map(heads => seat(coach, heads).spare_seats()) == [0, 3, 0, 3]
 }
