@@ -1,5 +1,9 @@
+import json
 import test_tabs { BrowserTab, css }
-import ../helpers { open_wedding, totals }
+import ../helpers { open_wedding, small_wedding, totals }
+import ../rules/estimate { Estimate }
+import ../rules/guests { Outlook }
+import ../rules/plan { Plan }
 
 with test_tabs
 
@@ -50,4 +54,72 @@ test "the heading's box ticks and unticks only the rows that match" {
   tab.click("Select all rows shown")
   expect summary(tab)
     == ["Added by Abara", "1 hidden by the search or filters", "$575.00", "$775.00"]
+}
+
+// With Waiting checked, a reply moves Cruz in or out of the filter.
+type Move = tick | heading | clear | search | filter_work | filter_waiting | reply | sort
+
+// The saving is found by removing them, and is in whole dollars in the small wedding.
+fn expected_summary(whole: Plan, ticked: Set<Text>, shown: [Text]) -> List<Text> {
+  chosen = whole.households.filter(it => ticked.has(it.name))
+  if chosen.is_empty() { return [] }
+  var lines: List<Text> = [
+    if chosen is [only] { "Added by {only.name}" } else { "Added by {chosen.size} households" },
+  ]
+  hidden = chosen.count(it => not shown.has(it.name))
+  if hidden > 0 { lines.push("{hidden} hidden by the search or filters") }
+
+  var rest = copy whole
+  rest.remove_households(Set.of(chosen.map(it => it.id)))
+  for outlook in Outlook.all {
+    saved = Estimate(whole, outlook).total() - Estimate(rest, outlook).total()
+    lines.push("${(saved / 100).with_commas()}.00")
+  }
+
+  lines
+}
+
+test "after any two moves, only boxes and Clear have changed the ticks, and all are priced" {
+  set_time_limit(3m)
+  first_move = each(Move.all)
+  tab = open_wedding()
+  var whole = small_wedding(), ticked = Set<Text>()
+  for i, move in Move.all.flat_map(next => [Move.tick, first_move, next]) {
+    before = tab.texts(css("td.household"))
+    match move {
+      :tick => if before.get(i / 3 % max(1, before.size)) is some(name) {
+        tab.click("Select {name}")
+        if ticked.has(name) { ticked.swap_remove(name) } else { ticked.add(name) }
+      }
+      :heading => if not before.is_empty() {
+        tab.click("Select all rows shown")
+        had_all = before.all(name => ticked.has(name))
+        for name in before {
+          if had_all { ticked.swap_remove(name) } else { ticked.add(name) }
+        }
+      }
+      :clear => if ticked.size > 0 {
+        tab.click("Clear selection")
+        ticked = Set()
+      }
+      :search => tab.type("Search", ["Cruz", "", "Nobody", "b", ""][i % 5])
+      :filter_work | :filter_waiting => {
+        tab.click(if move == :filter_work { "Filter by Group" } else { "Filter by Replies" })
+        tab.click(css("label", showing: if move == :filter_work { "Work" } else { "Waiting" }))
+        tab.press("escape")
+      }
+      :reply => {
+        seen = copy whole.households[2]
+        var typed = copy seen
+        typed.reception.reply = if seen.owes_reply() { :yes } else { :unknown }
+        whole.edit_household(seen, typed)
+        tab.store(:local, "wedding", json.encode(whole))
+      }
+      :sort => tab.click("Household")
+    }
+
+    shown = tab.texts(css("td.household"))
+    expect summary(tab) == expected_summary(whole, ticked, shown)
+    for name in shown { expect tab.is_checked("Select {name}") == ticked.has(name) }
+  }
 }
