@@ -17,7 +17,7 @@ household or a guest is priced against.
 
 - **Guests.** Type adults and children under each event as in a spreadsheet, or paste a list. Click
   a reply to change it, and the bus for a household that takes the shuttle. Tick households to see
-  what they add at each vendor, and which tables or buses they trigger. Searching clears the ticks.
+  what they add at each vendor, and which tables or buses they trigger.
 - **Vendors.** Each serves one event, and charges per head, per table, per bus or a flat fee. It may
   have a minimum spend, a service charge and a date when the final count is due.
 - **One more guest.** A chart prices each of the next 30 guests, and says why.
@@ -40,6 +40,9 @@ At the top are Undo (Ctrl+Z), backups, the budget and a CSV of the list.
 - A child takes a seat, a household can be split between tables, and a bus makes one trip.
 - An event's card warns whenever one more guest would need another table or bus, or the first. A
   selection's warnings are just for the vendors that count someone in it.
+- No search or filter changes the ticks. The selection's figures and **Remove from the list** cover
+  every ticked household, and the panel says how many are hidden. The box in the grid's heading ticks
+  or unticks only the rows that match, and **Clear selection** clears them all.
 - Undo stops at midnight, since going back past a deadline would change its guarantee. It also stops
   at a reload, or at another tab's change.
 - A backup opens with its own counts, so one from before a deadline locks at its own yeses. The

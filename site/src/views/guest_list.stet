@@ -22,7 +22,45 @@ live list = data_table.table(
   selectable: true,
 )
 
-live selected_ids = Set.of(@list.selected_rows().map(row => row.id))
+// What the list is narrowed by, and the households that match.
+data Narrowing { search: Text, filter: Text, ids: Set<Int> }
+
+live narrowing = Narrowing {
+  search: @list.shown_query.search,
+  filter: @list.shown_query.filter,
+  ids: Set.of(@list.matching_rows().map(row => row.id)),
+}
+
+// The table forgets its boxes when it's narrowed anew, so the ticks are kept here.
+var ticks = Set<Int>()
+var boxes_are_for: Narrowing? = none
+
+live selected_ids = Set.of(@rows.map(row => row.id).filter(id => @ticks.has(id)))
+live hidden_ticks = @rows.count(row => @ticks.has(row.id) and not @narrowing.ids.has(row.id))
+
+// A row that matches is ticked if its box is, and any other stays as it was. One that has left the
+// plan loses its tick.
+task keep_ticks {
+  restart on @narrowing, @list.selected, @selected_ids
+
+  if @boxes_are_for != @narrowing { restore_boxes() }
+  @ticks = Set.of(@rows
+    .map(row => row.id)
+    .filter(id => if @narrowing.ids.has(id) { @list.selected.has("{id}") } else { @ticks.has(id) }))
+}
+
+// This ticks them all at once, as the heading's box would if only they were shown.
+fn restore_boxes() {
+  @list.set_shown(@list.positions.filter(at => @ticks.has(@rows[at].id)))
+  @list.select_page(true)
+  @list.set_shown(none)
+  @boxes_are_for = @narrowing
+}
+
+fn clear_ticks() {
+  @ticks = Set()
+  @list.clear_selection()
+}
 
 pub view GuestList() {
   var is_adding = false
@@ -50,7 +88,8 @@ pub view GuestList() {
     if @selected_ids.size > 0 {
       <SelectionPanel
         ids={@selected_ids}
-        on.clear={@list.clear_selection()}
+        hidden_count={@hidden_ticks}
+        on.clear={clear_ticks()}
         on.edit={@editing = value}
       />
     } else {

@@ -1,6 +1,6 @@
 import json
 import test_tabs { BrowserTab, css }
-import ../helpers { open_wedding, small_wedding, totals }
+import ../helpers { cell, open_wedding, small_wedding, totals }
 import ../rules/estimate { Estimate }
 import ../rules/guests { Outlook }
 import ../rules/plan { Plan }
@@ -104,8 +104,14 @@ test "after any two moves, only boxes and Clear have changed the ticks, and all 
       }
       :search => tab.type("Search", ["Cruz", "", "Nobody", "b", ""][i % 5])
       :filter_work | :filter_waiting => {
-        tab.click(if move == :filter_work { "Filter by Group" } else { "Filter by Replies" })
-        tab.click(css("label", showing: if move == :filter_work { "Work" } else { "Waiting" }))
+        (field, option) = if move == :filter_work {
+          ("Group", "Work")
+        } else {
+          ("Replies", "Waiting")
+        }
+
+        tab.click(css(".sheet-bar button", showing: field))
+        tab.click(css("label", showing: option))
         tab.press("escape")
       }
       :reply => {
@@ -121,5 +127,39 @@ test "after any two moves, only boxes and Clear have changed the ticks, and all 
     shown = tab.texts(css("td.household"))
     expect summary(tab) == expected_summary(whole, ticked, shown)
     for name in shown { expect tab.is_checked("Select {name}") == ticked.has(name) }
+  }
+}
+
+test "Space and a Shift-click make ticks that outlast a search and a visit to another tab" {
+  tab = open_wedding()
+  tab.click(cell(1, "Household"))
+  tab.press("space")
+  tab.key_down("shift")
+  tab.click("Select Cruz")
+  tab.key_up("shift")
+  tab.type("Search", "Nobody")
+  for control in ["Vendors", "Guests"] { tab.click(control) }
+  expect summary(tab)
+    == ["Added by 3 households", "3 hidden by the search or filters", "$885.00", "$1,195.00"]
+}
+
+test "a hidden household that leaves the plan isn't ticked if it comes back" {
+  tab = open_wedding()
+  tab.click("Select Abara")
+  tab.type("Search", "Berg")
+  var without = small_wedding()
+  without.remove_households(Set.of([without.households[0].id]))
+  for elsewhere in [without, small_wedding()] {
+    tab.store(:local, "wedding", json.encode(elsewhere))
+    expect summary(tab) == []
+  }
+}
+
+test "a change to the search that finds the same rows keeps their ticks" {
+  tab = open_wedding()
+  tab.click("Select Berg")
+  for key in ["space", "b", "space", "backspace", "e"] {
+    tab.press_in("Search", key)
+    expect tab.is_checked("Select Berg") and tab.is_visible("Added by Berg")
   }
 }

@@ -1,4 +1,5 @@
 .selection { border-color: var(--primary-text); }
+.out-of-sight { color: var(--warning); font-size: 0.8rem; font-weight: 600; }
 .savings { display: grid; grid-template-columns: repeat(auto-fit, minmax(8rem, 1fr)); gap: 0.5rem; margin: 0; }
 dt { color: var(--muted-foreground); font-size: 0.8rem; }
 dd { margin: 0; font: 1.8rem/1.2 var(--font-heading); }

@@ -8,7 +8,7 @@ import ../words
 import ./effect_list { EffectList }
 import ./money { Money }
 
-pub view SelectionPanel(ids: Set<Int>, on.clear, on.edit: Household) {
+pub view SelectionPanel(ids: Set<Int>, hidden_count: Int, on.clear, on.edit: Household) {
   live chosen = wedding.current.households_in(ids)
   live effects = without_unaffected(wedding.assumed.effects_of(@chosen))
 
@@ -22,6 +22,9 @@ pub view SelectionPanel(ids: Set<Int>, on.clear, on.edit: Household) {
         <Icon name={icons.x}/>
       </button>
     </header>
+    if hidden_count > 0 {
+      <p class="out-of-sight">"{hidden_count} hidden by the search or filters"</p>
+    }
     <dl class="savings">
       <div><dt>"To the low total"</dt><dd><Money cents={wedding.low.saving(@chosen)}/></dd></div>
       <div><dt>"To the high total"</dt><dd><Money cents={wedding.high.saving(@chosen)}/></dd></div>

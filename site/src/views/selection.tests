@@ -82,6 +82,7 @@ test "400 households are all priced and removed, though few of their rows are dr
   // There are 400 adults who said yes, a child and an unknown, at 101 tables.
   expect totals(tab) == ["$64,655.00", "$64,765.00"]
   tab.click("Select all rows shown")
+  for search in ["Cruz", "Berg"] { tab.type("Search", search) }
   expect tab.texts(css(".savings dd")) == ["$64,555.00", "$64,665.00"]
   tab.click("Remove from the list")
   expect totals(tab) == ["$100.00", "$100.00"]
