@@ -1,5 +1,5 @@
-import test_tabs { open_tab, wait }
-import ../helpers { first_totals, open_wedding, totals }
+import test_tabs { css, open_tab, wait }
+import ../helpers { cell, first_totals, open_wedding, totals }
 
 with test_tabs
 
@@ -32,4 +32,19 @@ test "a reload asks before it loses a list that's been typed" {
   tab.type("List", "Eng, 2")
   tab.reload()
   expect tab.browser_messages() == ["Leave site?"]
+}
+
+test "a pasted list may have addresses, and the grid's own heading Kids" {
+  tab = open_wedding()
+  tab.click("Paste a list")
+  tab.type("List", "Name,Address,Adults,Kidz\nDiaz,4 Elm St,2,1")
+  tab.click("Add them")
+  expect tab.is_visible("There's no column called “kidz”.") and totals(tab) == first_totals
+
+  tab.type("List", "Name,Address,Adults,Kids\nDiaz,4 Elm St,2,1")
+  tab.click("Add them")
+  expect tab.texts(css("td.household")) == ["Abara", "Berg", "Cruz", "Diaz"]
+  expect ["adults", "children", "reply"].flat_map(part => tab.texts(cell(4, "Reception {part}")))
+    == ["2", "1", "?"]
+  expect totals(tab) == ["$985.00", "$1,570.00"]
 }
