@@ -85,3 +85,40 @@ test "a name may have a nickname in quotation marks" {
     == [Household { id: no_id, name, reception: Party { adults: 2 } }]
   expect parse("\"Berg, 2\nCruz, 1") fails Mistake { .. }
 }
+
+table Aside | heading: Str | text: Str {
+  address   | "Address"    | "4 Elm St, Flat 2\nLeeds"
+  email     | "Email"      | "al@berg.example; jo@berg.example"
+  phone     | "Phone"      | "555"
+  notes     | "Notes"      | `Said "maybe"`
+}
+
+type Casing = title | lower | upper
+
+test "a list reads the same with Kids for children, and with asides in any columns" (
+  asides: List<(Aside, u8)>,
+  says_kids: Bool,
+  casing: Casing,
+) {
+  households = example.wedding(Date { year: 2027, month: 3, day: 1 }).households[..4]
+    .map(it => Household { ..it, id: no_id })
+  var rows = csv.rows(write(households), ',')
+  for (aside, place) in asides {
+    for i, edit row in rows {
+      row.insert(Int(place) % (row.size + 1), if i == 0 { aside.heading } else { aside.text })
+    }
+  }
+
+  for edit heading in rows[0] {
+    if says_kids {
+      heading = heading.replace("children", "kids").replace("Reception kids", "Kids")
+    }
+
+    if casing == :lower { heading = heading.lower_ascii() }
+    if casing == :upper { heading = heading.upper_ascii() }
+  }
+
+  var writer = csv.Writer.for_people(each(',', '\t', ';'))
+  for row in rows { writer.write_row(row) }
+  expect parse(writer.take_text()) == households
+}
