@@ -56,6 +56,9 @@ At the top are Undo (Ctrl+Z), backups, the budget and a CSV of the list.
   cancels a form without asking.
 - A browser that's killed can lose its last minute of changes. The first change after a damaged save
   sets that save aside, where only a programmer can reach it.
+- A pasted list's headings may say Kids for children, and any columns headed Address, Email, Phone
+  or Notes are skipped, in capitals or not. Any other unknown heading refuses the list, and so does
+  a row with no name, even if it has only skipped cells.
 - A pasted line that has a number and only one cell is refused, so write `Class of 2012, 0`.
 
 ## The rules that it keeps

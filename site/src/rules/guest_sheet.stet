@@ -11,6 +11,9 @@ type Cells = Map<Text, Text>
 // The columns of a list that has no headings.
 const short_form: List<Text> = ["household", "reception adults", "reception children"]
 
+// Columns that a list may have, and that are never read.
+const skipped: List<Text> = ["address", "email", "phone", "notes"]
+
 fn headings() -> List<Text> {
   var all: List<Text> = ["Household", "Group", "Shuttle"]
   for event in Event.all {
@@ -42,8 +45,7 @@ pub fn write(households: [Household]) -> Text {
 
 // One mistake refuses the whole list, so that nobody is left off it unnoticed.
 pub fn parse(text: Str) -> List<Household> {
-  has_tabs = text.cut('\n').0.has('\t')
-  separator: csv.Separator = if has_tabs { '\t' } else { csv.guess_separator(text) }
+  separator = separator_in(text)
   strict = csv.repair(text, separator, csv.Leniency { quotes: :allow_stray })
   var rows = csv.rows(strict, separator) catch e {
     fail Mistake { message: "Check the quotation marks on line {e.line}." }
@@ -54,15 +56,27 @@ pub fn parse(text: Str) -> List<Household> {
   if not first.has("household") { return rows.map(row => read_household(short_form, row)) }
 
   known = headings().map(heading => heading.lower_ascii())
-  if first.first_where(heading => not known.has(heading)) is some(heading) {
+  used = first.filter(heading => not skipped.has(heading))
+  if used.first_where(heading => not known.has(heading)) is some(heading) {
     fail Mistake { message: "There's no column called “{heading}”." }
   }
 
-  if Set.of(first).size < first.size {
+  if Set.of(used).size < used.size {
     fail Mistake { message: "Two columns have the same heading." }
   }
 
   rows[1..].map(row => read_household(first, row))
+}
+
+// A line of headings decides, since the commas in addresses and notes would mislead a guess.
+fn separator_in(text: Str) -> csv.Separator {
+  first_line = text.cut('\n').0
+  if first_line.has('\t') { return '\t' }
+  guess = csv.guess_separator(first_line)
+  unquoted = first_line.replace(`"`, "")
+  cells = unquoted.split(guess).list()
+  has_headings = cells.size > 1 and cells.any(cell => heading_for(cell) == "household")
+  if has_headings { guess } else { csv.guess_separator(text) }
 }
 
 fn heading_for(cell: Str) -> Text {
@@ -70,6 +84,8 @@ fn heading_for(cell: Str) -> Text {
   match heading {
     "name" => "household"
     "adults" | "children" | "reply" => "reception {heading}"
+    "kids" => "reception children"
+    "dinner kids" | "reception kids" | "brunch kids" => heading.replace("kids", "children")
     else => heading
   }
 }

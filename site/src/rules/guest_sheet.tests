@@ -33,7 +33,9 @@ test "a mistake is named" {
 
   expect parse(",2") fails Mistake { message: "One row has no name." }
   expect parse("Berg,1,1,1") fails Mistake { message: "The row for Berg has too many cells." }
-  expect parse("Name,Kids") fails Mistake { message: "There's no column called “kids”." }
+  expect parse("Name,Kidz") fails Mistake { message: "There's no column called “kidz”." }
+  expect parse("Name,Kids,Children") fails Mistake { message: "Two columns have the same heading." }
+  expect parse("Name,Email\n,al@berg.example") fails Mistake { message: "One row has no name." }
   expect parse("Name,Adults,Adults") fails Mistake { message: "Two columns have the same heading." }
   expect parse("Name,Reply\nBerg,maybe") fails Mistake {
     message: "For Berg, “maybe” isn't yes, no or unknown.",
@@ -121,4 +123,10 @@ test "a list reads the same with Kids for children, and with asides in any colum
   var writer = csv.Writer.for_people(each(',', '\t', ';'))
   for row in rows { writer.write_row(row) }
   expect parse(writer.take_text()) == households
+}
+
+test "the commas in addresses don't hide a list's semicolons" {
+  text =
+    "Name" + ";Address".repeat(6) + ";Kids\nDiaz" + ";\"4 Elm St, Flat 2\nLeeds\"".repeat(6) + ";1"
+  expect parse(text) == [Household { id: no_id, name: "Diaz", reception: Party { children: 1 } }]
 }

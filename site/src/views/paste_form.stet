@@ -29,6 +29,7 @@ pub view PasteForm(on.close) {
       ></textarea>
       <small>
         "They're invited to the reception. For the other events, use the headings in a downloaded guest list."
+        " Columns headed Address, Email, Phone or Notes are skipped."
       </small>
     </label>
     <div role="status">
