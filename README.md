@@ -80,6 +80,7 @@ These are **proved**, for every calculation that finishes. One wouldn't with num
 | A backup opens just when the lists that were agreed to are up to date. They have every locked vendor with their guarantee, and no others, in the plan that's replaced and in the one that opens. | backups.stet |
 | A vendor's terms are accepted just when they have a name, a price and any seats that are needed. The event, prices, minimum and service charge are the ones that were given. | vendor_draft.stet |
 | A vendor's form locks just when its date has passed, or is the one that's already locked. The guarantee is what's typed, or else the one that stands, or else the vendor's count of those who said yes. Editing only the other terms changes neither, however long the form has been open. | vendor_draft.stet |
+| A vendor's form has a note to give just when it would keep a guarantee for other guests. Its count is those of the new ones who said yes. | vendor_draft.stet |
 | However many cancel, a locked vendor's bill is at least what the guaranteed count would cost. | vendors.stet |
 | A bill's lines add up, none is negative, and it meets the minimum spend. | vendors.stet |
 | The saving that's worked out for a selection, or for one row, equals the change in the total from removing it, both low and high. | promises.stet |

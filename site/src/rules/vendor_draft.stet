@@ -1,8 +1,8 @@
 // A vendor's terms while they're being typed, when any of them may be blank.
 import time { Date }
-import ./contract { adults_for, children_for }
+import ./contract { adults_for, children_for, is_count_for, served_by }
 import ./edits { merged }
-import ./guests { Count, Crowd, Event, Name, head_count }
+import ./guests { Count, Crowd, Event, Household, Name, head_count }
 import ./plan { Plan, Refusal, no_id }
 import ./vendors { Deadline, Rate, Seats, Step, Unit, Vendor }
 
@@ -194,9 +194,34 @@ pub fn Draft.deadline(self, wedding: Plan) -> Deadline {
 
 // What a guarantee that's left blank stands for.
 pub fn Draft.standing_guarantee(self, wedding: Plan) -> Count {
-  crowd = Crowd { event: @event, riders_only: @basis == :bus }
-  @saved_in(wedding)?.guarantee() else head_count(wedding.households, crowd, :low)
+  @saved_in(wedding)?.guarantee() else head_count(wedding.households, @crowd(), :low)
 }
+
+// A guarantee that was given for the guests `before`, and would be kept for those `after`.
+pub data Carryover { before: Crowd, after: Crowd, said_yes: Count }
+
+pub fn Draft.carryover(self, wedding: Plan) -> Carryover? {
+  spec was = wedding.vendors.first_where(vendor => vendor.id == @id)
+  claim if result is some(carried) and @vendor(wedding) is some(vendor) {
+    was?.deadline is some(:locked(_, _)) and vendor.deadline is :locked(_, _)
+      and was?.crowd() == carried.before and vendor.crowd() == carried.after
+      and carried.before != carried.after
+      and is_count_for(carried.said_yes, vendor, wedding.households, :low)
+  }
+
+  // No guarantee passes to other guests without one.
+  claim if result is none and was is some(earlier) and @vendor(wedding) is some(vendor)
+      and earlier.deadline is :locked(_, _) and vendor.deadline is :locked(_, _) {
+    every household: Household { served_by(vendor, household, :low) == served_by(earlier, household, :low) }
+  }
+
+  saved = try @saved_in(wedding)
+  stays_locked = saved.deadline is :locked(_, _) and @deadline(wedding) is :locked(_, _)
+  if not stays_locked or saved.crowd() == @crowd() { return none }
+  Carryover { before: saved.crowd(), after: @crowd(), said_yes: head_count(wedding.households, @crowd(), :low) }
+}
+
+fn Draft.crowd(self) -> Crowd { Crowd { event: @event, riders_only: @basis == :bus } }
 
 fn Draft.saved_in(self, wedding: Plan) -> Vendor? {
   wedding.vendors.first_where(vendor => vendor.id == @id)

@@ -1,8 +1,9 @@
 // The form that adds a vendor or changes its terms.
-import ../rules/guests { Event }
+import ../rules/guests { Count, Crowd, Event }
 import ../rules/plan { no_id }
 import ../rules/vendor_draft { Basis, Draft }
 import ../wedding
+import ../words
 import ./form_parts { DollarField, FormDialog, NameField, not_blank }
 
 pub view VendorForm(first: Draft, on.close) {
@@ -42,6 +43,7 @@ pub view VendorForm(first: Draft, on.close) {
     </div>
     <PriceFields draft={edit @draft}/>
     <DeadlineFields draft={edit @draft}/>
+    <CarryoverNote typed={@draft} seen={first}/>
   </FormDialog>
 }
 
@@ -112,4 +114,21 @@ view DeadlineFields(edit draft: Draft) {
       </label>
     </div>
   }
+}
+
+view CarryoverNote(typed: Draft, seen: Draft) {
+  saving = typed.brought_up_to_date(seen, wedding.current) catch _ { return }
+  carried = saving.carryover(wedding.current) else return
+  verb = if carried.said_yes == Count { adults: 1 } { "has" } else { "have" }
+
+  <p class="caution carryover" role="alert">
+    "The guarantee was for other guests: {describe(carried.before)}."
+    " Of {describe(carried.after)}, {words.people(carried.said_yes)} {verb} said yes."
+    " The guarantee stays unless you type another."
+  </p>
+}
+
+fn describe(crowd: Crowd) -> Text {
+  those = if crowd.riders_only { "those on the shuttle to" } else { "those invited to" }
+  "{those} the {crowd.event.label.lower_ascii()}"
 }

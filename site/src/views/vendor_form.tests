@@ -1,4 +1,4 @@
-import test_tabs { open_tab, role, wait }
+import test_tabs { BrowserTab, css, open_tab, role, wait }
 import ../helpers { first_totals, in_days, open_wedding, totals }
 
 with test_tabs
@@ -91,4 +91,47 @@ test "renaming a vendor doesn't lift a lock that another tab has made meanwhile"
   first.type("Name", "Cook")
   first.click("Save")
   expect totals(first) == ["$1,315.00", "$1,515.00"] and first.is_visible(role(:button, "Cook"))
+}
+
+fn edit_locked_caterer() -> BrowserTab {
+  tab = open_wedding()
+  for control in ["Vendors", "Edit terms"] { tab.click(control) }
+  tab.type("Final count due", "{in_days(-1)}")
+  for control in ["Save", "Edit terms"] { tab.click(control) }
+  tab
+}
+
+test "a guarantee that moves to another event is pointed out, and kept unless another is typed" {
+  tab = edit_locked_caterer()
+  tab.type("For the", "Brunch")
+  expect tab.texts(css(".carryover")) == [
+    "The guarantee was for other guests: those invited to the reception. Of those invited to the brunch, 2 adults have said yes. The guarantee stays unless you type another.",
+  ]
+
+  if each(false, true) {
+    tab.type("Guaranteed adults", "2")
+    tab.type("Guaranteed children", "0")
+    tab.click("Save")
+    expect totals(tab) == ["$820.00", "$1,020.00"]
+  } else {
+    tab.click("Save")
+    expect totals(tab) == ["$985.00", "$1,185.00"]
+    expect tab.texts(css(".locked small")) == ["3 adults, 1 child"]
+  }
+}
+
+test "of the ways of charging, only a bus counts other guests, and a lifted lock needs no note" {
+  tab = edit_locked_caterer()
+  for basis in ["Per table", "Flat fee"] {
+    tab.type("Charged", basis)
+    expect tab.count(css(".carryover")) == 0
+  }
+
+  tab.type("Charged", "Per shuttle bus")
+  expect tab.has_text(
+    css(".carryover"),
+    "Of those on the shuttle to the reception, 2 adults, 1 child have said yes.",
+  )
+  tab.type("Final count due", "{in_days(0)}")
+  expect tab.count(css(".carryover")) == 0
 }
