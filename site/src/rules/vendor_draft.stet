@@ -203,22 +203,33 @@ pub data Carryover { before: Crowd, after: Crowd, said_yes: Count }
 pub fn Draft.carryover(self, wedding: Plan) -> Carryover? {
   spec was = wedding.vendors.first_where(vendor => vendor.id == @id)
   claim if result is some(carried) and @vendor(wedding) is some(vendor) {
-    was?.deadline is some(:locked(_, _)) and vendor.deadline is :locked(_, _)
-      and was?.crowd() == carried.before and vendor.crowd() == carried.after
+    was?.deadline is some(:locked(_, _))
+      and vendor.deadline is :locked(_, _)
+      and was?.crowd() == carried.before
+      and vendor.crowd() == carried.after
       and carried.before != carried.after
       and is_count_for(carried.said_yes, vendor, wedding.households, :low)
   }
 
   // No guarantee passes to other guests without one.
-  claim if result is none and was is some(earlier) and @vendor(wedding) is some(vendor)
-      and earlier.deadline is :locked(_, _) and vendor.deadline is :locked(_, _) {
-    every household: Household { served_by(vendor, household, :low) == served_by(earlier, household, :low) }
+  claim if result is none
+      and was is some(earlier)
+      and @vendor(wedding) is some(vendor)
+      and earlier.deadline is :locked(_, _)
+      and vendor.deadline is :locked(_, _) {
+    every household: Household {
+      served_by(vendor, household, :low) == served_by(earlier, household, :low)
+    }
   }
 
   saved = try @saved_in(wedding)
   stays_locked = saved.deadline is :locked(_, _) and @deadline(wedding) is :locked(_, _)
   if not stays_locked or saved.crowd() == @crowd() { return none }
-  Carryover { before: saved.crowd(), after: @crowd(), said_yes: head_count(wedding.households, @crowd(), :low) }
+  Carryover {
+    before: saved.crowd(),
+    after: @crowd(),
+    said_yes: head_count(wedding.households, @crowd(), :low),
+  }
 }
 
 fn Draft.crowd(self) -> Crowd { Crowd { event: @event, riders_only: @basis == :bus } }

@@ -1,4 +1,4 @@
-import test_tabs { css, open_tab }
+import test_tabs { BrowserTab, css, open_tab }
 import ../helpers { open_plan, open_wedding, small_wedding, totals, type_in_cell }
 
 with test_tabs
@@ -86,4 +86,22 @@ test "400 households are all priced and removed, though few of their rows are dr
   expect tab.texts(css(".savings dd")) == ["$64,555.00", "$64,665.00"]
   tab.click("Remove from the list")
   expect totals(tab) == ["$100.00", "$100.00"]
+}
+
+fn tick_two_on_a_laptop() -> BrowserTab {
+  tab = open_tab("/")
+  tab.resize(1280, 800)
+  for control in ["Select Nani Rao", "Select The Mehtas"] { tab.click(control) }
+  tab
+}
+
+test "the notice about one more table leaves Remove from the list in sight" {
+  tab = tick_two_on_a_laptop()
+  tab.scroll_by(css(".data-table"), 0.0, 400.0)
+  tab.click("Uncle Frank, Reception: No")
+  expect tab.has_text(css(".toast"), "1 more table")
+  button = tab.bounding_box("Remove from the list")
+  expect not button.overlaps(tab.bounding_box(css(".toast"))) and button.y + button.height <= 800.0
+  tab.click("Remove from the list")
+  expect tab.has_text(css(".toast"), "Removed 2 households")
 }
