@@ -105,3 +105,20 @@ test "the notice about one more table leaves Remove from the list in sight" {
   tab.click("Remove from the list")
   expect tab.has_text(css(".toast"), "Removed 2 households")
 }
+
+test "no pile of notices touches the selection, whatever the window's size and scroll" {
+  set_time_limit(2m)
+  tab = open_wedding()
+  tab.click("Select Abara")
+  for tables in 2..=10 { type_in_cell(tab, 2, "Reception adults", "{tables * 4}") }
+  for (width, height) in [
+    (1920, 1080), (1280, 800), (1263, 800), (820, 1180), (1200, 1900), (844, 390), (390, 800),
+  ] {
+    tab.resize(width, height)
+    for control in ["Plan", "Say no", "Search", "Remove from the list"] {
+      tab.focus(control)
+      expect tab.count(css(".toast")) == 9
+      expect not tab.bounding_box(css(".toasts")).overlaps(tab.bounding_box(css(".selection")))
+    }
+  }
+}
