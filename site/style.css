@@ -54,6 +54,9 @@ h2 { font-family: var(--font-heading); letter-spacing: 0; }
 .form-dialog { width: min(34rem, 100vw - 2rem); }
 .pair { display: grid; grid-template-columns: repeat(2, minmax(0, 1fr)); gap: 0.75rem; }
 
+/* Notices keep clear of a selection, which is on the right, or in a narrow window at the bottom. */
+:root:has(.selection) .toasts { --toasts-inset: auto auto 1rem 1rem; }
+
 @media screen and (width >= 79rem) {
   .panel { max-height: max(29.8rem, 100dvh - 19.7rem); overflow-y: auto; }
 }
@@ -62,6 +65,9 @@ h2 { font-family: var(--font-heading); letter-spacing: 0; }
   .with-panel { grid-template-columns: minmax(0, 1fr); }
   .overview { grid-template-columns: repeat(3, minmax(0, 1fr)); gap: 0.6rem; }
   .overview > :first-child { grid-column: 1 / -1; }
+
+  /* The widget sets its own max-height inline. */
+  :root:has(.selection) .toasts { --toasts-inset: 1rem 1rem auto auto; max-height: min(45dvh, 24rem) !important; overflow-y: auto; }
 }
 
 @media (width < 42rem) {
