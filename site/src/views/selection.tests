@@ -122,3 +122,17 @@ test "no pile of notices touches the selection, whatever the window's size and s
     }
   }
 }
+
+// How many of the matches can be seen from top to bottom, above the panel's footer.
+fn count_whole(tab: BrowserTab, selector: Str) -> Int {
+  if tab.count(css(selector)) == 0 { return 0 }
+  (top, bottom) =
+    (tab.bounding_box(css(".selection")).y, tab.bounding_box(css(".selection footer")).y)
+  tab.bounding_boxes(css(selector))
+    .count(box => box.y >= top and box.y + box.height <= bottom + 1.0)
+}
+
+test "on a laptop, two households' panel shows three vendors whole" {
+  tab = tick_two_on_a_laptop()
+  expect count_whole(tab, ".effects li") >= 3
+}
