@@ -1,5 +1,8 @@
-import test_tabs { BrowserTab, css, open_tab }
-import ../helpers { open_plan, open_wedding, small_wedding, totals, type_in_cell }
+import test_tabs { BrowserTab, css, open_tab, wait }
+import ../helpers { in_days, open_plan, open_wedding, small_wedding, totals, type_in_cell }
+import ../rules/example
+import ../rules/plan { no_id }
+import ../rules/vendors { Vendor }
 
 with test_tabs
 
@@ -135,4 +138,46 @@ fn count_whole(tab: BrowserTab, selector: Str) -> Int {
 test "on a laptop, two households' panel shows three vendors whole" {
   tab = tick_two_on_a_laptop()
   expect count_whole(tab, ".effects li") >= 3
+}
+
+fn expect_a_sign_of_what_follows(tab: BrowserTab) {
+  sign = tab.texts(css(".selection .more")).join("")
+  for (selector, noun) in [(".effects li", "vendor"), (".selection .caution", "warning")] {
+    cut = tab.count(css(selector)) - count_whole(tab, selector)
+    expect if cut > 0 { sign.contains("{cut} more {noun}") } else { not sign.contains(noun) }
+  }
+}
+
+test "however crowded the panel is, a laptop shows three vendors, and any window says what follows" {
+  set_time_limit(3m)
+  var crowded = example.wedding(in_days(0))
+  for _ in 0..each(0, 3) {
+    crowded.put_vendor(Vendor { ..crowded.vendors[3], id: no_id })
+  }
+
+  tab = open_plan(crowded)
+  tab.resize(1280, 800)
+  tab.click("Leela & Sam Nair, Reception: No")
+  type_in_cell(tab, 7, "Reception adults", "1")  // A lone guest makes the warnings longer.
+  for control in ["Select Priya & Dev Kapoor", "Select The Mehtas", "Select all rows shown"] {
+    tab.click(control)
+    for search in ["Zoe", ""] {
+      tab.type("Search", search)
+      panel = tab.bounding_box(css(".selection"))
+      expect count_whole(tab, ".effects li") >= 3 and panel.y + panel.height <= 800.0
+      expect_a_sign_of_what_follows(tab)
+    }
+  }
+
+  for (width, height) in [(1920, 1600), (820, 1180), (390, 800), (1280, 800)] {
+    tab.resize(width, height)
+    expect_a_sign_of_what_follows(tab)
+  }
+
+  for _ in 0..5 {
+    if tab.count(css(".selection .more")) > 0 { tab.click(css(".selection .more")) }
+    wait(1s)
+  }
+
+  expect tab.count(css(".selection .more")) == 0
 }
