@@ -44,6 +44,8 @@ At the top are Undo (Ctrl+Z), backups, the budget and a CSV of the list.
   every ticked household, and the panel says how many are hidden. The box in the grid's heading ticks
   or unticks only the rows that match, and **Clear selection** clears them all.
 - While there's a selection, notices move clear of it: to the left, or in a narrow window the top.
+- The selection's panel says how many vendors and warnings are out of sight below, and pressing that
+  scrolls on. Any warnings after the first two follow the vendors.
 - Undo stops at midnight, since going back past a deadline would change its guarantee. It also stops
   at a reload, or at another tab's change.
 - A backup opens with its own counts, so one from before a deadline locks at its own yeses. The

@@ -54,8 +54,9 @@ h2 { font-family: var(--font-heading); letter-spacing: 0; }
 .form-dialog { width: min(34rem, 100vw - 2rem); }
 .pair { display: grid; grid-template-columns: repeat(2, minmax(0, 1fr)); gap: 0.75rem; }
 
-/* Notices keep clear of a selection, which is on the right, or in a narrow window at the bottom. */
-:root:has(.selection) .toasts { --toasts-inset: auto auto 1rem 1rem; }
+/* Notices keep clear of a selection's boxes, and of its panel, which is on the right, or in a narrow
+   window at the bottom. */
+:root:has(.selection) .toasts { --toasts-inset: auto auto 1rem calc(50% - 26rem); }
 
 @media screen and (width >= 79rem) {
   .panel { max-height: max(29.8rem, 100dvh - 19.7rem); overflow-y: auto; }

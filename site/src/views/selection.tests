@@ -151,7 +151,8 @@ fn expect_a_sign_of_what_follows(tab: BrowserTab) {
 test "however crowded the panel is, a laptop shows three vendors, and any window says what follows" {
   set_time_limit(3m)
   var crowded = example.wedding(in_days(0))
-  for _ in 0..each(0, 3) {
+  more_florists = each(0, 3)
+  for _ in 0..more_florists {
     crowded.put_vendor(Vendor { ..crowded.vendors[3], id: no_id })
   }
 
@@ -163,9 +164,14 @@ test "however crowded the panel is, a laptop shows three vendors, and any window
     tab.click(control)
     for search in ["Zoe", ""] {
       tab.type("Search", search)
-      panel = tab.bounding_box(css(".selection"))
-      expect count_whole(tab, ".effects li") >= 3 and panel.y + panel.height <= 800.0
+      expect count_whole(tab, ".effects li") >= 3
       expect_a_sign_of_what_follows(tab)
+
+      // More florists lengthen the reception's card, and so the page.
+      last = tab.bounding_box(
+        css(if more_florists == 0 { ".selection" } else { ".effects li:nth-child(3)" })
+      )
+      expect last.y + last.height <= 800.0
     }
   }
 
