@@ -1,4 +1,4 @@
-import test_tabs { css, open_tab, wait }
+import test_tabs { BrowserTab, css, open_tab, role, wait }
 import ../helpers { cell, first_totals, open_wedding, totals, type_in_cell }
 
 with test_tabs
@@ -123,4 +123,22 @@ test "a half-typed count doesn't undo a reply from another tab" {
   second.click("Cruz, Reception: Unknown")
   first.press("enter")
   expect totals(first) == ["$1,515.00", "$1,515.00"]
+}
+
+fn is_within_grid(tab: BrowserTab, target: Str) -> Bool {
+  (frame, box) = (tab.bounding_box(css(".data-grid")), tab.bounding_box(target))
+  frame.x <= box.x and box.x + box.width <= frame.x + frame.width + 1.0
+}
+
+test "a phone shows a household's name, reply and Adds together" {
+  tab = open_tab("/")
+  tab.resize(390, 800)
+  for target in [cell(3, "Household"), "Nani Rao, Reception: Yes", cell(3, "Adds")] {
+    expect is_within_grid(tab, target)
+  }
+
+  tab.click(role(:button, "Brunch"))
+  for target in [cell(3, "Household"), "Nani Rao, Brunch: Unknown", cell(3, "Adds")] {
+    expect is_within_grid(tab, target)
+  }
 }
