@@ -1,5 +1,6 @@
 import test_tabs { BrowserTab, css, open_tab, role, wait }
 import ../helpers { cell, first_totals, open_wedding, totals, type_in_cell }
+import ../rules/guests { Event }
 
 with test_tabs
 
@@ -140,5 +141,25 @@ test "a phone shows a household's name, reply and Adds together" {
   tab.click(role(:button, "Brunch"))
   for target in [cell(3, "Household"), "Nani Rao, Brunch: Unknown", cell(3, "Adds")] {
     expect is_within_grid(tab, target)
+  }
+}
+
+test "on any phone and for any event, the names, replies and Adds are a laptop's, and all in sight" {
+  set_time_limit(2m)
+  tab = open_tab("/")
+  for occasion in Event.all {
+    labels: List<Text> = ["Household", "{occasion.short_label} reply", "Adds"]
+    cells = [1, 4, 7].flat_map(row => labels.map(label => cell(row, label)))
+    tab.resize(1280, 800)
+    expected = cells.map(it => tab.texts(it))
+    for width in [360, 390, 430, 667] {
+      tab.resize(width, 800)
+      expect not tab.overflows_horizontally(css(".data-grid"))
+      tab.click(role(:button, occasion.short_label))
+      expect cells.map(it => tab.texts(it)) == expected
+      expect cells.all(it => is_within_grid(tab, it))
+      expect not tab.overflows_horizontally(cell(1, "Adds"))
+        and not tab.overflows_horizontally(css("html"))
+    }
   }
 }
