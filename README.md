@@ -46,6 +46,9 @@ At the top are Undo (Ctrl+Z), backups, the budget and a CSV of the list.
 - While there's a selection, notices move clear of it: to the left, or in a narrow window the top.
 - The selection's panel says how many vendors and warnings are out of sight below, and pressing that
   scrolls on. Any warnings after the first two follow the vendors.
+- On a phone, which is any window under 672 pixels wide, the grid has each household's name, its
+  reply to the event that you choose, and what it adds across all three. **All columns** brings back
+  the whole grid, which scrolls sideways.
 - Undo stops at midnight, since going back past a deadline would change its guarantee. It also stops
   at a reload, or at another tab's change.
 - A backup opens with its own counts, so one from before a deadline locks at its own yeses. The

@@ -12,7 +12,7 @@ import ./guest_rows { Row }
 import ./money { Money }
 import ./unit_icon { UnitIcon }
 
-pub view GuestGrid(table: data_table.table<Row>) {
+pub view GuestGrid(table: data_table.table<Row>, has_all_columns: Bool) {
   live cursor = grid.cursor(
     table,
     can_edit: (_, field) => field != "adds",
@@ -28,7 +28,12 @@ pub view GuestGrid(table: data_table.table<Row>) {
     await leaving.ask_first()
   }
 
-  <div class="guest-grid" on.mount={focus_without_scrolling(element)}>
+  <div
+    class="guest-grid"
+    class.all-columns={has_all_columns}
+    class.one-event={not has_all_columns}
+    on.mount={focus_without_scrolling(element)}
+  >
     <grid.Grid
       table={table}
       cursor={@cursor}
@@ -41,6 +46,8 @@ pub view GuestGrid(table: data_table.table<Row>) {
           <ReplyButton household={row.household()} occasion={occasion}/>
         } else if field == "rides_shuttle" {
           <ShuttleButton household={row.household()}/>
+        } else if field == "name" {
+          <span class="name">{row.name}</span>
         } else if field == "adds" {
           <Adds row={row}/>
         } else {

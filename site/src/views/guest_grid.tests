@@ -158,6 +158,7 @@ test "on any phone and for any event, the names, replies and Adds are a laptop's
       tab.click(role(:button, occasion.short_label))
       expect cells.map(it => tab.texts(it)) == expected
       expect cells.all(it => is_within_grid(tab, it))
+      expect not tab.overflows_horizontally(cell(2, "Household"))
       expect not tab.overflows_horizontally(cell(1, "Adds"))
         and not tab.overflows_horizontally(css("html"))
     }

@@ -1,7 +1,7 @@
 // The Guests tab.
 import icons { Icon }
 import extra/data_table
-import ../rules/guests { Household }
+import ../rules/guests { Event, Household }
 import ../wedding
 import ./guest_grid { GuestGrid }
 import ./guest_rows { Row }
@@ -13,11 +13,34 @@ import ./selection { SelectionPanel }
 live rows =
   wedding.current.households.map(household => Row(household, wedding.assumed.saving([household])))
 
+const phone = "screen and (width < 42rem)"
+const cell_editor = ".guest-grid :is(select, input:not([type=checkbox]))"
+
+var is_phone = Window.matches_media(phone)
+
+// A phone shows one event at a time. None stands for all the columns.
+var chosen_event: Event? = Event.reception
+live only_event = if @is_phone { @chosen_event } else { none }
+
+task follow_the_width {
+  loop {
+    await Window.wait_for(["resize"])
+
+    // Hiding a column would lose what's being typed in it.
+    while not Window.find(cell_editor, "").is_empty() { await Window.wait_for_match(cell_editor) }
+    @is_phone = Window.matches_media(phone)
+  }
+}
+
 // This is outside the view, so that the selection lasts through a visit to another tab.
 live list = data_table.table(
   @rows,
   row => "{row.id}",
-  guest_rows.columns(),
+  if @only_event is some(occasion) {
+    guest_rows.columns_at(occasion)
+  } else {
+    guest_rows.columns()
+  },
   is_paged: false,
   selectable: true,
 )
@@ -80,7 +103,8 @@ pub view GuestList() {
           <Icon name={icons.plus}/>"Add household"
         </button>
       </div>
-      <GuestGrid table={@list}/>
+      if @is_phone { <EventChooser/> }
+      <GuestGrid table={@list} has_all_columns={@only_event is none}/>
       <p class="sheet-hint">
         "Click a cell and type. Click a reply to change it. Tick households to see what they add."
       </p>
@@ -103,4 +127,19 @@ pub view GuestList() {
   if @editing is some(household) {
     <HouseholdForm key={household.id} first={household} on.close={@editing = none}/>
   }
+}
+
+view EventChooser() {
+  <div class="sheet-bar event-chooser">
+    <div class="segmented" role="group" aria-label="Event to show">
+      for occasion in Event.all {
+        <button aria-pressed={@chosen_event == occasion} on.click={@chosen_event = occasion}>
+          {occasion.short_label}
+        </button>
+      }
+      <button aria-pressed={@chosen_event is none} on.click={@chosen_event = none}>
+        "All columns"
+      </button>
+    </div>
+  </div>
 }

@@ -1,6 +1,6 @@
 import json
-import test_tabs { BrowserTab, css }
-import ../helpers { cell, open_wedding, small_wedding, totals }
+import test_tabs { BrowserTab, css, role }
+import ../helpers { cell, open_wedding, small_wedding, totals, type_in_cell }
 import ../rules/estimate { Estimate }
 import ../rules/guests { Outlook }
 import ../rules/plan { Plan }
@@ -162,4 +162,37 @@ test "a change to the search that finds the same rows keeps their ticks" {
     tab.press_in("Search", key)
     expect tab.is_checked("Select Berg") and tab.is_visible("Added by Berg")
   }
+}
+
+test "a phone can still search and filter by group, keep ticks, reply and type" {
+  tab = open_wedding()
+  tab.click("Select Abara")
+  tab.resize(390, 800)
+  tab.type("Search", "Work")
+  expect tab.texts(css("td.household")) == ["Berg", "Cruz"]
+  tab.type("Search", "")
+  tab.click(role(:button, "Brunch"))
+  expect tab.is_checked("Select Abara")
+  for control in ["Clear selection", "Filter by Group", css("label", showing: "Work")] {
+    tab.click(control)
+  }
+
+  tab.press("escape")
+  expect tab.texts(css("td.household")) == ["Berg", "Cruz"]
+
+  for control in [role(:button, "Reception"), "Cruz, Reception: Unknown", "All columns"] {
+    tab.click(control)
+  }
+
+  type_in_cell(tab, 2, "Reception adults", "3")
+  expect totals(tab) == ["$1,515.00", "$1,515.00"]
+}
+
+test "turning a phone upright doesn't lose a half-typed count" {
+  tab = open_wedding()
+  tab.click(cell(3, "Reception adults"))
+  tab.press("3")
+  tab.resize(390, 800)
+  tab.press("enter")
+  expect totals(tab) == ["$985.00", "$1,515.00"] and tab.is_visible("All columns")
 }

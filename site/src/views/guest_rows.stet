@@ -74,6 +74,14 @@ pub fn columns() -> List<Column> {
   all
 }
 
+// The columns that fit a phone. The rest are hidden and not dropped, for the search and filters.
+pub fn columns_at(event: Event) -> List<Column> {
+  columns().map(it => match it.field {
+    "name" | "adds" => it
+    else => Column { ..it, hidden: it.field != "{event.name}.reply" }
+  })
+}
+
 fn columns_for(event: Event) -> List<Column> {
   [
     column("{event.name}.adults", "{event.short_label} adults", width: 54, searchable: false),

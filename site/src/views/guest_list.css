@@ -1,0 +1,1 @@
+.event-chooser { padding-top: 0; }
