@@ -1,5 +1,6 @@
 // What opening a backup does to the guarantees.
-import ./guests { Count, Name }
+import ./contract { is_count_for }
+import ./guests { Count, Household, Name }
 import ./plan { Plan, Refusal }
 
 pub data Lock { vendor: Name, guarantee: Count }
@@ -20,6 +21,24 @@ pub fn opened(current: Plan, backup: Plan, shown: Preview) -> Plan {
 
   // It has today's date, so no deadline is left to lock after it's open.
   claim if succeeds { result.today == current.today }
+
+  // It opens with its own households and its own counts, whatever is locked now.
+  claim if succeeds {
+    result.households.size == backup.households.size and every i, household in result.households {
+      household == Household { ..backup.households[i], id: household.id }
+    }
+  }
+
+  claim if succeeds {
+    result.vendors.size == backup.vendors.size and every i, vendor in result.vendors {
+      if backup.vendors[i].deadline is :due(date) and date < current.today {
+        vendor.deadline is :locked(_, count)
+          and is_count_for(count, vendor, result.households, :low)
+      } else {
+        vendor.deadline == backup.vendors[i].deadline
+      }
+    }
+  }
 
   if shown != Preview(current, backup) { fail Refusal.locks_changed }
   in_place_of(current, backup)
