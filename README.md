@@ -83,10 +83,11 @@ These are **proved**, for every calculation that finishes. One wouldn't with num
 | A deadline locks once the plan's date is past it, and no sooner, at the vendor's count of those who said yes. | plan.stet |
 | Adding, changing or removing a household or a vendor changes no other household or vendor, and so nobody else's guarantee. A change of date, either way, leaves a lock as it is. | plan.stet |
 | A backup opens with the same households, vendors and details, under ids that the last plan never used. | plan.stet |
-| A backup opens just when the lists that were agreed to are up to date. They have every locked vendor with their guarantee, and no others, in the plan that's replaced and in the one that opens. | backups.stet |
+| A backup keeps its own guarantees, and a deadline of its that has since passed locks at its own yeses. | backups.stet |
+| A backup's two lists have every locked vendor with their guarantee, and no others, in the plan that's replaced and in the one that opens. It opens just when the lists that were shown are still those, which is checked on every call. | backups.stet |
 | A vendor's terms are accepted just when they have a name, a price and any seats that are needed. The event, prices, minimum and service charge are the ones that were given. | vendor_draft.stet |
 | A vendor's form locks just when its date has passed, or is the one that's already locked. The guarantee is what's typed, or else the one that stands, or else the vendor's count of those who said yes. Editing only the other terms changes neither, however long the form has been open. | vendor_draft.stet |
-| A vendor's form has a note to give just when it would keep a guarantee for other guests. Its count is those of the new ones who said yes. | vendor_draft.stet |
+| A vendor's form that's filled in has a note to give just when it would keep a guarantee for other guests. Its count is those of the new ones who said yes. | vendor_draft.stet |
 | However many cancel, a locked vendor's bill is at least what the guaranteed count would cost. | vendors.stet |
 | A bill's lines add up, none is negative, and it meets the minimum spend. | vendors.stet |
 | The saving that's worked out for a selection, or for one row, equals the change in the total from removing it, both low and high. | promises.stet |
@@ -104,6 +105,13 @@ The proofs stop there, and these are **only tested**:
 - That the figures follow a lock within a second of midnight. After a laptop wakes, a selection
   should too, but no test can put one to sleep. With nothing ticked, the other figures can then be a
   minute behind, though a change still can't get in ahead of the lock.
+- That the ticks outlast any search or filter, that all of them reach the rules, and how many are
+  hidden. They're compared with a plain set through every pair of moves, and their saving with the
+  change from removing that set.
+- That a backup's question draws its lists and hands them back to the rules, even at midnight or
+  when another tab makes a lock, and that the cards and the vendor's form draw their warnings.
+- That notices keep clear of the selection, that its panel shows three vendors at 1280x800 and says
+  what follows, and that a phone shows names, replies and Adds together.
 - That each form gives the rules what was typed, and only closes once that's saved.
 - That two tabs' edits to different fields are both kept, and that Undo gives no id out twice.
 - How one more guest's price is split between vendors, which tables or buses they need, and the
@@ -125,4 +133,6 @@ stops the calculation, and never gives a wrong figure.
 It uses the look, extra/data_table and its grid, extra/undo, uploads, icons, dialog, toasts, tabs,
 menus, tooltips, shortcuts and combobox. The chart and the seats are drawn by hand, since there's no
 part for them. It leaves extra/panes, since the grid needs all of its width, and on a narrow screen
-the side panel has to move below it.
+the side panel has to move below it. A backup's question is an AlertDialog, since the words of
+dialog.confirm can't follow a lock that's made while it waits. The ticks are kept beside the data
+table's own, which a search clears.
