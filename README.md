@@ -19,7 +19,9 @@ household or a guest is priced against.
   a reply to change it, and the bus for a household that takes the shuttle. Tick households to see
   what they add at each vendor, and which tables or buses they trigger.
 - **Vendors.** Each serves one event, and charges per head, per table, per bus or a flat fee. It may
-  have a minimum spend, a service charge and a date when the final count is due.
+  have a minimum spend, a service charge, tax, and dates when the final count and balance are due.
+- **Payments.** Add a vendor's deposits and other payments, and mark them paid. The tab shows what's
+  paid, what's still to pay and when, and any refunds. What's overdue is counted beside the tabs.
 - **One more guest.** A chart prices each of the next 30 guests, and says why.
 
 At the top are Undo (Ctrl+Z), backups, the budget and a CSV of the list.
@@ -37,6 +39,27 @@ At the top are Undo (Ctrl+Z), backups, the budget and a CSV of the list.
   saving that the guarantee was for other guests, and how many of the new ones have said yes.
 - A guarantee is a floor on the charge, so children can't stand in for adults at a lower price.
 - The minimum applies before service. Service is charged on all of it, to the nearest cent.
+- Tax is from 0 to 100%, with up to three decimals. It's charged after the guarantee and the minimum,
+  and on service unless that's switched off. It's rounded once for each vendor, half a cent up.
+- **A bill is never less than the vendor's paid non-refundable payments.** Any shortfall is its last
+  line, with no service or tax. Every figure includes tax and this floor. If a deposit covers what a
+  guarantee or a minimum leaves of a guest's price, the deposit is the reason that's given.
+- A vendor has up to 24 payments. Each has a due date, and is above zero: dollars, or up to 100% of
+  the whole bill. **No reply, passing day or change of terms alters what's recorded as paid.**
+- In each outlook, all that's paid comes off the bill first. Unpaid payments follow by date, ties in
+  the order entered, each at its amount or what's left. The rest is the balance, due on the date in
+  the vendor's terms, or else the wedding's. Anything paid beyond the bill is a refund, which never
+  reduces what another vendor is owed. So **paid plus still to pay, less any refund, is the bill.**
+- What's still to pay is listed by date, then by vendor, with a balance after that vendor's payments,
+  and undated balances last. A row is overdue once its day has ended. One that's $0 in both outlooks
+  never is, and if it's a balance, it's left out.
+- **Mark paid** offers the row's amount in the chosen outlook. It starts blank if that's $0 or over
+  the limit, since neither can be recorded.
+- A balance that's marked paid becomes a refundable payment of the dollars paid. It keeps its date,
+  or takes today's if it had none. It counts as one of the 24, so a vendor who has 24 refuses it.
+- The question before removing a vendor or a payment says what's been paid. If another tab changes
+  what that vendor has been paid meanwhile, the removal is refused, and has to be asked for again.
+  So is marking a balance paid, so that two tabs don't record the same money twice.
 - A child takes a seat, a household can be split between tables, and a bus makes one trip.
 - An event's card warns whenever one more guest would need another table or bus, or the first. A
   selection's warnings are just for the vendors that count someone in it.
@@ -54,10 +77,10 @@ At the top are Undo (Ctrl+Z), backups, the budget and a CSV of the list.
 - A backup opens with its own counts, so one from before a deadline locks at its own yeses. The
   question that comes first lists any guarantees that stand now, and any that will once it's open.
   If they've changed since they were drawn, **Open** shows the new ones and has to be pressed again.
-- Money is in dollars. A price, a minimum or the budget can be up to $1,000,000. The list can have
-  a million places across the three events.
+- Money is in dollars. A price, a minimum, a payment or the budget can be up to $1,000,000. The list
+  can have a million places across the three events.
 - An edit saves only the fields that it changed. If two tabs change the same one, the later wins, and
-  an edit of a household or a vendor that another tab has removed is refused.
+  an edit of a household, a vendor or a payment that another tab has removed is refused.
 - The browser asks before it closes a page that has typing, or a plan that couldn't be saved. Escape
   cancels a form without asking.
 - A browser that's killed can lose its last minute of changes. The first change after a damaged save
