@@ -53,6 +53,7 @@ h2 { font-family: var(--font-heading); letter-spacing: 0; }
 
 .form-dialog { width: min(34rem, 100vw - 2rem); }
 .pair { display: grid; grid-template-columns: repeat(2, minmax(0, 1fr)); gap: 0.75rem; }
+.beside-field { align-self: end; padding-bottom: 0.35rem; }
 
 /* Notices keep clear of a selection's boxes, and of its panel, which is on the right, or in a narrow
    window at the bottom. */

@@ -1,6 +1,6 @@
 // A wedding that's small enough to price by hand, and the steps that page tests share.
 import json
-import test_tabs { BrowserTab, css, open_tab }
+import test_tabs { BrowserTab, css, open_tab, role }
 import time { Date }
 import ./rules/guests { Household, Party }
 import ./rules/plan { Plan, no_id }
@@ -84,6 +84,20 @@ pub fn open_plan(saved: Plan) -> BrowserTab {
 }
 
 pub fn totals(tab: BrowserTab) -> List<Text> { tab.texts(css(".total")) }
+
+// What a household adds to the low total and to the high.
+pub fn adds(tab: BrowserTab, household: Str) -> List<Text> {
+  for control in ["Guests", "Select {household}"] { tab.click(control) }
+  savings = tab.texts(css(".savings dd"))
+  tab.click("Clear selection")
+  savings
+}
+
+pub fn set_term(tab: BrowserTab, vendor: Str, field: Str, text: Str) {
+  for control in ["Vendors", role(:button, vendor), "Edit terms"] { tab.click(control) }
+  tab.type(field, text)
+  tab.click("Save")
+}
 
 // Rows count from 1.
 pub fn cell(row: Int, column: Str) -> Text {

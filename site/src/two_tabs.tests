@@ -27,7 +27,7 @@ fn forms() -> List<Form> {
       entries: [
         ("Name", "Cook"), ("For the", "Brunch"), ("Price per adult", "9"), ("Price per child", "8"),
         ("Minimum spend", "7"), ("Service charge", "6"), ("Guaranteed adults", "5"),
-        ("Guaranteed children", "4"), ("Final count due", "2027-02-01"),
+        ("Guaranteed children", "4"), ("Final count due", "2027-02-01"), ("Tax", "3.125"),
       ],
     },
     Form {

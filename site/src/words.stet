@@ -14,13 +14,19 @@ pub fn dollars(cents: Int) -> Text {
 
 expect [0, 5, 1234_00, 1234_50].map(dollars) == ["$0", "$0.05", "$1,234", "$1,234.50"]
 
-pub fn percent(hundredths: Int) -> Text {
-  (whole, fraction) = (hundredths / 100, hundredths % 100)
-  if fraction == 0 { return "{whole}%" }
-  if fraction % 10 == 0 { "{whole}.{fraction / 10}%" } else { "{whole}.{fraction.zero_pad(2)}%" }
-}
+pub fn percent(hundredths: Int) -> Text { fine_percent(hundredths * 10) }
 
 expect [18_00, 18_50, 18_05].map(percent) == ["18%", "18.5%", "18.05%"]
+
+pub fn fine_percent(thousandths: Int) -> Text {
+  (whole, fraction) = (thousandths / 1000, thousandths % 1000)
+  if fraction == 0 { return "{whole}%" }
+  if fraction % 100 == 0 { return "{whole}.{fraction / 100}%" }
+  if fraction % 10 == 0 { return "{whole}.{(fraction / 10).zero_pad(2)}%" }
+  "{whole}.{fraction.zero_pad(3)}%"
+}
+
+expect [8_875, 1, 100_000].map(fine_percent) == ["8.875%", "0.001%", "100%"]
 
 pub fn days_ahead(days: Int) -> Text {
   match days {

@@ -19,7 +19,9 @@ pub spec fn owed(vendor: Vendor, adults: Int, children: Int) -> Int {
   }
 
   spend = max(list_price(vendor.rate, adults, children), max(floor, vendor.minimum))
-  spend + (spend * vendor.service_rate + 5_000) / 10_000
+  service = (spend * vendor.service_rate + 5_000) / 10_000
+  taxed = if vendor.is_service_taxed { spend + service } else { spend }
+  spend + service + (taxed * vendor.tax_rate + 50_000) / 100_000
 }
 
 // How many tables or buses are hired.

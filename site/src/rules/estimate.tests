@@ -82,7 +82,9 @@ fn plain_bill(vendor: Vendor, households: [Household], outlook: Outlook) -> Int 
     spend = max(spend, plain_charge(vendor.rate, floor.adults, floor.children))
   }
 
-  (spend * (10_000 + vendor.service_rate) * 2 + 10_000) / 20_000
+  served = (spend * (10_000 + vendor.service_rate) * 2 + 10_000) / 20_000
+  exact_tax = i128(if vendor.is_service_taxed { served } else { spend }) * vendor.tax_rate
+  served + Int(exact_tax / 100_000) + (if exact_tax % 100_000 >= 50_000 { 1 } else { 0 })
 }
 
 test "totals and savings match the slow model" (

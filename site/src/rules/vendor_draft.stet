@@ -9,6 +9,8 @@ import ./vendors { Deadline, Rate, Seats, Step, Unit, Vendor }
 pub type Hundredths = Decimal(2)
 pub type Dollars = Hundredths where 0 <= it <= 1_000_000, "Enter an amount from 0 to 1,000,000."
 pub type Percent = Hundredths where 0 <= it <= 100, "Enter a percentage from 0 to 100."
+pub type Thousandths = Decimal(3)
+pub type TaxPercent = Thousandths where 0 <= it <= 100, "Enter a percentage from 0 to 100."
 pub type Promised = Int where 0 <= it <= 1_000_000, "Enter a number of guests."
 
 pub table Basis | label: Str        | price_label: Str  | unit: Unit? {
@@ -28,6 +30,8 @@ pub data Draft {
   seats: Seats? = none,
   minimum: Dollars? = none,
   service: Percent? = none,
+  tax: TaxPercent? = none,
+  is_service_taxed: Bool = true,
   due: Date? = none,
   guaranteed_adults: Promised? = none,
   guaranteed_children: Promised? = none,
@@ -50,6 +54,8 @@ pub fn Draft.new(vendor: Vendor) -> Draft {
     seats: vendor.step()?.seats,
     minimum: if vendor.minimum > 0 { Hundredths.units(vendor.minimum) } else { none },
     service: if vendor.service_rate > 0 { Hundredths.units(vendor.service_rate) } else { none },
+    tax: if vendor.tax_rate > 0 { Thousandths.units(vendor.tax_rate) } else { none },
+    is_service_taxed: vendor.is_service_taxed,
     due: vendor.deadline.date(),
     guaranteed_adults: vendor.guarantee()?.adults,
     guaranteed_children: vendor.guarantee()?.children,
@@ -73,6 +79,8 @@ pub fn Draft.vendor(self, wedding: Plan) -> Vendor? {
     rate: try @rate(),
     minimum: @minimum?.units else 0,
     service_rate: @service?.units else 0,
+    tax_rate: @tax?.units else 0,
+    is_service_taxed: @is_service_taxed,
     deadline: @deadline(wedding),
   }
 }
@@ -92,6 +100,8 @@ spec fn has_typed_terms(vendor: Vendor, draft: Draft) -> Bool {
     and vendor.event == draft.event
     and vendor.minimum == (draft.minimum?.units else 0)
     and vendor.service_rate == (draft.service?.units else 0)
+    and vendor.tax_rate == (draft.tax?.units else 0)
+    and vendor.is_service_taxed == draft.is_service_taxed
 }
 
 // What the form has to make of its date and its guarantee.
@@ -139,6 +149,8 @@ fn Draft.edited(self, seen: Draft, typed: Draft) -> Draft {
     seats: merged(priced.seats, seen.seats, typed.seats),
     minimum: merged(@minimum, seen.minimum, typed.minimum),
     service: merged(@service, seen.service, typed.service),
+    tax: merged(@tax, seen.tax, typed.tax),
+    is_service_taxed: merged(@is_service_taxed, seen.is_service_taxed, typed.is_service_taxed),
     due: merged(@due, seen.due, typed.due),
     guaranteed_adults: merged(@guaranteed_adults, seen.guaranteed_adults, typed.guaranteed_adults),
     guaranteed_children: merged(

@@ -11,6 +11,9 @@ pub type Seats = Int where 1 <= it <= 200, "must be a whole number from 1 to 200
 // A service charge, in hundredths of a percent.
 pub type ServiceRate = Int where 0 <= it <= 10_000
 
+// In thousandths of a percent.
+pub type TaxRate = Int where 0 <= it <= 100_000
+
 pub table Unit | one: Str | many: Str | title: Str | user: Str {
   table        | "table"  | "tables"  | "Table"    | "guest"
   bus          | "bus"    | "buses"   | "Bus"      | "rider"
@@ -34,6 +37,8 @@ pub data Vendor {
   rate: Rate,
   minimum: Price = 0,
   service_rate: ServiceRate = 0,
+  tax_rate: TaxRate = 0,
+  is_service_taxed: Bool = true,
   deadline: Deadline = :open,
 }
 
@@ -47,6 +52,7 @@ pub data Bill {
   // What it then takes to reach the minimum spend.
   unused_minimum: Int,
   service: Int,
+  tax: Int,
   total: Int,
 }
 
@@ -92,10 +98,10 @@ pub fn Vendor.count(self, households: [Household], outlook: Outlook) -> Count {
 pub fn Vendor.bill(self, count: Count) -> Bill {
   claim result.total == contract.owed(self, count.adults, count.children)
   claim result.total
-    == result.usage + result.unused_guarantee + result.unused_minimum + result.service
+    == result.usage + result.unused_guarantee + result.unused_minimum + result.service + result.tax
   claim result.usage >= 0 and result.unused_guarantee >= 0
-  claim result.unused_minimum >= 0 and result.service >= 0
-  claim result.total - result.service >= @minimum
+  claim result.unused_minimum >= 0 and result.service >= 0 and result.tax >= 0
+  claim result.total - result.service - result.tax >= @minimum
 
   // The tables or buses that are paid for are whole ones, and seat everyone.
   claim if @rate is :per_step(step) {
@@ -108,13 +114,23 @@ pub fn Vendor.bill(self, count: Count) -> Bill {
   owed = if @guarantee() is some(guarantee) { max(usage, @rate.charge(guarantee)) } else { usage }
   spend = max(owed, @minimum)
   service = (spend * @service_rate + 5_000) / 10_000  // Half a cent rounds up.
+  tax = tax_on(if @is_service_taxed { spend + service } else { spend }, @tax_rate)
   Bill {
     usage,
     unused_guarantee: owed - usage,
     unused_minimum: spend - owed,
     service,
-    total: spend + service,
+    tax,
+    total: spend + service + tax,
   }
+}
+
+// Whole thousands of dollars are taxed apart, since the largest bill times a rate would overflow.
+fn tax_on(cents: Int, rate: TaxRate) -> Int {
+  require cents >= 0
+  claim result == (cents * rate + 50_000) / 100_000
+
+  cents / 100_000 * rate + (cents % 100_000 * rate + 50_000) / 100_000
 }
 
 // However many cancel, a locked vendor is paid at least what the guaranteed guests would have cost.

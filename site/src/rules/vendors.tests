@@ -31,6 +31,7 @@ test "the guarantee comes first, then the minimum, and service is charged on it 
     unused_guarantee: 200_00,
     unused_minimum: 300_00,
     service: 200_00,
+    tax: 0,
     total: 1200_00,
   }
 
@@ -46,4 +47,22 @@ test "service is rounded to the nearest cent" {
   fee = Vendor { ..caterer, rate: :flat(1_00) }
   expect Vendor { ..fee, service_rate: 18_49 }.bill(Count {}).service == 18
   expect Vendor { ..fee, service_rate: 18_50 }.bill(Count {}).service == 19
+}
+
+test "tax is rounded once, and half a cent goes up" {
+  fee = Vendor { ..caterer, rate: :flat(1_00) }
+  expect Vendor { ..fee, tax_rate: 8_499 }.bill(Count {}).tax == 8
+  expect Vendor { ..fee, tax_rate: 8_500 }.bill(Count {}).tax == 9
+  expect Vendor { ..fee, tax_rate: 8_500, service_rate: 100_00 }.bill(Count {}).tax == 17
+}
+
+test "the largest bill can have the highest tax" {
+  dearest = Vendor {
+    ..caterer,
+    rate: :per_head(1_000_000_00, 0),
+    service_rate: 100_00,
+    tax_rate: 100_000,
+  }
+
+  expect dearest.bill(Count { adults: 1_000_000 }).total == 4_000_000_000_000_00
 }

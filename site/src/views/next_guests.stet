@@ -32,7 +32,7 @@ pub view NextGuests() {
         if @chosen == 1 { "The next guest" } else { "Extra guest {@chosen}" }
       </h2>
       <p class="price"><Money cents={cost_at(@chosen)}/></p>
-      <h3>"With service, {wedding.outlook.meaning}"</h3>
+      <h3>"With service and tax, {wedding.outlook.meaning}"</h3>
       <EffectList effects={@guest.effects(wedding.assumed, @chosen)}/>
       if @chosen > 1 {
         <p class="muted">

@@ -49,12 +49,24 @@ view Statement(line: Line, outlook: Outlook) {
     if @bill.service > 0 {
       <Entry label="{words.percent(line.vendor.service_rate)} service" cents={@bill.service}/>
     }
+    if @bill.tax > 0 {
+      <Entry label={tax_label(line.vendor)} cents={@bill.tax}/>
+    }
     <li><strong>"Total"</strong> " " <strong><Money cents={@bill.total}/></strong></li>
   </ul>
 }
 
 view Entry(label: Str, cents: Int) {
   <li><span>{label}</span> " " <Money cents={cents}/></li>
+}
+
+fn tax_label(vendor: Vendor) -> Text {
+  tax = "{words.fine_percent(vendor.tax_rate)} tax"
+  if vendor.service_rate > 0 and not vendor.is_service_taxed {
+    "{tax}, not on service"
+  } else {
+    tax
+  }
 }
 
 fn usage(line: Line) -> Text {

@@ -42,6 +42,7 @@ pub view VendorForm(first: Draft, on.close) {
       </label>
     </div>
     <PriceFields draft={edit @draft}/>
+    <TaxFields draft={edit @draft}/>
     <DeadlineFields draft={edit @draft}/>
     <CarryoverNote typed={@draft} seen={first}/>
   </FormDialog>
@@ -79,6 +80,21 @@ view PriceFields(edit draft: Draft) {
         />
         <span>"%"</span>
       </span>
+    </label>
+  </div>
+}
+
+view TaxFields(edit draft: Draft) {
+  <div class="pair">
+    <label>
+      "Tax"
+      <span class="input">
+        <input inputmode="decimal" aria-label="Tax" placeholder="None" value={edit @draft.tax}/>
+        <span>"%"</span>
+      </span>
+    </label>
+    <label class="beside-field">
+      <input type="checkbox" role="switch" checked={edit @draft.is_service_taxed}/>"Tax the service"
     </label>
   </div>
 }
