@@ -12,6 +12,10 @@ spec fn list_price(rate: Rate, adults: Int, children: Int) -> Int {
   }
 }
 
+pub spec fn paid_to(vendor: Vendor) -> Int {
+  vendor.payments.sum(payment => if payment.paid is some(sum) { Int(sum) } else { 0 })
+}
+
 pub spec fn owed(vendor: Vendor, adults: Int, children: Int) -> Int {
   floor = match vendor.deadline {
     :locked(_, guarantee) => list_price(vendor.rate, guarantee.adults, guarantee.children)

@@ -5,9 +5,10 @@ import time { Date }
 import ./contract { is_count_for }
 import ./edits { merged }
 import ./guests { Household }
+import ./payments { Payment, most_payments }
 import ./vendors { Price, Vendor }
 
-// The id of a household or a vendor that has yet to be put in a plan.
+// The id of a household, a vendor or a payment that has yet to be put in a plan.
 pub const no_id = 0
 
 // No vendor's count can be more than this, so it always fits in a Guarantee.
@@ -27,10 +28,11 @@ pub fn Details.edited(self, seen: Details, typed: Details) -> Details {
 }
 
 // Why a change can't be made.
-pub table Refusal | reason: Str {
-  gone            | "They're no longer in the plan, which another tab has changed."
-  too_many        | "The list can't have over a million places across the three events."
-  locks_changed   | "The guarantees have just changed, so look at them again."
+pub table Refusal   | reason: Str {
+  gone              | "They're no longer in the plan, which another tab has changed."
+  too_many          | "The list can't have over a million places across the three events."
+  locks_changed     | "The guarantees have just changed, so look at them again."
+  too_many_payments | "A vendor can't have over 24 payments, and a balance that's paid is one."
 }
 
 pub type Plan {
@@ -56,10 +58,21 @@ pub type Plan {
   claim every i in 0..@vendors.size {
     no_id < @vendors[i].id < @next_id and every j in 0..i { @vendors[j].id != @vendors[i].id }
   }
+  // Nor do two of a vendor's payments.
+  // allow(slow-guard): Each vendor has 24 at most.
+  claim every vendor in @vendors { are_numbered(vendor.payments, @next_id) }
   // Only a change to a vendor can touch a lock. This covers a method that's added later, too.
   claim every method except [put_vendor, remove_vendor] {
     every i, vendor in old @vendors {
-      if vendor.deadline is :locked(_, _) { @vendors.get(i) == vendor }
+      if vendor.deadline is :locked(_, _) {
+        i < @vendors.size and @vendors[i] == Vendor { ..vendor, payments: @vendors[i].payments }
+      }
+    }
+  }
+  // No reply, passing day or change of terms touches a payment.
+  claim every method except [add_payment, edit_payment, remove_payment, remove_vendor] {
+    every i, vendor in old @vendors {
+      i < @vendors.size and @vendors[i].id == vendor.id and @vendors[i].payments == vendor.payments
     }
   }
   claim every method except [move_to] { @today == old @today }
@@ -70,9 +83,16 @@ pub Plan is Json
 
 fn places(households: [Household]) -> Int { households.sum(household => household.places()) }
 
+fn are_numbered(entered: [Payment], next_id: Int) -> Bool {
+  every i in 0..entered.size {
+    no_id < entered[i].id < next_id and every j in 0..i { entered[j].id != entered[i].id }
+  }
+}
+
 pub fn Plan.new(today: Date) -> Plan { Plan { today } }
 
 // The same wedding, with ids that `earlier` has never used, so that it can take that one's place.
+// A payment keeps its id, since it's only ever found through its vendor's.
 pub fn Plan.numbered_after(self, earlier: Plan) -> Plan {
   claim result.details == @details and result.today == @today
   claim result.households.size == @households.size and result.vendors.size == @vendors.size
@@ -94,7 +114,7 @@ pub fn Plan.numbered_after(self, earlier: Plan) -> Plan {
       id: earlier.next_id + i,
     }),
     vendors: List.filled_by(@vendors.size, i => Vendor { ..@vendors[i], id: first_vendor + i }),
-    next_id: first_vendor + @vendors.size,
+    next_id: max(first_vendor + @vendors.size, @next_id),
   }
 }
 
@@ -185,7 +205,8 @@ pub fn Plan.remove_households(edit self, ids: Set<Int>) {
   @households.retain(household => not ids.has(household.id))
 }
 
-// Replaces the vendor that has this one's id, or adds this one if there's none.
+// Gives these terms to the vendor that has this one's id, or to a new one if there's none. Payments
+// aren't terms, so the vendor keeps those that the plan has for them.
 pub fn Plan.put_vendor(edit self, vendor: Vendor) {
   spec was = old @vendors
   claim @households == old @households and @details == old @details
@@ -193,12 +214,17 @@ pub fn Plan.put_vendor(edit self, vendor: Vendor) {
     @vendors.size == was.size
   } else {
     @vendors.size == was.size + 1
-      and is_settled(@vendors[was.size], Vendor { ..vendor, id: old @next_id }, @households, @today)
+      and is_settled(
+        @vendors[was.size],
+        Vendor { ..vendor, id: old @next_id, payments: [] },
+        @households,
+        @today,
+      )
   }
 
   claim every i, other in was {
     if other.id == vendor.id {
-      is_settled(@vendors[i], vendor, @households, @today)
+      is_settled(@vendors[i], Vendor { ..vendor, payments: other.payments }, @households, @today)
     } else {
       @vendors[i] == other
     }
@@ -206,9 +232,9 @@ pub fn Plan.put_vendor(edit self, vendor: Vendor) {
 
   settled = lock_if_past(vendor, @households, @today)
   if @vendors.find_where(other => other.id == vendor.id) is some(at) {
-    @vendors[at] = settled
+    @vendors[at] = Vendor { ..settled, payments: copy @vendors[at].payments }
   } else {
-    @vendors.push(Vendor { ..settled, id: @next_id })
+    @vendors.push(Vendor { ..settled, id: @next_id, payments: [] })
     @next_id += 1
   }
 }
@@ -218,4 +244,71 @@ pub fn Plan.remove_vendor(edit self, id: Int) {
   claim @vendors == (old @vendors).filter(vendor => vendor.id != id)
 
   @vendors.retain(vendor => vendor.id != id)
+}
+
+// Whether the plans are the same, apart from one vendor's payments.
+spec fn only_payments_differ(after: Plan, before: Plan, vendor_id: Int) -> Bool {
+  after.households == before.households
+    and after.details == before.details
+    and after.vendors.size == before.vendors.size
+    and every i, was in before.vendors {
+      now = after.vendors[i]
+      if was.id == vendor_id { now == Vendor { ..was, payments: now.payments } } else { now == was }
+    }
+}
+
+// The payment is given a new id.
+pub fn Plan.add_payment(edit self, vendor_id: Int, payment: Payment) {
+  claim succeeds == any was in old @vendors { was.id == vendor_id and was.payments.size < 24 }
+  claim if fails {
+    identical(self, old self)
+  } else {
+    only_payments_differ(self, old self, vendor_id)
+  }
+
+  claim every i, was in old @vendors {
+    if succeeds and was.id == vendor_id {
+      @vendors[i].payments == was.payments + [Payment { ..payment, id: old @next_id }]
+    }
+  }
+
+  at = @vendors.find_where(vendor => vendor.id == vendor_id) else fail Refusal.gone
+  if @vendors[at].payments.size == most_payments { fail Refusal.too_many_payments }
+  @vendors[at].payments.push(Payment { ..payment, id: @next_id })
+  @next_id += 1
+}
+
+pub fn Plan.edit_payment(edit self, vendor_id: Int, seen: Payment, typed: Payment) {
+  claim succeeds == any was in old @vendors {
+    was.id == vendor_id and was.payments.any(saved => saved.id == seen.id)
+  }
+
+  claim if fails {
+    identical(self, old self)
+  } else {
+    only_payments_differ(self, old self, vendor_id)
+  }
+
+  claim every i, was in old @vendors {
+    if succeeds and was.id == vendor_id {
+      @vendors[i].payments
+        == was.payments.map(it => if it.id == seen.id { it.edited(seen, typed) } else { it })
+    }
+  }
+
+  at = @vendors.find_where(vendor => vendor.id == vendor_id) else fail Refusal.gone
+  place = @vendors[at].payments.find_where(saved => saved.id == seen.id) else fail Refusal.gone
+  @vendors[at].payments[place] = @vendors[at].payments[place].edited(seen, typed)
+}
+
+pub fn Plan.remove_payment(edit self, vendor_id: Int, id: Int) {
+  claim only_payments_differ(self, old self, vendor_id)
+  claim every i, was in old @vendors {
+    if was.id == vendor_id {
+      @vendors[i].payments == was.payments.filter(it => it.id != id)
+    }
+  }
+
+  at = @vendors.find_where(vendor => vendor.id == vendor_id) else return
+  @vendors[at].payments.retain(payment => payment.id != id)
 }

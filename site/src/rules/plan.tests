@@ -67,3 +67,54 @@ test "a million places can be locked, and one more is refused" {
   plan.move_to(march(11))
   expect plan.vendors[0].guarantee() == Count { adults: 999_998 }
 }
+
+// The caterer's id is 3, and this payment's is 4.
+fn plan_with_payment() -> Plan {
+  var plan = small_plan()
+  plan.add_payment(3, Payment { id: no_id, due: march(5), amount: :share(50_00), paid: 250_00 })
+  plan
+}
+
+test "no reply, passing day or change of terms alters what's paid" (terms: Vendor) {
+  var plan = plan_with_payment()
+  plan.edit_household(plan.households[1], household(2, 2, :yes))
+  plan.move_to(march(20))
+  plan.put_vendor(Vendor { ..terms, id: 3 })
+  expect plan.vendors[0].payments == plan_with_payment().vendors[0].payments
+  expect plan.vendors[0].paid() == 250_00
+}
+
+test "an edit keeps what was paid meanwhile, and is refused once its payment has gone" {
+  var plan = plan_with_payment()
+  seen = Payment { ..plan.vendors[0].payments[0], paid: none }
+  plan.edit_payment(3, seen, Payment { ..seen, due: march(6) })
+  expect plan.vendors[0].payments == [Payment { ..seen, due: march(6), paid: 250_00 }]
+
+  plan.remove_payment(3, seen.id)
+  plan.add_payment(3, seen)
+  expect plan.edit_payment(3, seen, Payment { ..seen, paid: 1 }) fails Refusal.gone
+}
+
+test "a vendor can have 24 payments, and one more is refused" {
+  var plan = small_plan()
+  payment = Payment { id: no_id, due: march(5), amount: :fixed(1) }
+  for _ in 0..24 { plan.add_payment(3, payment) }
+  expect plan.add_payment(3, payment) fails Refusal.too_many_payments
+
+  another = `"payments":[{"id":1,"due":"2027-03-05","amount":{"fixed":1}},`
+  for (saved, is_read) in [(plan_with_payment(), true), (plan, false)] {
+    read_back = json.try_decode<Plan>(json.encode(saved).replace(`"payments":[`, another))
+    expect (read_back is not none) == is_read
+  }
+}
+
+test "saved payments read back, unless a number is out of range" {
+  saved = json.encode(plan_with_payment())
+  expect json.try_decode<Plan>(saved) == plan_with_payment()
+  for (good, bad) in [
+    (`"paid":25000`, `"paid":0`), (`"paid":25000`, `"paid":100000001`),
+    (`"share":5000`, `"share":10001`), (`"id":4`, `"id":5`), (`"tax_rate":0`, `"tax_rate":100001`),
+  ] {
+    expect json.try_decode<Plan>(saved.replace(good, bad)) is none
+  }
+}

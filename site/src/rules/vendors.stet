@@ -3,6 +3,7 @@ import json { Json }
 import time { Date }
 import ./contract
 import ./guests { Count, Crowd, Event, Heads, Household, Name, Outlook, head_count }
+import ./payments { Payments }
 
 // Up to a million dollars, which keeps every total far from overflowing.
 pub type Price = Int where 0 <= it <= 1_000_000_00
@@ -40,6 +41,7 @@ pub data Vendor {
   tax_rate: TaxRate = 0,
   is_service_taxed: Bool = true,
   deadline: Deadline = :open,
+  payments: Payments = [],
 }
 
 pub Vendor is Json
@@ -85,6 +87,12 @@ pub fn Vendor.step(self) -> Step? {
 
 pub fn Vendor.guarantee(self) -> Count? {
   if @deadline is :locked(_, count) { count } else { none }
+}
+
+pub fn Vendor.paid(self) -> Int {
+  claim result == contract.paid_to(self)
+
+  @payments.sum(payment => Int(payment.paid else 0))
 }
 
 pub fn Vendor.crowd(self) -> Crowd { Crowd { event: @event, riders_only: @step()?.unit == :bus } }
