@@ -3,6 +3,7 @@ import json
 import test_tabs { BrowserTab, css, open_tab, role }
 import time { Date }
 import ./rules/guests { Household, Party }
+import ./rules/payments { Amount, Payment, Sum }
 import ./rules/plan { Plan, no_id }
 import ./rules/vendors { Step, Vendor }
 
@@ -67,6 +68,23 @@ pub fn small_wedding() -> Plan {
     },
   ] {
     small.put_vendor(vendor)
+  }
+
+  small
+}
+
+pub fn due_in(days: Int, amount: Amount) -> Payment { Payment { id: no_id, due: in_days(days), amount } }
+
+pub fn prepaid(sum: Sum) -> Payment { Payment { ..due_in(0, :fixed(sum)), paid: sum } }
+
+pub fn deposit(sum: Sum) -> Payment { Payment { ..prepaid(sum), is_refundable: false } }
+
+// The small wedding, with payments to the vendors that are named.
+pub fn wedding_with(entries: [(Str, Payment)]) -> Plan {
+  var small = small_wedding()
+  for (name, payment) in entries {
+    id = small.vendors.first_where(it => it.name == name)?.id else panic("that's not a vendor")
+    small.add_payment(id, payment)
   }
 
   small

@@ -16,6 +16,13 @@ pub spec fn paid_to(vendor: Vendor) -> Int {
   vendor.payments.sum(payment => if payment.paid is some(sum) { Int(sum) } else { 0 })
 }
 
+// Non-refundable money that has been paid.
+pub spec fn kept_by(vendor: Vendor) -> Int {
+  vendor.payments.sum(
+    payment => if payment.paid is some(sum) and not payment.is_refundable { Int(sum) } else { 0 }
+  )
+}
+
 pub spec fn owed(vendor: Vendor, adults: Int, children: Int) -> Int {
   floor = match vendor.deadline {
     :locked(_, guarantee) => list_price(vendor.rate, guarantee.adults, guarantee.children)
@@ -25,7 +32,7 @@ pub spec fn owed(vendor: Vendor, adults: Int, children: Int) -> Int {
   spend = max(list_price(vendor.rate, adults, children), max(floor, vendor.minimum))
   service = (spend * vendor.service_rate + 5_000) / 10_000
   taxed = if vendor.is_service_taxed { spend + service } else { spend }
-  spend + service + (taxed * vendor.tax_rate + 50_000) / 100_000
+  max(spend + service + (taxed * vendor.tax_rate + 50_000) / 100_000, kept_by(vendor))
 }
 
 // How many tables or buses are hired.

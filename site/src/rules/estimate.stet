@@ -59,10 +59,14 @@ pub fn Effect.added_steps(self) -> Int {
 pub table Cushion | label: Str {
   guarantee       | "guaranteed count"
   minimum         | "minimum spend"
+  deposit         | "deposit"
 }
 
 pub fn Effect.cushion(self) -> Cushion? {
   (before, after) = (@vendor.bill(@before), @vendor.bill(@after))
+
+  // A deposit covers whatever the others leave, so it has the last word on the price.
+  if after.unused_deposit < before.unused_deposit { return :deposit }
   if after.unused_guarantee < before.unused_guarantee { return :guarantee }
   if after.unused_minimum < before.unused_minimum { return :minimum }
   none

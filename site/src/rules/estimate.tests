@@ -1,5 +1,6 @@
 import time { Date }
 import ./guests { Party, PartySize, Reply }
+import ./payments { Payment }
 import ./plan { no_id }
 import ./vendors { Step }
 
@@ -8,7 +9,11 @@ const today = Date { year: 2027, month: 3, day: 1 }
 fn plan_of(households: [Household], hired: [Vendor]) -> Plan {
   var built = Plan(today)
   for household in households { built.add_household(household) }
-  for vendor in hired { built.put_vendor(Vendor { ..vendor, id: no_id }) }
+  for i, vendor in hired {
+    built.put_vendor(Vendor { ..vendor, id: no_id })
+    for payment in vendor.payments { built.add_payment(built.vendors[i].id, payment) }
+  }
+
   built
 }
 
@@ -84,7 +89,14 @@ fn plain_bill(vendor: Vendor, households: [Household], outlook: Outlook) -> Int 
 
   served = (spend * (10_000 + vendor.service_rate) * 2 + 10_000) / 20_000
   exact_tax = i128(if vendor.is_service_taxed { served } else { spend }) * vendor.tax_rate
-  served + Int(exact_tax / 100_000) + (if exact_tax % 100_000 >= 50_000 { 1 } else { 0 })
+  taxed = served + Int(exact_tax / 100_000) + (if exact_tax % 100_000 >= 50_000 { 1 } else { 0 })
+
+  var spent = 0
+  for payment in vendor.payments {
+    if not payment.is_refundable and payment.paid is some(sum) { spent += sum }
+  }
+
+  if taxed < spent { spent } else { taxed }
 }
 
 test "totals and savings match the slow model" (
@@ -104,4 +116,17 @@ test "totals and savings match the slow model" (
       vendor => plain_bill(vendor, households, outlook)
         - plain_bill(vendor, households[half..], outlook)
     )
+}
+
+test "a deposit is the reason for a guest's price only where the minimum leaves it something" {
+  deposit = Payment { id: 1, due: today, amount: :fixed(1), is_refundable: false, paid: 400_00 }
+  vendor = Vendor { ..small_plan().vendors[0], minimum: 150_00, payments: [deposit] }
+  cushions = [1, 2, 4, 5].map(
+    adults => Effect {
+      vendor,
+      before: Count { adults: adults - 1 },
+      after: Count { adults },
+    }.cushion()
+  )
+  expect cushions == [:minimum, :deposit, :deposit, none]
 }

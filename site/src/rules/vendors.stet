@@ -55,6 +55,8 @@ pub data Bill {
   unused_minimum: Int,
   service: Int,
   tax: Int,
+  // What all of that falls short of the non-refundable money that has been paid.
+  unused_deposit: Int,
   total: Int,
 }
 
@@ -95,6 +97,12 @@ pub fn Vendor.paid(self) -> Int {
   @payments.sum(payment => Int(payment.paid else 0))
 }
 
+fn Vendor.deposit(self) -> Int {
+  claim result == contract.kept_by(self)
+
+  @payments.sum(payment => if payment.is_refundable { 0 } else { Int(payment.paid else 0) })
+}
+
 pub fn Vendor.crowd(self) -> Crowd { Crowd { event: @event, riders_only: @step()?.unit == :bus } }
 
 pub fn Vendor.count(self, households: [Household], outlook: Outlook) -> Count {
@@ -105,11 +113,15 @@ pub fn Vendor.count(self, households: [Household], outlook: Outlook) -> Count {
 
 pub fn Vendor.bill(self, count: Count) -> Bill {
   claim result.total == contract.owed(self, count.adults, count.children)
-  claim result.total
-    == result.usage + result.unused_guarantee + result.unused_minimum + result.service + result.tax
+  spec before_service = result.usage + result.unused_guarantee + result.unused_minimum
+  claim result.total == before_service + result.service + result.tax + result.unused_deposit
   claim result.usage >= 0 and result.unused_guarantee >= 0
   claim result.unused_minimum >= 0 and result.service >= 0 and result.tax >= 0
-  claim result.total - result.service - result.tax >= @minimum
+  claim result.unused_deposit >= 0
+  claim before_service >= @minimum
+
+  // A deposit only ever raises the bill to itself.
+  claim if result.unused_deposit > 0 { result.total == contract.kept_by(self) }
 
   // The tables or buses that are paid for are whole ones, and seat everyone.
   claim if @rate is :per_step(step) {
@@ -123,13 +135,16 @@ pub fn Vendor.bill(self, count: Count) -> Bill {
   spend = max(owed, @minimum)
   service = (spend * @service_rate + 5_000) / 10_000  // Half a cent rounds up.
   tax = tax_on(if @is_service_taxed { spend + service } else { spend }, @tax_rate)
+  charged = spend + service + tax
+  total = max(charged, @deposit())
   Bill {
     usage,
     unused_guarantee: owed - usage,
     unused_minimum: spend - owed,
     service,
     tax,
-    total: spend + service + tax,
+    unused_deposit: total - charged,
+    total,
   }
 }
 

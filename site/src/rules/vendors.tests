@@ -32,6 +32,7 @@ test "the guarantee comes first, then the minimum, and service is charged on it 
     unused_minimum: 300_00,
     service: 200_00,
     tax: 0,
+    unused_deposit: 0,
     total: 1200_00,
   }
 

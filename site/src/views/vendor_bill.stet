@@ -52,6 +52,9 @@ view Statement(line: Line, outlook: Outlook) {
     if @bill.tax > 0 {
       <Entry label={tax_label(line.vendor)} cents={@bill.tax}/>
     }
+    if @bill.unused_deposit > 0 {
+      <Entry label="Deposit not returned" cents={@bill.unused_deposit}/>
+    }
     <li><strong>"Total"</strong> " " <strong><Money cents={@bill.total}/></strong></li>
   </ul>
 }

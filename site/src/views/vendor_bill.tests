@@ -1,5 +1,8 @@
-import test_tabs { css, wait }
-import ../helpers { adds, first_totals, open_wedding, set_term, totals }
+import test_tabs { css, role, wait }
+import ../helpers {
+  adds, deposit, first_totals, open_plan, open_wedding, prepaid, set_term, totals, wedding_with,
+}
+import ../rules/payments { Payment }
 
 with test_tabs
 
@@ -40,4 +43,44 @@ test "a minimum and a guarantee are taxed" {
   }
 
   expect totals(tab) == ["$1,033.50", "$1,033.50"]
+}
+
+test "a non-refundable payment changes nothing while it's unpaid" {
+  tab = open_plan(wedding_with([("Coach", Payment { ..deposit(250_00), paid: none })]))
+  expect adds(tab, "Abara") == ["$575.00", "$775.00"]
+}
+
+test "once it's paid, removing the guests doesn't save it" {
+  tab = open_plan(wedding_with([("Coach", deposit(250_00))]))
+  expect adds(tab, "Abara") == ["$325.00", "$525.00"]
+  for control in ["Select Abara", "Remove from the list"] { tab.click(control) }
+  expect tab.is_visible("Removed 1 household, saving $525 on the high total.")
+  expect totals(tab) == ["$660.00", "$770.00"]
+  for control in ["Vendors", role(:button, "Coach")] { tab.click(control) }
+  expect tab.texts(css(".bill-high li"))
+    == ["0 buses for 0 $0.00", "Deposit not returned $250.00", "Total $250.00"]
+}
+
+test "a deposit that's above the bill covers a guest, and says so" {
+  tab = open_plan(wedding_with([("Caterer", deposit(450_00)), ("Caterer", prepaid(30_00))]))
+  tab.click("Vendors")
+  expect tab.texts(css(".bill-low li"))[2..] == ["Deposit not returned $65.00", "Total $450.00"]
+  expect tab.texts(css(".bill-high li"))[2..] == ["Total $495.00"]
+  expect totals(tab) == ["$1,050.00", "$1,295.00"]
+  expect adds(tab, "Berg") == ["$0.00", "$245.00"]
+
+  tab.click("Select Berg")
+  expect tab.texts(css(".effects li"))[0] == "Caterer Partly covered by the deposit $45.00"
+  tab.click("Say no")
+  expect tab.texts(css(".effects li"))[0] == "Caterer Covered by the deposit $0.00"
+  expect tab.texts(css(".event-reception .next-guest .money")) == ["$245.00"]
+}
+
+test "a deposit's shortfall comes after the tax, and a card says when it pays for one more" {
+  tab = open_plan(wedding_with([("Cafe", deposit(200_00))]))
+  set_term(tab, "Cafe", "Tax", "10")
+  expect tab.texts(css(".bill-low li"))[2..]
+    == ["10% tax $10.00", "Deposit not returned $90.00", "Total $200.00"]
+  set_term(tab, "Cafe", "Minimum spend", "")
+  expect tab.texts(css(".event-brunch .free")) == ["Already paid for by the deposit."]
 }
