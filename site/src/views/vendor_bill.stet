@@ -13,12 +13,12 @@ pub view VendorPanel(low: Line, high: Line, on.edit) {
     <header>
       <h2>{low.vendor.name}</h2>
     </header>
-    <Statement line={low} outlook={:low}/>
-    <Statement line={high} outlook={:high}/>
-    <footer class="row">
+    <div class="row commands">
       <button on.click={on.edit()}><Icon name={icons.pencil}/>"Edit terms"</button>
       <button class="ghost" on.click={remove(low.vendor)}>"Remove vendor"</button>
-    </footer>
+    </div>
+    <Statement line={low} outlook={:low}/>
+    <Statement line={high} outlook={:high}/>
   </aside>
 }
 

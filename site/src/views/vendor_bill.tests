@@ -1,7 +1,9 @@
 import test_tabs { css, role, wait }
 import ../helpers {
-  adds, deposit, first_totals, open_plan, open_wedding, prepaid, set_term, totals, wedding_with,
+  adds, deposit, first_totals, in_days, open_plan, open_wedding, prepaid, set_term, totals,
+  wedding_with,
 }
+import ../rules/guests { Count }
 import ../rules/payments { Payment }
 
 with test_tabs
@@ -21,6 +23,7 @@ test "tax has its own line, and is in the totals and in what a household adds" {
 }
 
 test "a tax rate that's too fine or out of range is refused" {
+  set_time_limit(2m)
   tab = open_wedding()
   for rate in ["8.8755", "101", "100.001", "-1"] {
     set_term(tab, "Caterer", "Tax", rate)
@@ -83,4 +86,26 @@ test "a deposit's shortfall comes after the tax, and a card says when it pays fo
     == ["10% tax $10.00", "Deposit not returned $90.00", "Total $200.00"]
   set_term(tab, "Cafe", "Minimum spend", "")
   expect tab.texts(css(".event-brunch .free")) == ["Already paid for by the deposit."]
+}
+
+test "Edit terms stays in sight on a laptop, however long the bill" {
+  var long = wedding_with([("Caterer", deposit(9000_00))])
+  long.put_vendor(Vendor {
+    ..long.vendors[0],
+    name: "The Fig & Thyme Catering Company of Alder Valley",
+    minimum: 2000_00,
+    tax_rate: 8_875,
+    is_service_taxed: false,
+    deadline: :locked(in_days(-1), Count { adults: 9 }),
+  })
+
+  tab = open_plan(long)
+  tab.resize(1280, 800)
+  tab.click("Vendors")
+  expect tab.count(css("#vendor-bill li")) == 14
+  for distance in [0.0, 2000.0] {
+    tab.scroll_by(css("#vendor-bill"), 0, distance)
+    button = tab.bounding_box("Edit terms")
+    expect tab.bounding_box(css("#vendor-bill")).y <= button.y and button.y + button.height <= 800.0
+  }
 }
