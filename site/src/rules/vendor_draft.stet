@@ -35,6 +35,7 @@ pub data Draft {
   due: Date? = none,
   guaranteed_adults: Promised? = none,
   guaranteed_children: Promised? = none,
+  balance_due: Date? = none,
 }
 
 pub fn Draft.new(vendor: Vendor) -> Draft {
@@ -59,6 +60,7 @@ pub fn Draft.new(vendor: Vendor) -> Draft {
     due: vendor.deadline.date(),
     guaranteed_adults: vendor.guarantee()?.adults,
     guaranteed_children: vendor.guarantee()?.children,
+    balance_due: vendor.balance_due,
   }
 }
 
@@ -82,6 +84,7 @@ pub fn Draft.vendor(self, wedding: Plan) -> Vendor? {
     tax_rate: @tax?.units else 0,
     is_service_taxed: @is_service_taxed,
     deadline: @deadline(wedding),
+    balance_due: @balance_due,
   }
 }
 
@@ -102,6 +105,7 @@ spec fn has_typed_terms(vendor: Vendor, draft: Draft) -> Bool {
     and vendor.service_rate == (draft.service?.units else 0)
     and vendor.tax_rate == (draft.tax?.units else 0)
     and vendor.is_service_taxed == draft.is_service_taxed
+    and vendor.balance_due == draft.balance_due
 }
 
 // What the form has to make of its date and its guarantee.
@@ -156,6 +160,7 @@ fn Draft.edited(self, seen: Draft, typed: Draft) -> Draft {
     guaranteed_children: merged(
       @guaranteed_children, seen.guaranteed_children, typed.guaranteed_children,
     ),
+    balance_due: merged(@balance_due, seen.balance_due, typed.balance_due),
   }
 }
 

@@ -41,6 +41,8 @@ pub data Vendor {
   tax_rate: TaxRate = 0,
   is_service_taxed: Bool = true,
   deadline: Deadline = :open,
+  // Without this, the balance is due on the wedding day.
+  balance_due: Date? = none,
   payments: Payments = [],
 }
 
