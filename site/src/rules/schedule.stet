@@ -1,0 +1,62 @@
+// Every vendor's account, and all that's still to pay in the order that it falls due.
+import time { Date }
+import ./accounts { Account, Due, Span }
+import ./guests { Name, Outlook }
+import ./payments { Payment, Sum }
+import ./plan { Plan }
+import ./vendors { Vendor }
+
+// There's an account for each of the plan's vendors, in order.
+pub data Schedule { accounts: List<Account>, dues: List<Due> }
+
+pub fn Schedule.new(plan: Plan) -> Schedule {
+  all = plan.vendors.map(vendor => account_of(vendor, plan))
+  Schedule { accounts: all, dues: by_date(all.flat_map(account => account.dues)) }
+}
+
+fn account_of(vendor: Vendor, plan: Plan) -> Account {
+  bill = Span { low: bill_for(vendor, plan, :low), high: bill_for(vendor, plan, :high) }
+  Account(vendor, bill, plan.details.date)
+}
+
+fn bill_for(vendor: Vendor, plan: Plan, outlook: Outlook) -> Int {
+  vendor.bill(vendor.count(plan.households, outlook)).total
+}
+
+// The sort is stable, so ties stay in the vendors' order, with a balance after its payments.
+fn by_date(dues: [Due]) -> List<Due> { dues.sorted_by(due => sort_key(due.date)) }
+
+fn sort_key(date: Date?) -> (Bool, Int, Int, Int) {
+  if date is some(it) { (false, it.year, it.month, it.day) } else { (true, 0, 0, 0) }
+}
+
+pub fn Schedule.paid(self) -> Int { @accounts.sum(account => account.vendor.paid()) }
+
+pub fn Schedule.still_to_pay(self) -> Span {
+  Span { low: @dues.sum(due => due.amount.low), high: @dues.sum(due => due.amount.high) }
+}
+
+pub fn Schedule.refunds(self) -> Span {
+  Span {
+    low: @accounts.sum(account => account.refund.low),
+    high: @accounts.sum(account => account.refund.high),
+  }
+}
+
+pub fn Schedule.overdue_count(self, today: Date) -> Int {
+  @dues.count(due => due.is_overdue(today))
+}
+
+pub data Receipt { vendor_id: Int, vendor_name: Name, payment: Payment, sum: Sum }
+
+// The payments that have been made, by the date that they were due.
+pub fn Schedule.receipts(self) -> List<Receipt> {
+  all = @accounts.flat_map(account => account.vendor.payments.filter_map(payment => Receipt {
+    vendor_id: account.vendor.id,
+    vendor_name: account.vendor.name,
+    payment,
+    sum: try payment.paid,
+  }))
+
+  all.sorted_by(receipt => receipt.payment.due)
+}
