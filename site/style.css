@@ -74,5 +74,6 @@ h2 { font-family: var(--font-heading); letter-spacing: 0; }
 
 @media (width < 42rem) {
   .page { padding-inline: 0.6rem; }
+  .tab-bar [role="tab"] { font-size: 0.95rem; }
   .overview { grid-template-columns: minmax(0, 1fr); }
 }

@@ -9,6 +9,7 @@ import ./views/guest_list { GuestList }
 import ./views/masthead { Masthead }
 import ./views/next_guests { NextGuests }
 import ./views/outlook_switch { OutlookSwitch }
+import ./views/payment_list { OverdueCount, PaymentList }
 import ./views/totals { Totals }
 import ./views/vendor_list { VendorList }
 import ./wedding
@@ -21,6 +22,7 @@ table Section | label: Str {
   guests      | "Guests"
   vendors     | "Vendors"
   next_guests | "One more guest"
+  payments    | "Payments"
 }
 
 type Shortcut = undo | redo
@@ -72,6 +74,7 @@ view Page() {
       >
         view label(item) { {item.label} }
       </tabs.Tabs>
+      <OverdueCount on.click={@section = :payments}/>
       <OutlookSwitch/>
     </div>
     <tabs.Panel id="sections">
@@ -79,6 +82,7 @@ view Page() {
         :guests => <GuestList/>
         :vendors => <VendorList/>
         :next_guests => <NextGuests/>
+        :payments => <PaymentList/>
       }
     </tabs.Panel>
     <tooltips.Tooltips/>

@@ -11,7 +11,7 @@ test "a first visit shows the example's totals" {
 test "every tab fits a phone" {
   tab = open_tab("/")
   tab.resize(390, 800)
-  for control in ["Select Nani Rao", "Vendors", "One more guest"] {
+  for control in ["Select Nani Rao", "Vendors", "Payments", "One more guest"] {
     tab.click(control)
     expect not tab.overflows_horizontally(css("html"))
   }

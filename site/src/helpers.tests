@@ -117,6 +117,16 @@ pub fn set_term(tab: BrowserTab, vendor: Str, field: Str, text: Str) {
   tab.click("Save")
 }
 
+// What's paid, then what's still to pay and the refunds due, each low and high.
+pub fn summary(tab: BrowserTab) -> List<Text> { tab.texts(css(".payments dl .money")) }
+
+// The rows of one of the Payments tab's lists, without their buttons.
+pub fn rows_of(tab: BrowserTab, list: Str) -> List<Text> {
+  columns = ["Vendor", "Payment", "Due", "Low", "High", "Paid"]
+    .map(label => tab.texts(css(".{list} td[data-label={label}]")))
+  List.filled_by(columns[0].size, row => columns.filter_map(texts => texts.get(row)).join(" | "))
+}
+
 // Rows count from 1.
 pub fn cell(row: Int, column: Str) -> Text {
   css("tr[aria-rowindex='{row + 1}'] td[data-label='{column}']")

@@ -11,6 +11,7 @@ import ./rules/estimate { Effect, Estimate }
 import ./rules/example
 import ./rules/guests { Household, Outlook }
 import ./rules/plan { Plan, Refusal }
+import ./rules/schedule { Schedule }
 import ./words { dollars }
 
 var today = read_date()
@@ -21,6 +22,7 @@ live saved = storage.slot("wedding", example.wedding(@today), on.outside_change:
 pub live current = as_of(@saved.value, @today)
 pub live low = Estimate(@current, :low)
 pub live high = Estimate(@current, :high)
+pub live ledger = Schedule(@current)
 pub live is_example = @saved.found is none
 pub live is_unreadable = @saved.is_unreadable
 pub live is_only_copy = @saved.has_failed or (@is_unreadable and not @is_example)

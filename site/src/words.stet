@@ -1,6 +1,7 @@
 // How the page words its numbers.
 import ./rules/contract
 import ./rules/guests { Count }
+import ./rules/payments { Amount }
 import ./rules/seating { Seating }
 import ./rules/vendors { Unit, Vendor }
 
@@ -27,6 +28,13 @@ pub fn fine_percent(thousandths: Int) -> Text {
 }
 
 expect [8_875, 1, 100_000].map(fine_percent) == ["8.875%", "0.001%", "100%"]
+
+pub fn amount(planned: Amount) -> Text {
+  match planned {
+    :fixed(sum) => dollars(sum)
+    :share(share) => "{percent(share)} of the bill"
+  }
+}
 
 pub fn days_ahead(days: Int) -> Text {
   match days {

@@ -1,4 +1,5 @@
 // How one vendor's bill divides into what's paid, what's still to pay and what's to be refunded.
+import fields
 import time { Date }
 import ./contract { paid_to }
 import ./guests { Name, Outlook }
@@ -21,6 +22,8 @@ fn Span.beyond(self, other: Span) -> Span {
 // An unpaid payment, or if `payment` is none, a balance.
 pub data Due { vendor_id: Int, vendor_name: Name, payment: Payment?, date: Date?, amount: Span }
 
+pub Due is fields.Fields
+
 pub fn Due.is_overdue(self, today: Date) -> Bool {
   claim result == (@date is some(day) and day < today and @amount.low + @amount.high > 0)
 
@@ -29,6 +32,8 @@ pub fn Due.is_overdue(self, today: Date) -> Bool {
 
 // The dues are in the order that they come off the bill.
 pub data Account { vendor: Vendor, dues: List<Due>, refund: Span }
+
+pub Account is fields.Fields
 
 pub fn Account.new(vendor: Vendor, bill: Span, wedding_day: Date?) -> Account {
   claim result.vendor == vendor

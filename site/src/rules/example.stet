@@ -2,6 +2,7 @@
 // work: full tables, a bus for one guest, a locked count and a minimum that isn't met.
 import time { Date }
 import ./guests { Household, Party, PartySize }
+import ./payments { Payment }
 import ./plan { Details, Plan, no_id }
 import ./vendors { Step, Vendor }
 
@@ -12,7 +13,13 @@ pub fn wedding(today: Date) -> Plan {
     example.add_household(household) catch _ { panic("the example is small") }
   }
 
-  for vendor in hired(today) { example.put_vendor(vendor) }
+  for i, vendor in hired(today) {
+    example.put_vendor(vendor)
+    for payment in vendor.payments {
+      example.add_payment(example.vendors[i].id, payment) catch _ { panic("the example is small") }
+    }
+  }
+
   example
 }
 
@@ -39,6 +46,10 @@ fn hired(today: Date) -> List<Vendor> {
       minimum: 8000_00,
       service_rate: 22_00,
       deadline: :due(days_from(today, 6)),
+      payments: [
+        Payment { id: no_id, due: days_from(today, -90), amount: :fixed(2500_00), paid: 2500_00 },
+        Payment { id: no_id, due: days_from(today, 6), amount: :share(50_00) },
+      ],
     },
     Vendor {
       id: no_id,
@@ -64,8 +75,18 @@ fn hired(today: Date) -> List<Vendor> {
       rate: :per_step(Step { unit: :bus, seats: 24, price: 850_00 }),
       service_rate: 15_00,
       deadline: :due(days_from(today, 13)),
+      payments: [Payment { id: no_id, due: days_from(today, -2), amount: :fixed(500_00) }],
     },
-    Vendor { id: no_id, name: "Alder Barn", event: :reception, rate: :flat(9500_00) },
+    Vendor {
+      id: no_id,
+      name: "Alder Barn",
+      event: :reception,
+      rate: :flat(9500_00),
+      balance_due: days_from(today, 10),
+      payments: [
+        Payment { id: no_id, due: days_from(today, -180), amount: :share(30_00), is_refundable: false, paid: 2850_00 },
+      ],
+    },
     Vendor {
       id: no_id,
       name: "Sunday Kitchen",

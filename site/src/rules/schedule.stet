@@ -1,4 +1,5 @@
 // Every vendor's account, and all that's still to pay in the order that it falls due.
+import fields
 import time { Date }
 import ./accounts { Account, Due, Span }
 import ./guests { Name, Outlook }
@@ -48,6 +49,8 @@ pub fn Schedule.overdue_count(self, today: Date) -> Int {
 }
 
 pub data Receipt { vendor_id: Int, vendor_name: Name, payment: Payment, sum: Sum }
+
+pub Receipt is fields.Fields
 
 // The payments that have been made, by the date that they were due.
 pub fn Schedule.receipts(self) -> List<Receipt> {

@@ -1,0 +1,163 @@
+// The Payments tab.
+import locale
+import extra/data_table { Column, column }
+import ../rules/accounts { Due, Span }
+import ../rules/guests { Outlook }
+import ../rules/payments { Payment }
+import ../rules/schedule { Receipt }
+import ../wedding
+import ../words
+import ./money { Money }
+
+// The rules decide the order of the rows, so no column has data to sort by.
+const vendor_column = column("vendor", "Vendor", cell_class: "wrap", has_data: false)
+const payment_column = column("payment", "Payment", width: 150, has_data: false)
+const date_column = column("date", "Due", width: 190, has_data: false)
+
+fn money_column(field: Str, label: Str) -> Column {
+  column(field, label, numeric: true, has_data: false)
+}
+
+const due_columns: List<Column> = [
+  vendor_column,
+  payment_column,
+  date_column,
+  money_column("low", "Low"),
+  money_column("high", "High"),
+]
+
+const refund_columns: List<Column> = [
+  vendor_column,
+  money_column("low", "Low"),
+  money_column("high", "High"),
+]
+
+const receipt_columns: List<Column> = [
+  vendor_column,
+  payment_column,
+  date_column,
+  money_column("paid", "Paid"),
+]
+
+pub view OverdueCount(on.click) {
+  live count = wedding.ledger.overdue_count(wedding.current.today)
+
+  if @count > 0 {
+    <button class="plain overdue-count" on.click={on.click()}>
+      <span class="badge danger">"{@count.with_noun("payment", "payments")} overdue"</span>
+    </button>
+  }
+}
+
+pub view PaymentList() {
+  <div class="sheet payments">
+    <header>
+      <dl>
+        <div><dt>"Paid"</dt><dd class="paid"><Money cents={wedding.ledger.paid()}/></dd></div>
+        <div class="to-pay">
+          <dt>"Still to pay"</dt><Both span={wedding.ledger.still_to_pay()}/>
+        </div>
+        <div class="to-refund"><dt>"Refunds due"</dt><Both span={wedding.ledger.refunds()}/></div>
+      </dl>
+    </header>
+    <Dues/>
+    <Refunds/>
+    <Receipts/>
+  </div>
+}
+
+view Both(span: Span) {
+  for outlook in Outlook.all {
+    <dd><Money cents={span.at(outlook)}/> " " <small>{outlook.name}</small></dd>
+  }
+}
+
+fn id_of(due: Due) -> Text {
+  if due.payment is some(payment) { "{due.vendor_id}-{payment.id}" } else { "{due.vendor_id}" }
+}
+
+view Dues() {
+  live table = data_table.table(wedding.ledger.dues, id_of, due_columns, is_paged: false)
+
+  <section class="dues">
+    <h2>"Still to pay"</h2>
+    <data_table.Table
+      table={@table}
+      label="Unpaid payments and balances"
+      empty="There's nothing left to pay."
+    >
+      view cell(due, field) { <DueCell due={due} field={field}/> }
+    </data_table.Table>
+  </section>
+}
+
+view DueCell(due: Due, field: Str) {
+  match field {
+    "vendor" => <strong>{due.vendor_name}</strong>
+    "payment" => if due.payment is some(payment) { <Terms payment={payment}/> } else { "Balance" }
+    "date" => <div>
+      if due.date is some(date) {
+        {locale.date(date)}
+      } else {
+        <span class="muted">"No date"</span>
+      }
+      if due.is_overdue(wedding.current.today) { " " <span class="badge danger">"Overdue"</span> }
+    </div>
+    "low" => <Money cents={due.amount.low}/>
+    else => <Money cents={due.amount.high}/>
+  }
+}
+
+view Refunds() {
+  live overpaid = wedding.ledger.accounts.filter(account => account.refund != Span {})
+  live table = data_table.table(@overpaid, it => "{it.vendor.id}", refund_columns, is_paged: false)
+
+  if not @overpaid.is_empty() {
+    <section class="refunds">
+      <h2>"Refunds due"</h2>
+      <data_table.Table table={@table} label="Refunds">
+        view cell(account, field) {
+          match field {
+            "vendor" => <strong>{account.vendor.name}</strong>
+            "low" => <Money cents={account.refund.low}/>
+            else => <Money cents={account.refund.high}/>
+          }
+        }
+      </data_table.Table>
+    </section>
+  }
+}
+
+view Receipts() {
+  live rows = wedding.ledger.receipts()
+  live table = data_table.table(
+    @rows,
+    it => "{it.vendor_id}-{it.payment.id}",
+    receipt_columns,
+    is_paged: false,
+  )
+
+  <section class="receipts">
+    <h2>"Paid"</h2>
+    <data_table.Table table={@table} label="Paid payments" empty="Nothing has been paid yet.">
+      view cell(receipt, field) { <ReceiptCell receipt={receipt} field={field}/> }
+    </data_table.Table>
+  </section>
+}
+
+view ReceiptCell(receipt: Receipt, field: Str) {
+  match field {
+    "vendor" => <strong>{receipt.vendor_name}</strong>
+    "payment" => <Terms payment={receipt.payment}/>
+    "date" => "{locale.date(receipt.payment.due)}"
+    else => <Money cents={receipt.sum}/>
+  }
+}
+
+view Terms(payment: Payment) {
+  <div>
+    {words.amount(payment.amount)} if not payment.is_refundable {
+      " " <small>"Non-refundable"</small>
+    }
+  </div>
+}
