@@ -73,7 +73,9 @@ pub fn small_wedding() -> Plan {
   small
 }
 
-pub fn due_in(days: Int, amount: Amount) -> Payment { Payment { id: no_id, due: in_days(days), amount } }
+pub fn due_in(days: Int, amount: Amount) -> Payment {
+  Payment { id: no_id, due: in_days(days), amount }
+}
 
 pub fn prepaid(sum: Sum) -> Payment { Payment { ..due_in(0, :fixed(sum)), paid: sum } }
 
@@ -117,13 +119,27 @@ pub fn set_term(tab: BrowserTab, vendor: Str, field: Str, text: Str) {
   tab.click("Save")
 }
 
+// Fills in a new payment's form, with an amount such as "120" or "50%".
+pub fn type_payment(tab: BrowserTab, vendor: Str, amount: Str, days: Int) {
+  for control in ["Payments", "Add payment"] { tab.click(control) }
+  tab.type("Vendor", vendor)
+  tab.type("Due date", "{in_days(days)}")
+  if amount.strip_suffix("%") is some(share) {
+    tab.click("As a percentage")
+    tab.type("Share of the bill", share)
+  } else {
+    tab.type("Amount", amount)
+  }
+}
+
 // What's paid, then what's still to pay and the refunds due, each low and high.
 pub fn summary(tab: BrowserTab) -> List<Text> { tab.texts(css(".payments dl .money")) }
 
 // The rows of one of the Payments tab's lists, without their buttons.
 pub fn rows_of(tab: BrowserTab, list: Str) -> List<Text> {
-  columns = ["Vendor", "Payment", "Due", "Low", "High", "Paid"]
-    .map(label => tab.texts(css(".{list} td[data-label={label}]")))
+  columns = ["Vendor", "Payment", "Due", "Low", "High", "Paid"].map(
+    label => tab.texts(css(".{list} td[data-label={label}]"))
+  )
   List.filled_by(columns[0].size, row => columns.filter_map(texts => texts.get(row)).join(" | "))
 }
 

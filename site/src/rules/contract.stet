@@ -18,9 +18,11 @@ pub spec fn paid_to(vendor: Vendor) -> Int {
 
 // Non-refundable money that has been paid.
 pub spec fn kept_by(vendor: Vendor) -> Int {
-  vendor.payments.sum(
-    payment => if payment.paid is some(sum) and not payment.is_refundable { Int(sum) } else { 0 }
-  )
+  vendor.payments.sum(payment => if payment.paid is some(sum) and not payment.is_refundable {
+    Int(sum)
+  } else {
+    0
+  })
 }
 
 pub spec fn owed(vendor: Vendor, adults: Int, children: Int) -> Int {

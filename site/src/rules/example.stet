@@ -84,7 +84,13 @@ fn hired(today: Date) -> List<Vendor> {
       rate: :flat(9500_00),
       balance_due: days_from(today, 10),
       payments: [
-        Payment { id: no_id, due: days_from(today, -180), amount: :share(30_00), is_refundable: false, paid: 2850_00 },
+        Payment {
+          id: no_id,
+          due: days_from(today, -180),
+          amount: :share(30_00),
+          is_refundable: false,
+          paid: 2850_00,
+        },
       ],
     },
     Vendor {

@@ -2,7 +2,7 @@
 // here, each of which has to keep the plan's claims.
 import json { Json }
 import time { Date }
-import ./contract { is_count_for }
+import ./contract { is_count_for, paid_to }
 import ./edits { merged }
 import ./guests { Household }
 import ./payments { Payment, most_payments }
@@ -33,6 +33,7 @@ pub table Refusal   | reason: Str {
   too_many          | "The list can't have over a million places across the three events."
   locks_changed     | "The guarantees have just changed, so look at them again."
   too_many_payments | "A vendor can't have over 24 payments, and a balance that's paid is one."
+  paid_changed      | "Another tab has just changed what they've been paid, so check that first."
 }
 
 pub type Plan {
@@ -161,6 +162,8 @@ pub fn Plan.households_in(self, ids: Set<Int>) -> List<Household> {
   @households.filter(household => ids.has(household.id))
 }
 
+pub fn Plan.vendor(self, id: Int) -> Vendor? { @vendors.first_where(vendor => vendor.id == id) }
+
 // The household is given a new id.
 pub fn Plan.add_household(edit self, household: Household) {
   claim @vendors == old @vendors and @details == old @details
@@ -255,6 +258,13 @@ spec fn only_payments_differ(after: Plan, before: Plan, vendor_id: Int) -> Bool 
       now = after.vendors[i]
       if was.id == vendor_id { now == Vendor { ..was, payments: now.payments } } else { now == was }
     }
+}
+
+// For a change that was decided on while the vendor had been paid `seen`.
+pub fn Plan.confirm_paid(self, vendor_id: Int, seen: Int) {
+  claim succeeds == any vendor in @vendors { vendor.id == vendor_id and paid_to(vendor) == seen }
+
+  if (@vendor(vendor_id) else fail Refusal.gone).paid() != seen { fail Refusal.paid_changed }
 }
 
 // The payment is given a new id.

@@ -1,6 +1,6 @@
 import widgets/dialog
 import ../leaving
-import ../rules/vendor_draft { Dollars }
+import ../rules/vendor_draft { Dollars, Hundredths }
 
 // A browser takes a space for a filled-in field, so `required` needs this pattern beside it.
 pub const not_blank = `.*\S.*`
@@ -51,6 +51,19 @@ pub view DollarField(
         placeholder={blank_means}
         value={edit @amount}
       />
+    </span>
+  </label>
+}
+
+pub type PositiveDollars = Hundredths
+  where 0 < it <= 1_000_000, "Enter an amount above 0, up to 1,000,000."
+
+pub view SumField(label: Str, edit sum: PositiveDollars?) {
+  <label>
+    {label}
+    <span class="input">
+      <span>"$"</span>
+      <input inputmode="decimal" aria-label={label} required pattern={not_blank} value={edit @sum}/>
     </span>
   </label>
 }

@@ -12,3 +12,8 @@ dt { grid-column: 1 / -1; color: var(--muted-foreground); font-size: 0.8rem; fon
 dd { margin: 0; font: 1.7rem/1.2 var(--font-heading); }
 
 .payments :global(.data-table) { margin: 0; padding: 0 1rem; }
+.buttons { display: flex; align-items: center; justify-content: end; gap: 0.25rem; }
+
+@media (width >= 48rem) {
+  :is(.dues, .receipts) :global(table) { min-width: 58rem; }
+}

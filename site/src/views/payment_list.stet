@@ -1,6 +1,6 @@
 // The Payments tab.
 import locale
-import extra/data_table { Column, column }
+import extra/data_table { Column, actions_column, column }
 import ../rules/accounts { Due, Span }
 import ../rules/guests { Outlook }
 import ../rules/payments { Payment }
@@ -8,35 +8,34 @@ import ../rules/schedule { Receipt }
 import ../wedding
 import ../words
 import ./money { Money }
+import ./payment_buttons { AddButton, OpenForm, PaymentButtons }
+import ./payment_form { Existing }
 
 // The rules decide the order of the rows, so no column has data to sort by.
 const vendor_column = column("vendor", "Vendor", cell_class: "wrap", has_data: false)
 const payment_column = column("payment", "Payment", width: 150, has_data: false)
 const date_column = column("date", "Due", width: 190, has_data: false)
-
-fn money_column(field: Str, label: Str) -> Column {
-  column(field, label, numeric: true, has_data: false)
-}
+const low_column = column("low", "Low", width: 130, numeric: true, has_data: false)
+const high_column = column("high", "High", width: 130, numeric: true, has_data: false)
+const paid_column = column("paid", "Paid", width: 130, numeric: true, has_data: false)
 
 const due_columns: List<Column> = [
   vendor_column,
   payment_column,
   date_column,
-  money_column("low", "Low"),
-  money_column("high", "High"),
+  low_column,
+  high_column,
+  actions_column("Actions", width: 200),
 ]
 
-const refund_columns: List<Column> = [
-  vendor_column,
-  money_column("low", "Low"),
-  money_column("high", "High"),
-]
+const refund_columns: List<Column> = [vendor_column, low_column, high_column]
 
 const receipt_columns: List<Column> = [
   vendor_column,
   payment_column,
   date_column,
-  money_column("paid", "Paid"),
+  paid_column,
+  actions_column("Actions", width: 330),
 ]
 
 pub view OverdueCount(on.click) {
@@ -59,11 +58,13 @@ pub view PaymentList() {
         </div>
         <div class="to-refund"><dt>"Refunds due"</dt><Both span={wedding.ledger.refunds()}/></div>
       </dl>
+      <AddButton/>
     </header>
     <Dues/>
     <Refunds/>
     <Receipts/>
   </div>
+  <OpenForm/>
 }
 
 view Both(span: Span) {
@@ -104,7 +105,14 @@ view DueCell(due: Due, field: Str) {
       if due.is_overdue(wedding.current.today) { " " <span class="badge danger">"Overdue"</span> }
     </div>
     "low" => <Money cents={due.amount.low}/>
-    else => <Money cents={due.amount.high}/>
+    "high" => <Money cents={due.amount.high}/>
+    else => <div class="buttons">
+      if due.payment is some(payment) {
+        <PaymentButtons
+          row={Existing { vendor_id: due.vendor_id, vendor_name: due.vendor_name, payment }}
+        />
+      }
+    </div>
   }
 }
 
@@ -150,7 +158,11 @@ view ReceiptCell(receipt: Receipt, field: Str) {
     "vendor" => <strong>{receipt.vendor_name}</strong>
     "payment" => <Terms payment={receipt.payment}/>
     "date" => "{locale.date(receipt.payment.due)}"
-    else => <Money cents={receipt.sum}/>
+    "paid" => <Money cents={receipt.sum}/>
+    else => <div class="buttons">
+      Receipt { vendor_id, vendor_name, payment, .. } = receipt
+      <PaymentButtons row={Existing { vendor_id, vendor_name, payment }}/>
+    </div>
   }
 }
 

@@ -1,0 +1,74 @@
+// The Payments tab's buttons, and the forms that they open.
+import icons { Icon }
+import locale
+import widgets/dialog
+import ../wedding
+import ../words { dollars }
+import ./payment_form { Existing, PaymentForm }
+
+type Form = payment(Existing?)
+
+// This isn't kept in a row, which another tab's change may take away while there's typing.
+var open_form: Form? = none
+
+pub view OpenForm() {
+  form = @open_form else return
+
+  match form {
+    :payment(first) => <PaymentForm first={first} on.close={@open_form = none}/>
+  }
+}
+
+pub view AddButton() {
+  <button
+    class="primary"
+    disabled={wedding.current.vendors.is_empty()}
+    on.click={@open_form = :payment(none)}
+  >
+    <Icon name={icons.plus}/>"Add payment"
+  </button>
+}
+
+pub view PaymentButtons(row: Existing) {
+  <button
+    class="ghost icon small"
+    aria-label="Change {describe(row)}"
+    data-tip="Change"
+    on.click={@open_form = :payment(row)}
+  >
+    <Icon name={icons.pencil}/>
+  </button>
+  <button
+    class="ghost icon small"
+    aria-label="Remove {describe(row)}"
+    data-tip="Remove"
+    on.click={remove(row)}
+  >
+    <Icon name={icons.trash_2}/>
+  </button>
+}
+
+fn describe(row: Existing) -> Text { "{row.vendor_name}'s {words.amount(row.payment.amount)}" }
+
+action remove(row: Existing) {
+  skip if running
+
+  seen = wedding.current.vendor(row.vendor_id)?.paid() else return
+  detail = if row.payment.paid is some(sum) {
+    "The {dollars(sum)} that was paid will no longer count."
+  } else {
+    "It's due on {locale.date(row.payment.due)}, and hasn't been paid."
+  }
+
+  if await dialog.confirm(
+    "Remove {describe(row)}?",
+    detail: detail,
+    accept: "Remove",
+    is_destructive: true,
+  ) {
+    wedding.change(it => {
+      it.confirm_paid(row.vendor_id, seen)
+      it.remove_payment(row.vendor_id, row.payment.id)
+    })
+  }
+}

@@ -1,0 +1,109 @@
+// The form that adds a payment or changes one.
+import ../rules/payments { Amount, Payment }
+import ../rules/plan { no_id }
+import ../rules/vendor_draft { Hundredths }
+import ../wedding
+import ../words
+import ./form_parts { FormDialog, PositiveDollars, SumField, not_blank }
+
+type Percentage = Hundredths where 0 < it <= 100, "Enter a percentage above 0, up to 100."
+
+// A payment that's in the plan, as it was when its form opened.
+pub data Existing { vendor_id: Int, vendor_name: Text, payment: Payment }
+
+pub view PaymentForm(first: Existing?, on.close) {
+  var vendor_id = first?.vendor_id
+  var due = first?.payment.due
+  var is_share = first?.payment.amount is some(:share(_))
+  var sum: PositiveDollars? = if first?.payment.amount is some(:fixed(cents)) {
+    Hundredths.units(cents)
+  } else {
+    none
+  }
+
+  var share: Percentage? = if first?.payment.amount is some(:share(part)) {
+    Hundredths.units(part)
+  } else {
+    none
+  }
+
+  var is_kept = first?.payment.is_refundable == false
+
+  fn typed_payment() -> Payment? {
+    Payment {
+      id: first?.payment.id else no_id,
+      due: try @due,
+      amount: if @is_share { :share(try @share?.units) } else { :fixed(try @sum?.units) },
+      is_refundable: not @is_kept,
+      paid: first?.payment.paid,
+    }
+  }
+
+  fn save() {
+    (some(payee), some(typed)) = (@vendor_id, typed_payment())
+      else panic("the form can't be sent while something that's needed is blank")
+    is_saved = wedding.change(it => if first is some(seen) {
+      it.edit_payment(payee, seen.payment, typed)
+    } else {
+      it.add_payment(payee, typed)
+    })
+
+    if is_saved { on.close() }
+  }
+
+  <FormDialog
+    title={if first is some(seen) { "Payment to {seen.vendor_name}" } else { "New payment" }}
+    accept="Save"
+    on.accept={save()}
+    on.close={on.close()}
+  >
+    if first is none { <VendorField id={edit @vendor_id}/> }
+    <div class="pair">
+      if @is_share {
+        <ShareField share={edit @share}/>
+      } else {
+        <SumField label="Amount" sum={edit @sum}/>
+      }
+      <label class="beside-field">
+        <input type="checkbox" role="switch" checked={edit @is_share}/>"As a percentage"
+      </label>
+    </div>
+    <div class="pair">
+      <label>"Due date" <input type="date" required value={edit @due}/></label>
+      <label class="beside-field">
+        <input type="checkbox" role="switch" checked={edit @is_kept}/>"Non-refundable"
+      </label>
+    </div>
+    if first?.payment.paid is some(paid) {
+      <small class="muted">
+        "It's recorded as {words.dollars(paid)} paid. To change that, use Correct."
+      </small>
+    }
+  </FormDialog>
+}
+
+view VendorField(edit id: Int?) {
+  <label>
+    "Vendor"
+    <select required value={edit @id}>
+      <option value="">"Choose a vendor"</option>
+      for vendor in wedding.current.vendors { <option value="{vendor.id}">{vendor.name}</option> }
+    </select>
+  </label>
+}
+
+view ShareField(edit share: Percentage?) {
+  <label>
+    "Share of the bill"
+    <span class="input">
+      <input
+        inputmode="decimal"
+        aria-label="Share of the bill"
+        required
+        pattern={not_blank}
+        value={edit @share}
+      />
+      <span>"%"</span>
+    </span>
+  </label>
+}
