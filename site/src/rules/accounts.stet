@@ -54,7 +54,7 @@ pub fn Account.new(vendor: Vendor, bill: Span, wedding_day: Date?) -> Account {
   }
 
   if left != Span {} {
-    date = if vendor.balance_due is none { wedding_day } else { vendor.balance_due }
+    date = vendor.balance_date(wedding_day)
     dues.push(Due { vendor_id, vendor_name, payment: none, date, amount: left })
   }
 

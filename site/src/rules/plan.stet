@@ -5,7 +5,7 @@ import time { Date }
 import ./contract { is_count_for, paid_to }
 import ./edits { merged }
 import ./guests { Household }
-import ./payments { Payment, most_payments }
+import ./payments { Payment, Sum, most_payments }
 import ./vendors { Price, Vendor }
 
 // The id of a household, a vendor or a payment that has yet to be put in a plan.
@@ -71,7 +71,13 @@ pub type Plan {
     }
   }
   // No reply, passing day or change of terms touches a payment.
-  claim every method except [add_payment, edit_payment, remove_payment, remove_vendor] {
+  claim every method except [
+    add_payment,
+    pay_balance,
+    edit_payment,
+    remove_payment,
+    remove_vendor,
+  ] {
     every i, vendor in old @vendors {
       i < @vendors.size and @vendors[i].id == vendor.id and @vendors[i].payments == vendor.payments
     }
@@ -286,6 +292,27 @@ pub fn Plan.add_payment(edit self, vendor_id: Int, payment: Payment) {
   if @vendors[at].payments.size == most_payments { fail Refusal.too_many_payments }
   @vendors[at].payments.push(Payment { ..payment, id: @next_id })
   @next_id += 1
+}
+
+// The balance becomes an ordinary payment, which needs a date even if the balance had none.
+pub fn Plan.pay_balance(edit self, vendor_id: Int, sum: Sum) {
+  claim succeeds == any was in old @vendors { was.id == vendor_id and was.payments.size < 24 }
+  claim if fails {
+    identical(self, old self)
+  } else {
+    only_payments_differ(self, old self, vendor_id)
+  }
+
+  claim every i, was in old @vendors {
+    due = was.balance_due else @details.date else @today
+    if succeeds and was.id == vendor_id {
+      @vendors[i].payments
+        == was.payments + [Payment { id: old @next_id, due, amount: :fixed(sum), paid: sum }]
+    }
+  }
+
+  due = (@vendor(vendor_id) else fail Refusal.gone).balance_date(@details.date) else @today
+  @add_payment(vendor_id, Payment { id: no_id, due, amount: :fixed(sum), paid: sum })
 }
 
 pub fn Plan.edit_payment(edit self, vendor_id: Int, seen: Payment, typed: Payment) {

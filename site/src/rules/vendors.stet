@@ -105,6 +105,10 @@ fn Vendor.deposit(self) -> Int {
   @payments.sum(payment => if payment.is_refundable { 0 } else { Int(payment.paid else 0) })
 }
 
+pub fn Vendor.balance_date(self, wedding_day: Date?) -> Date? {
+  if @balance_due is none { wedding_day } else { @balance_due }
+}
+
 pub fn Vendor.crowd(self) -> Crowd { Crowd { event: @event, riders_only: @step()?.unit == :bus } }
 
 pub fn Vendor.count(self, households: [Household], outlook: Outlook) -> Count {

@@ -2,11 +2,18 @@
 import icons { Icon }
 import locale
 import widgets/dialog
+import ../rules/accounts { Due }
+import ../rules/payments { Payment }
+import ../rules/schedule { Receipt }
 import ../wedding
 import ../words { dollars }
+import ./paid_form { BalancePaidForm, PaidForm }
 import ./payment_form { Existing, PaymentForm }
 
-type Form = payment(Existing?)
+type Form =
+  | payment(Existing?)
+  | paid(row: Existing, offer: Int)
+  | balance_paid(balance: Due, offer: Int)
 
 // This isn't kept in a row, which another tab's change may take away while there's typing.
 var open_form: Form? = none
@@ -16,6 +23,12 @@ pub view OpenForm() {
 
   match form {
     :payment(first) => <PaymentForm first={first} on.close={@open_form = none}/>
+    :paid(row, offer) => <PaidForm row={row} offer={offer} on.close={@open_form = none}/>
+    :balance_paid(balance, offer) => <BalancePaidForm
+      balance={balance}
+      offer={offer}
+      on.close={@open_form = none}
+    />
   }
 }
 
@@ -29,7 +42,54 @@ pub view AddButton() {
   </button>
 }
 
-pub view PaymentButtons(row: Existing) {
+pub view DueButtons(due: Due) {
+  offer = due.amount.at(wedding.outlook)
+
+  if due.payment is some(payment) {
+    row = Existing { vendor_id: due.vendor_id, vendor_name: due.vendor_name, payment }
+    <button
+      class="small"
+      aria-label="Mark paid: {describe(row)}"
+      on.click={@open_form = :paid(row, offer)}
+    >
+      "Mark paid"
+    </button>
+    <PaymentButtons row={row}/>
+  } else {
+    <button
+      class="small"
+      aria-label="Mark paid: {due.vendor_name}'s balance"
+      on.click={@open_form = :balance_paid(due, offer)}
+    >
+      "Mark paid"
+    </button>
+  }
+}
+
+pub view ReceiptButtons(receipt: Receipt) {
+  Receipt { vendor_id, vendor_name, payment, sum } = receipt
+  row = Existing { vendor_id, vendor_name, payment }
+
+  <button
+    class="ghost small"
+    aria-label="Correct {describe(row)}"
+    on.click={@open_form = :paid(row, sum)}
+  >
+    "Correct"
+  </button>
+
+  <button class="ghost small" aria-label="Mark unpaid: {describe(row)}" on.click={mark_unpaid(row)}>
+    "Mark unpaid"
+  </button>
+  <PaymentButtons row={row}/>
+}
+
+fn mark_unpaid(row: Existing) {
+  unpaid = Payment { ..row.payment, paid: none }
+  wedding.change(it => it.edit_payment(row.vendor_id, row.payment, unpaid))
+}
+
+view PaymentButtons(row: Existing) {
   <button
     class="ghost icon small"
     aria-label="Change {describe(row)}"

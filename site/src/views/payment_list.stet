@@ -8,8 +8,7 @@ import ../rules/schedule { Receipt }
 import ../wedding
 import ../words
 import ./money { Money }
-import ./payment_buttons { AddButton, OpenForm, PaymentButtons }
-import ./payment_form { Existing }
+import ./payment_buttons { AddButton, DueButtons, OpenForm, ReceiptButtons }
 
 // The rules decide the order of the rows, so no column has data to sort by.
 const vendor_column = column("vendor", "Vendor", cell_class: "wrap", has_data: false)
@@ -106,13 +105,7 @@ view DueCell(due: Due, field: Str) {
     </div>
     "low" => <Money cents={due.amount.low}/>
     "high" => <Money cents={due.amount.high}/>
-    else => <div class="buttons">
-      if due.payment is some(payment) {
-        <PaymentButtons
-          row={Existing { vendor_id: due.vendor_id, vendor_name: due.vendor_name, payment }}
-        />
-      }
-    </div>
+    else => <div class="buttons"><DueButtons due={due}/></div>
   }
 }
 
@@ -159,10 +152,7 @@ view ReceiptCell(receipt: Receipt, field: Str) {
     "payment" => <Terms payment={receipt.payment}/>
     "date" => "{locale.date(receipt.payment.due)}"
     "paid" => <Money cents={receipt.sum}/>
-    else => <div class="buttons">
-      Receipt { vendor_id, vendor_name, payment, .. } = receipt
-      <PaymentButtons row={Existing { vendor_id, vendor_name, payment }}/>
-    </div>
+    else => <div class="buttons"><ReceiptButtons receipt={receipt}/></div>
   }
 }
 

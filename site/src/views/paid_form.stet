@@ -1,0 +1,69 @@
+// The forms that ask for the dollars that were really paid.
+import ../rules/accounts { Due }
+import ../rules/payments { Payment, Sum }
+import ../rules/plan { Refusal }
+import ../rules/vendor_draft { Hundredths }
+import ../wedding
+import ../words { dollars }
+import ./form_parts { FormDialog, PositiveDollars, SumField }
+import ./payment_form { Existing }
+
+pub view PaidForm(row: Existing, offer: Int, on.close) {
+  fn save(sum: Sum) {
+    typed = Payment { ..row.payment, paid: sum }
+    if wedding.change(it => it.edit_payment(row.vendor_id, row.payment, typed)) { on.close() }
+  }
+
+  <SumForm
+    title="Paid to {row.vendor_name}"
+    hint="This is for the payment of {words.amount(row.payment.amount)}."
+    offer={offer}
+    on.accept={save(value)}
+    on.close={on.close()}
+  />
+}
+
+// Another tab may have recorded the same money, so after any change there it takes a second press.
+pub view BalancePaidForm(balance: Due, offer: Int, on.close) {
+  var seen = paid_to(balance.vendor_id)
+
+  fn save(sum: Sum) {
+    paid_before = copy @seen
+    is_saved = wedding.change(it => {
+      it.confirm_paid(balance.vendor_id, paid_before else fail Refusal.gone)
+      it.pay_balance(balance.vendor_id, sum)
+    })
+
+    if is_saved { on.close() } else { @seen = paid_to(balance.vendor_id) }
+  }
+
+  <SumForm
+    title="Balance paid to {balance.vendor_name}"
+    hint={
+      paid_to(balance.vendor_id).map(paid => "They've been paid {dollars(paid)} so far.") else ""
+    }
+    offer={offer}
+    on.accept={save(value)}
+    on.close={on.close()}
+  />
+}
+
+fn paid_to(vendor_id: Int) -> Int? { wedding.current.vendor(vendor_id)?.paid() }
+
+view SumForm(title: Str, hint: Str, offer: Int, on.accept: Sum, on.close) {
+  var sum: PositiveDollars? = if Sum.of(offer) is some(cents) {
+    Hundredths.units(cents)
+  } else {
+    none
+  }
+
+  <FormDialog
+    title={title}
+    accept="Save"
+    on.accept={on.accept(@sum?.units else panic("the form can't be sent while it's blank"))}
+    on.close={on.close()}
+  >
+    <SumField label="Amount paid" sum={edit @sum}/>
+    <small class="muted">{hint}</small>
+  </FormDialog>
+}
