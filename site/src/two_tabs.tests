@@ -34,6 +34,7 @@ fn forms() -> List<Form> {
       way: ["Vendors", role(:button, "Florist"), "Edit terms"],
       entries: [
         ("Price per table", "9"), ("Seats per table", "8"), ("Final count due", "2027-04-01"),
+        ("Balance due", "2027-04-02"),
       ],
     },
     Form {

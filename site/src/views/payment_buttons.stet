@@ -5,15 +5,18 @@ import widgets/dialog
 import ../rules/accounts { Due }
 import ../rules/payments { Payment }
 import ../rules/schedule { Receipt }
+import ../rules/vendor_draft { Draft }
 import ../wedding
 import ../words { dollars }
 import ./paid_form { BalancePaidForm, PaidForm }
 import ./payment_form { Existing, PaymentForm }
+import ./vendor_form { BalanceDateForm }
 
 type Form =
   | payment(Existing?)
   | paid(row: Existing, offer: Int)
   | balance_paid(balance: Due, offer: Int)
+  | balance_date(Draft)
 
 // This isn't kept in a row, which another tab's change may take away while there's typing.
 var open_form: Form? = none
@@ -29,6 +32,7 @@ pub view OpenForm() {
       offer={offer}
       on.close={@open_form = none}
     />
+    :balance_date(first) => <BalanceDateForm first={first} on.close={@open_form = none}/>
   }
 }
 
@@ -63,7 +67,18 @@ pub view DueButtons(due: Due) {
     >
       "Mark paid"
     </button>
+    <button
+      class="ghost small"
+      aria-label="Set date: {due.vendor_name}'s balance"
+      on.click={open_balance_date(due.vendor_id)}
+    >
+      "Set date"
+    </button>
   }
+}
+
+fn open_balance_date(vendor_id: Int) {
+  if wedding.current.vendor(vendor_id) is some(vendor) { @open_form = :balance_date(Draft(vendor)) }
 }
 
 pub view ReceiptButtons(receipt: Receipt) {

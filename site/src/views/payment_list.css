@@ -13,6 +13,7 @@ dd { margin: 0; font: 1.7rem/1.2 var(--font-heading); }
 
 .payments :global(.data-table) { margin: 0; padding: 0 1rem; }
 .buttons { display: flex; align-items: center; justify-content: end; gap: 0.25rem; }
+.dues .buttons { justify-content: start; }
 
 @media (width >= 48rem) {
   :is(.dues, .receipts) :global(table) { min-width: 58rem; }

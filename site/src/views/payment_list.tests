@@ -1,7 +1,7 @@
 // The clock starts at 09:00 UTC on March 1.
 import test_tabs { css, open_tab, wait }
 import ../helpers {
-  deposit, due_in, first_totals, in_days, open_plan, prepaid, rows_of, summary, totals,
+  deposit, due_in, first_totals, in_days, open_plan, prepaid, rows_of, set_term, summary, totals,
   wedding_with,
 }
 import ../rules/plan { Plan }
@@ -102,4 +102,24 @@ test "a phone shows each row's vendor, date and amounts without scrolling sidewa
     expect tab.is_visible(cell) and not tab.overflows_horizontally(cell)
     expect box.x >= 0.0 and box.x + box.width <= 390.0
   }
+}
+
+test "a balance is due on the date that's set for it, or else the wedding's" {
+  var dated = wedding_with([("Coach", due_in(20, :fixed(1_00)))])
+  dated.details.date = in_days(20)
+  tab = open_plan(dated)
+  for control in ["Payments", "Set date: Cafe's balance"] { tab.click(control) }
+  tab.type("Balance due", "{in_days(4)}")
+  tab.click("Save")
+  expect rows_of(tab, "dues") == [
+    "Cafe | Balance | Mar 5, 2027 | $100.00 | $100.00",
+    "Caterer | Balance | Mar 21, 2027 | $385.00 | $495.00",
+    "Florist | Balance | Mar 21, 2027 | $200.00 | $400.00",
+    "Coach | $1 | Mar 21, 2027 | $1.00 | $1.00",
+    "Coach | Balance | Mar 21, 2027 | $299.00 | $299.00",
+  ]
+
+  set_term(tab, "Cafe", "Balance due", "")
+  tab.click("Payments")
+  expect rows_of(tab, "dues").last() == "Cafe | Balance | Mar 21, 2027 | $100.00 | $100.00"
 }

@@ -1,4 +1,4 @@
-// The form that adds a vendor or changes its terms.
+// The forms that add a vendor or change its terms.
 import ../rules/guests { Count, Crowd, Event }
 import ../rules/plan { no_id }
 import ../rules/vendor_draft { Basis, Draft }
@@ -9,21 +9,10 @@ import ./form_parts { DollarField, FormDialog, NameField, not_blank }
 pub view VendorForm(first: Draft, on.close) {
   var draft = first
 
-  fn save() {
-    typed = copy @draft
-    is_saved = wedding.change(it => {
-      vendor = typed.brought_up_to_date(first, it).vendor(it)
-        else panic("the form can't be sent while something that's needed is blank")
-      it.put_vendor(vendor)
-    })
-
-    if is_saved { on.close() }
-  }
-
   <FormDialog
     title={if first.id == no_id { "New vendor" } else { "Vendor's terms" }}
     accept="Save"
-    on.accept={save()}
+    on.accept={if save(first, @draft) { on.close() }}
     on.close={on.close()}
   >
     <NameField label="Name" name={edit @draft.name}/>
@@ -46,6 +35,36 @@ pub view VendorForm(first: Draft, on.close) {
     <DeadlineFields draft={edit @draft}/>
     <CarryoverNote typed={@draft} seen={first}/>
   </FormDialog>
+}
+
+// Just one of the terms, for a balance's row in the Payments tab.
+pub view BalanceDateForm(first: Draft, on.close) {
+  var draft = first
+
+  <FormDialog
+    title="{first.name}'s balance"
+    accept="Save"
+    on.accept={if save(first, @draft) { on.close() }}
+    on.close={on.close()}
+  >
+    <BalanceDateField draft={edit @draft}/>
+  </FormDialog>
+}
+
+fn save(seen: Draft, typed: Draft) -> Bool {
+  wedding.change(it => {
+    vendor = typed.brought_up_to_date(seen, it).vendor(it)
+      else panic("the form can't be sent while something that's needed is blank")
+    it.put_vendor(vendor)
+  })
+}
+
+view BalanceDateField(edit draft: Draft) {
+  <label>
+    "Balance due"
+    <input type="date" aria-label="Balance due" value={edit @draft.balance_due}/>
+    <small>"If this is blank, it's due on the wedding day."</small>
+  </label>
 }
 
 view PriceFields(edit draft: Draft) {
@@ -102,14 +121,17 @@ view TaxFields(edit draft: Draft) {
 view DeadlineFields(edit draft: Draft) {
   live standing = @draft.standing_guarantee(wedding.current)
 
-  <label>
-    "Final count due"
-    <input type="date" aria-label="Final count due" value={edit @draft.due}/>
-    <small>"After this day, cancellations can't take the bill below the guaranteed count."</small>
-  </label>
+  <div class="pair dates">
+    <label>
+      "Final count due"
+      <input type="date" aria-label="Final count due" value={edit @draft.due}/>
+      <small>"After this day, cancellations can't take the bill below the guaranteed count."</small>
+    </label>
+    <BalanceDateField draft={edit @draft}/>
+  </div>
   if @draft.deadline(wedding.current) is :locked(_, _) {
     <p class="caution">
-      "That day has passed. If you gave the vendor a different count, enter it here."
+      "The count's day has passed. If you gave the vendor a different count, enter it here."
     </p>
     <div class="pair">
       <label>

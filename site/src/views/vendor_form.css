@@ -1,0 +1,1 @@
+.dates { align-items: start; }
