@@ -268,9 +268,9 @@ spec fn only_payments_differ(after: Plan, before: Plan, vendor_id: Int) -> Bool 
 
 // For a change that was decided on while the vendor had been paid `seen`.
 pub fn Plan.confirm_paid(self, vendor_id: Int, seen: Int) {
-  claim succeeds == any vendor in @vendors { vendor.id == vendor_id and paid_to(vendor) == seen }
+  claim fails == any vendor in @vendors { vendor.id == vendor_id and paid_to(vendor) != seen }
 
-  if (@vendor(vendor_id) else fail Refusal.gone).paid() != seen { fail Refusal.paid_changed }
+  if @vendor(vendor_id) is some(vendor) and vendor.paid() != seen { fail Refusal.paid_changed }
 }
 
 // The payment is given a new id.

@@ -26,8 +26,23 @@ pub view VendorPanel(low: Line, high: Line, on.edit) {
 action remove(vendor: Vendor) {
   skip if running
 
-  if await dialog.confirm("Remove {vendor.name}?", accept: "Remove", is_destructive: true) {
-    wedding.change(it => it.remove_vendor(vendor.id))
+  paid = vendor.paid()
+  detail = if paid > 0 {
+    "They've been paid {dollars(paid)}, and that record goes with them."
+  } else {
+    ""
+  }
+
+  if await dialog.confirm(
+    "Remove {vendor.name}?",
+    detail: detail,
+    accept: "Remove",
+    is_destructive: true,
+  ) {
+    wedding.change(it => {
+      it.confirm_paid(vendor.id, paid)
+      it.remove_vendor(vendor.id)
+    })
   }
 }
 

@@ -1,4 +1,4 @@
-import test_tabs { css, role, wait }
+import test_tabs { css, open_tab, role, wait }
 import ../helpers {
   adds, deposit, first_totals, in_days, open_plan, open_wedding, prepaid, set_term, totals,
   wedding_with,
@@ -108,4 +108,20 @@ test "Edit terms stays in sight on a laptop, however long the bill" {
     button = tab.bounding_box("Edit terms")
     expect tab.bounding_box(css("#vendor-bill")).y <= button.y and button.y + button.height <= 800.0
   }
+}
+
+test "the question before removing a vendor says what they've been paid, if anything" {
+  tab = open_plan(wedding_with([("Caterer", deposit(450_00)), ("Caterer", prepaid(30_50))]))
+  for control in ["Vendors", "Remove vendor"] { tab.click(control) }
+  expect tab.has_text(css("dialog"), "They've been paid $480.50,")
+  for control in ["Remove", "Remove vendor"] { tab.click(control) }
+  expect tab.is_visible("Remove Florist?") and not tab.has_text(css("dialog"), "paid")
+}
+
+test "a vendor isn't removed if another tab has paid them since the question was asked" {
+  (first, second) = (open_wedding(), open_tab("/"))
+  for control in ["Vendors", "Remove vendor"] { first.click(control) }
+  for control in ["Payments", "Mark paid: Caterer's balance", "Save"] { second.click(control) }
+  first.click("Remove")
+  expect totals(first) == first_totals and first.has_text(css(".toast"), "what they've been paid")
 }
