@@ -1,0 +1,72 @@
+// Plans that were saved before there were tax and payments.
+import test_tabs { BrowserTab, css, open_tab }
+import ./helpers { first_totals, summary, totals, type_payment }
+
+with test_tabs
+
+// The small wedding, as that version wrote it.
+const old_plan = [
+  `{"details":{"title":"Our wedding"},"today":"2027-03-01","households":[`,
+  `{"id":1,"name":"Abara","group":"Family","rides_shuttle":true,`,
+  `"dinner":{"adults":0,"children":0,"reply":"unknown"},`,
+  `"reception":{"adults":2,"children":1,"reply":"yes"},`,
+  `"brunch":{"adults":2,"children":0,"reply":"yes"}},`,
+  `{"id":2,"name":"Berg","group":"Work","rides_shuttle":false,`,
+  `"dinner":{"adults":0,"children":0,"reply":"unknown"},`,
+  `"reception":{"adults":1,"children":0,"reply":"yes"},`,
+  `"brunch":{"adults":0,"children":0,"reply":"unknown"}},`,
+  `{"id":3,"name":"Cruz","group":"Work","rides_shuttle":false,`,
+  `"dinner":{"adults":0,"children":0,"reply":"unknown"},`,
+  `"reception":{"adults":1,"children":0,"reply":"unknown"},`,
+  `"brunch":{"adults":0,"children":0,"reply":"unknown"}}],"vendors":[`,
+  `{"id":4,"name":"Caterer","event":"reception","rate":{"per_head":[10000,5000]},`,
+  `"minimum":0,"service_rate":1000,"deadline":{"due":"2027-03-02"}},`,
+  `{"id":5,"name":"Florist","event":"reception",`,
+  `"rate":{"per_step":{"unit":"table","seats":4,"price":20000}},`,
+  `"minimum":0,"service_rate":0,"deadline":"open"},`,
+  `{"id":6,"name":"Coach","event":"reception",`,
+  `"rate":{"per_step":{"unit":"bus","seats":3,"price":30000}},`,
+  `"minimum":0,"service_rate":0,"deadline":"open"},`,
+  `{"id":7,"name":"Cafe","event":"brunch","rate":{"per_head":[2000,1000]},`,
+  `"minimum":10000,"service_rate":0,"deadline":"open"}],"next_id":8}`,
+].join("")
+
+fn open_backup(tab: BrowserTab, backup: [u8]) {
+  tab.add_file("backup.json", "application/json", backup)
+  tab.type(css("input[type=file]"), "backup.json")
+  tab.click("Open")
+}
+
+test "an old save or backup has the same totals, all still to pay" {
+  tab = open_tab("/")
+  if each(false, true) {
+    open_backup(tab, old_plan.bytes)
+  } else {
+    tab.store(:local, "wedding", old_plan)
+    tab.reload()
+  }
+
+  tab.click("Payments")
+  expect totals(tab) == first_totals
+  expect summary(tab) == ["$0.00", "$985.00", "$1,295.00", "$0.00", "$0.00"]
+}
+
+test "it takes tax from one tab and a payment from another, and a new backup has both" {
+  set_time_limit(2m)
+  first = open_tab("/")
+  open_backup(first, old_plan.bytes)
+  for control in ["Vendors", "Edit terms"] { first.click(control) }
+
+  second = open_tab("/")
+  type_payment(second, "Caterer", "100", 0)
+  for control in ["Save", "Mark paid: Caterer's $100", "Save"] { second.click(control) }
+  first.type("Tax", "10")
+  for control in ["Save", "Save a backup"] { first.click(control) }
+
+  elsewhere = open_tab("/", browser: "phone")
+  open_backup(elsewhere, first.downloads()[0].body)
+  for tab in [first, second, elsewhere] {
+    tab.click("Payments")
+    expect summary(tab)[0] == "$100.00" and totals(tab) == ["$1,023.50", "$1,344.50"]
+  }
+}
