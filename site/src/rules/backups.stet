@@ -40,6 +40,10 @@ pub fn opened(current: Plan, backup: Plan, shown: Preview) -> Plan {
     }
   }
 
+  claim if succeeds {
+    every i, vendor in result.vendors { vendor.payments == backup.vendors[i].payments }
+  }
+
   if shown != Preview(current, backup) { fail Refusal.locks_changed }
   in_place_of(current, backup)
 }

@@ -2,6 +2,7 @@
 // and promises.stet reasons about it. None of it is run, and it calls none of the code, so that one
 // slip can't change both.
 import ./guests { Count, Household, Outlook, Party }
+import ./payments { Amount }
 import ./vendors { Rate, Vendor }
 
 spec fn list_price(rate: Rate, adults: Int, children: Int) -> Int {
@@ -35,6 +36,16 @@ pub spec fn owed(vendor: Vendor, adults: Int, children: Int) -> Int {
   service = (spend * vendor.service_rate + 5_000) / 10_000
   taxed = if vendor.is_service_taxed { spend + service } else { spend }
   max(spend + service + (taxed * vendor.tax_rate + 50_000) / 100_000, kept_by(vendor))
+}
+
+// What an unpaid payment comes to, once `ahead` has come off the bill.
+pub spec fn comes_to(amount: Amount, bill: Int, ahead: Int) -> Int {
+  asked = match amount {
+    :fixed(sum) => Int(sum)
+    :share(share) => (bill * share + 5_000) / 10_000
+  }
+
+  min(asked, max(bill - ahead, 0))
 }
 
 // How many tables or buses are hired.

@@ -1,4 +1,5 @@
 // The rules that compare one plan's totals with another's. They're proved, and never run.
+import ./accounts { Account }
 import ./contract {
   adults_for, children_for, more_guests_never_cost_less, owed, owed_for, served_by, steps_for,
   total_for,
@@ -7,6 +8,7 @@ import ./estimate { Estimate, owed_without, rise, total_cost }
 import ./guests { Event, Household, Outlook }
 import ./newcomer { Newcomer, Place, owed_with }
 import ./plan { Plan }
+import ./schedule { Schedule, adds_up }
 import ./vendors { Vendor }
 
 // The saving that's shown for a selection is the change from actually removing it.
@@ -111,6 +113,16 @@ pub proof fn total_is_as_contracted(plan: Plan, outlook: Outlook) {
   claim Estimate(plan, outlook).total() == total_for(plan.vendors, plan.households, outlook)
 }
 
+// The figures at the top of the Payments tab come to the total.
+pub proof fn payments_come_to_the_total(plan: Plan, outlook: Outlook) {
+  claim if Schedule(plan) returns listed {
+    listed.paid() + listed.still_to_pay().at(outlook) - listed.refunds().at(outlook)
+      == total_for(plan.vendors, plan.households, outlook)
+  }
+
+  if Schedule(plan) returns listed { accounts_add_up(listed.accounts, plan.vendors, plan) }
+}
+
 pub proof fn low_is_never_above_high(plan: Plan) {
   claim Estimate(plan, :low).total() <= Estimate(plan, :high).total()
 
@@ -197,6 +209,20 @@ proof fn totals_follow_counts(
       it => served_by(vendor, it, many_outlook).children,
     )
   }
+}
+
+proof fn accounts_add_up(all: [Account], hired: [Vendor], plan: Plan) {
+  require all.size == hired.size
+  require every i, account in all { account.vendor == hired[i] and adds_up(account, plan) }
+
+  spec paid = all.sum(account => contract.paid_to(account.vendor))
+  spec dues = all.flat_map(account => account.dues)
+  claim paid + dues.sum(due => due.amount.low) - all.sum(account => account.refund.low)
+    == total_for(hired, plan.households, :low)
+  claim paid + dues.sum(due => due.amount.high) - all.sum(account => account.refund.high)
+    == total_for(hired, plan.households, :high)
+
+  if all.size > 0 { accounts_add_up(all[..all.size - 1], hired[..hired.size - 1], plan) }
 }
 
 proof fn counts_split(vendor: Vendor, households: [Household], ids: Set<Int>, outlook: Outlook) {

@@ -2,6 +2,7 @@
 import fields
 import time { Date }
 import ./accounts { Account, Due, Span }
+import ./contract { owed_for, paid_to }
 import ./guests { Name, Outlook }
 import ./payments { Payment, Sum }
 import ./plan { Plan }
@@ -11,11 +12,36 @@ import ./vendors { Vendor }
 pub data Schedule { accounts: List<Account>, dues: List<Due> }
 
 pub fn Schedule.new(plan: Plan) -> Schedule {
+  claim result.accounts.size == plan.vendors.size
+  claim every i, account in result.accounts {
+    account.vendor == plan.vendors[i] and adds_up(account, plan)
+  }
+
+  claim is_permutation(result.dues, result.accounts.flat_map(account => account.dues))
+  claim is_by_date(result.dues)
+
   all = plan.vendors.map(vendor => account_of(vendor, plan))
   Schedule { accounts: all, dues: by_date(all.flat_map(account => account.dues)) }
 }
 
+// Paid plus still to pay, less any refund, is the bill.
+pub spec fn adds_up(account: Account, plan: Plan) -> Bool {
+  paid = paid_to(account.vendor)
+  paid + account.dues.sum(due => due.amount.low) - account.refund.low
+      == owed_for(account.vendor, plan.households, :low)
+    and paid + account.dues.sum(due => due.amount.high) - account.refund.high
+      == owed_for(account.vendor, plan.households, :high)
+}
+
+spec fn is_by_date(dues: [Due]) -> Bool {
+  every i in 1..dues.size {
+    if dues[i].date is some(later) { dues[i - 1].date is some(earlier) and earlier <= later }
+  }
+}
+
 fn account_of(vendor: Vendor, plan: Plan) -> Account {
+  claim result.vendor == vendor and adds_up(result, plan)
+
   bill = Span { low: bill_for(vendor, plan, :low), high: bill_for(vendor, plan, :high) }
   Account(vendor, bill, plan.details.date)
 }
@@ -31,7 +57,11 @@ fn sort_key(date: Date?) -> (Bool, Int, Int, Int) {
   if date is some(it) { (false, it.year, it.month, it.day) } else { (true, 0, 0, 0) }
 }
 
-pub fn Schedule.paid(self) -> Int { @accounts.sum(account => account.vendor.paid()) }
+pub fn Schedule.paid(self) -> Int {
+  claim result == @accounts.sum(account => paid_to(account.vendor))
+
+  @accounts.sum(account => account.vendor.paid())
+}
 
 pub fn Schedule.still_to_pay(self) -> Span {
   Span { low: @dues.sum(due => due.amount.low), high: @dues.sum(due => due.amount.high) }
