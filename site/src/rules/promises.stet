@@ -27,6 +27,7 @@ pub proof fn saving_is_real(plan: Plan, ids: Set<Int>, outlook: Outlook) {
     counts_split(vendor, plan.households, ids, outlook)
   }
 
+  // Each vendor's bill agrees, so their sums do.
   sums_match(
     whole.lines,
     plan.vendors,
@@ -95,8 +96,10 @@ pub proof fn price_of_a_guest_is_real(plan: Plan, guest: Newcomer, place: Place,
     owed_with(base.lines[i], guest, place, outlook) == owed_for(vendor, after, outlook)
       and owed_with(base.lines[i], guest, place - 1, outlook) == owed_for(vendor, before, outlook)
   } by {
-    // These are the vendor's counts with this guest, and without.
+    // These are the vendor's counts with this guest.
     counts_grow(vendor, plan.households, guest, place, outlook)
+
+    // And these are without.
     counts_grow(vendor, plan.households, guest, place - 1, outlook)
   }
 
