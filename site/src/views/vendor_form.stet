@@ -131,7 +131,7 @@ view DeadlineFields(edit draft: Draft) {
   </div>
   if @draft.deadline(wedding.current) is :locked(_, _) {
     <p class="caution">
-      "The count's day has passed. If you gave the vendor a different count, enter it here."
+      "The count is locked. If you gave the vendor a different one, enter it here."
     </p>
     <div class="pair">
       <label>

@@ -135,3 +135,12 @@ test "of the ways of charging, only a bus counts other guests, and a lifted lock
   tab.type("Final count due", "{in_days(0)}")
   expect tab.count(css(".carryover")) == 0
 }
+
+test "a laptop shows the note and Save without scrolling" {
+  tab = open_tab("/")
+  tab.resize(1280, 800)
+  for control in ["Vendors", "Edit terms"] { tab.click(control) }
+  tab.type("For the", "Brunch")
+  (form, button) = (tab.bounding_box(css("dialog")), tab.bounding_box("Save"))
+  expect tab.is_visible(css(".carryover")) and button.y + button.height <= form.y + form.height
+}
