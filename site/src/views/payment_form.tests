@@ -80,3 +80,28 @@ test "two tabs that change different parts of a payment keep both" {
   for tab in [first, second] { tab.click("Save") }
   expect rows_of(first, "dues")[0] == "Cafe | $20 | Mar 3, 2027 | $20.00 | $20.00"
 }
+
+test "each of the tab's forms keeps its typing, and refuses it, once another tab removes the vendor" {
+  set_time_limit(2m)
+  (control, field, text) = each(
+    ("Change Caterer's $10", "Amount", "7"),
+    ("Mark paid: Caterer's $10", "Amount paid", "7"),
+    ("Mark paid: Caterer's balance", "Amount paid", "7"),
+    ("Set date: Caterer's balance", "Balance due", "2027-04-01"),
+  )
+  first = open_plan(wedding_with([("Caterer", due_in(1, :fixed(10_00)))]))
+  second = open_tab("/")
+  first.click("Payments")
+  first.click(control)
+  first.type(field, text)
+  for step in ["Vendors", "Remove vendor", "Remove"] { second.click(step) }
+  first.click("Save")
+  expect first.has_text(css(".toast"), "no longer in the plan") and first.value(field) == text
+}
+
+test "random use from the Payments tab doesn't break the page" {
+  set_time_limit(3m)
+  tab = open_tab("/")
+  tab.click("Payments")
+  tab.run_random_steps(60)
+}
