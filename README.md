@@ -59,7 +59,8 @@ At the top are Undo (Ctrl+Z), backups, the budget and a CSV of the list.
   or takes today's if it had none. It counts as one of the 24, so a vendor who has 24 refuses it.
 - The question before removing a vendor or a payment says what's been paid. If another tab changes
   what that vendor has been paid meanwhile, the removal is refused, and has to be asked for again.
-  So is marking a balance paid, so that two tabs don't record the same money twice.
+  Marking a balance paid then takes a second press, so that two tabs don't both record the same money.
+- Paid payments are listed by their due dates. The day on which one was paid isn't recorded.
 - A child takes a seat, a household can be split between tables, and a bus makes one trip.
 - An event's card warns whenever one more guest would need another table or bus, or the first. A
   selection's warnings are just for the vendors that count someone in it.
@@ -106,13 +107,18 @@ These are **proved**, for every calculation that finishes. One wouldn't with num
 | A deadline locks once the plan's date is past it, and no sooner, at the vendor's count of those who said yes. | plan.stet |
 | Adding, changing or removing a household or a vendor changes no other household or vendor, and so nobody else's guarantee. A change of date, either way, leaves a lock as it is. | plan.stet |
 | A backup opens with the same households, vendors and details, under ids that the last plan never used. | plan.stet |
-| A backup keeps its own guarantees, and a deadline of its that has since passed locks at its own yeses. | backups.stet |
+| A backup keeps its own guarantees and payments, and a deadline of its that has since passed locks at its own yeses. | backups.stet |
 | A backup's two lists have every locked vendor with their guarantee, and no others, in the plan that's replaced and in the one that opens. It opens just when the lists that were shown are still those, which is checked on every call. | backups.stet |
-| A vendor's terms are accepted just when they have a name, a price and any seats that are needed. The event, prices, minimum and service charge are the ones that were given. | vendor_draft.stet |
+| A vendor's terms are accepted just when they have a name, a price and any seats that are needed. The event, prices, minimum, service charge, tax and balance's date are the ones that were given. | vendor_draft.stet |
 | A vendor's form locks just when its date has passed, or is the one that's already locked. The guarantee is what's typed, or else the one that stands, or else the vendor's count of those who said yes. Editing only the other terms changes neither, however long the form has been open. | vendor_draft.stet |
 | A vendor's form that's filled in has a note to give just when it would keep a guarantee for other guests. Its count is those of the new ones who said yes. | vendor_draft.stet |
 | However many cancel, a locked vendor's bill is at least what the guaranteed count would cost. | vendors.stet |
-| A bill's lines add up, none is negative, and it meets the minimum spend. | vendors.stet |
+| A bill's lines add up, none is negative, and it meets the minimum spend. Its total has the tax, and is raised to the paid non-refundable payments just when it falls short of them. The totals, savings and prices below all rest on it. | vendors.stet |
+| For each vendor, low and high, paid plus still to pay, less any refund, is the bill. The list has just those payments and balances, by date with the undated last. The Payments tab's three figures come to the total in the same way. | schedule.stet, promises.stet |
+| Each unpaid payment, by date, comes to its amount or to what's left. Any balance is the rest, on the vendor's date or else the wedding's, and is never $0 in both outlooks. A refund is what's paid beyond the bill, and never more than the refundable money. | accounts.stet |
+| A row is overdue just when its day has ended and it isn't $0 in both outlooks. | accounts.stet |
+| No reply, change of date or saving of terms changes a payment. Adding, changing or removing one, or paying a balance, changes nothing else in the plan. A new one is refused just when its vendor has 24 or has gone. | plan.stet |
+| An edit of a payment's other fields keeps what's recorded as paid. | payments.stet |
 | The saving that's worked out for a selection, or for one row, equals the change in the total from removing it, both low and high. | promises.stet |
 | A selection's lines by vendor add up to its saving. Each has the money, and the tables or buses, that removing it frees. None is negative, or cuts into a guarantee or a minimum. | promises.stet |
 | Leaving out flat fees, and vendors that don't serve the guests, doesn't change what the lines add up to. | estimate.stet |
@@ -135,21 +141,28 @@ The proofs stop there, and these are **only tested**:
   when another tab makes a lock, and that the cards and the vendor's form draw their warnings.
 - That notices keep clear of the selection, that its panel shows three vendors at 1280x800 and says
   what follows, and that a phone shows names, replies and Adds together.
+- The order of rows that tie on a date, the list of paid payments, the count of those overdue, and
+  how a bill's lines split service from tax.
+- That **Mark paid** offers the right amount, and that a removal or a balance's payment first checks
+  what another tab has paid.
+- That a phone shows each payment without scrolling sideways, and that **Edit terms** stays in sight.
+- That plans and backups from before tax and payments open with the same totals.
 - That each form gives the rules what was typed, and only closes once that's saved.
 - That two tabs' edits to different fields are both kept, and that Undo gives no id out twice.
 - How one more guest's price is split between vendors, which tables or buses they need, and the
-  reason that's given when a guarantee or a minimum covers someone.
+  reason that's given when a guarantee, a minimum or a deposit covers someone.
 - All that's drawn, including which plan, selection and outlook each view gives the rules. Page tests
   read back the figures, warnings, seats and bars, and compare them with answers that were worked
   out by hand.
 - Saving, two tabs at once, backups, pasted lists and the CSV.
 
 Totals, savings and their lines are also compared with a slow model that seats one guest at a time,
-on generated weddings.
+on generated weddings. So are the payments' rows and their order, with one that walks the calendar.
 
 These are **checked at run time**: a saved plan or a backup is refused if it repeats an id, has a
-number out of range or too many places, or has an unlocked deadline before its own date. An overflow
-stops the calculation, and never gives a wrong figure.
+number out of range or too many places or payments, or has an unlocked deadline before its own date.
+An overflow stops the calculation, and never gives a wrong figure. So would a negative amount to pay
+or refund, which its type rules out.
 
 ## Stet's parts
 
