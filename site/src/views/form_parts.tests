@@ -14,8 +14,8 @@ table way_to(form: Form) -> List<Text> {
 
 table numbers_in(form: Form) -> List<Text> {
   :household        => ["Reception adults"]
-  :per_head_vendor  => ["Price per adult", "Price per child", "Minimum spend", "Service charge"]
-  :per_table_vendor => ["Seats per table", "Tax"]
+  :per_head_vendor  => ["Price per adult", "Price per child", "Minimum spend", "Service charge", "Tax"]
+  :per_table_vendor => ["Seats per table"]
   :details          => ["Budget"]
 }
 
