@@ -225,7 +225,9 @@ proof fn accounts_add_up(all: [Account], hired: [Vendor], plan: Plan) {
   claim paid + dues.sum(due => due.amount.high) - all.sum(account => account.refund.high)
     == total_for(hired, plan.households, :high)
 
-  if all.size > 0 { accounts_add_up(all[..all.size - 1], hired[..hired.size - 1], plan) }
+  if all.size > 0 {
+    accounts_add_up(all[..all.size - 1], hired[..hired.size - 1], plan)
+  }
 }
 
 proof fn counts_split(vendor: Vendor, households: [Household], ids: Set<Int>, outlook: Outlook) {
