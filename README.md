@@ -9,6 +9,16 @@ It's written in Stet, whose pages are experimental, and it has been tried only i
     stet prove
     stet release        # writes the site to site/dist
 
+## Open questions
+
+- **Should calling off an event release a guarantee or a deposit?** Its vendors are meant to cost
+  nothing, but the brief says that cancellations never take a bill below the guaranteed count, and
+  non-refundable money is spent. Those two rules win, so the example's rehearsal dinner still costs
+  $2,352 when it's called off. If a vendor lets the couple off, clear the date of their final count,
+  or make the payment refundable.
+- **What's guaranteed if a deadline passes while its event is called off?** Nobody is, since nobody
+  was coming. That stands once the event is back on, so type the count that the vendor is then given.
+
 ## Using it
 
 It opens on an example, which **Start your own** replaces. The low total is the cost if every
@@ -23,6 +33,8 @@ household or a guest is priced against.
 - **Payments.** Add a vendor's deposits and other payments, and mark them paid. The tab shows what's
   paid, what's still to pay and when, and any refunds. What's overdue is counted beside the tabs.
 - **One more guest.** A chart prices each of the next 30 guests, and says why.
+- **Called off.** The switch on an event's card takes it out of every figure, until it's switched
+  back. Its numbers and replies stay in the grid, dimmed, and can still be changed.
 
 At the top are Undo (Ctrl+Z), backups, the budget and a CSV of the list.
 
@@ -37,6 +49,12 @@ At the top are Undo (Ctrl+Z), backups, the budget and a CSV of the list.
 - A locked vendor keeps their guarantee when their event or way of charging changes. Where that
   changes whom they count, as another event does, or a change to or from buses, the form says before
   saving that the guarantee was for other guests, and how many of the new ones have said yes.
+- **Nobody counts as coming to an event that's called off,** and its vendors charge no flat fee,
+  minimum, service or tax. But one who's locked at one guest or more is billed as if everyone had
+  canceled, with all of those, and paid non-refundable money stays spent. The card says what's left.
+- A deadline still locks while its event is called off, at nobody, unless you type another count.
+- **Calling off an event changes no bill of another event's vendors, and putting it straight back on
+  leaves every figure, reply and payment as it was.**
 - A guarantee is a floor on the charge, so children can't stand in for adults at a lower price.
 - The minimum applies before service. Service is charged on all of it, to the nearest cent.
 - Tax is from 0 to 100%, with up to three decimals. It's charged after the guarantee and the minimum,
