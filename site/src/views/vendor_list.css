@@ -7,6 +7,7 @@ small { display: block; color: var(--muted-foreground); }
 
 /* On a card, this padding holds the cell's label. */
 @media (width >= 48rem) {
-  .vendors :global(table) { min-width: 56rem; }
+  .vendors :global(table) { min-width: 57.5rem; }
   .vendors :global(:is(th, td).numeric) { padding-inline-start: 0; }
+  .vendors :global(:is(th, td).numeric + :not(.numeric)) { padding-inline-start: 0.75rem; }
 }

@@ -21,6 +21,7 @@ pub data Row {
   event: Event,
   minimum: Int,
   service: Int,
+  tax: Int,
   deadline: Date?,
   low: Int,
   high: Int,
@@ -31,10 +32,11 @@ pub Row is fields.Fields
 const columns: List<Column> = [
   column("name", "Vendor", cell_class: "wrap"),
   column("event", "Event", width: 104, cell_class: "card-top"),
-  column("rate", "Charges", width: 136, has_data: false),
+  column("rate", "Charges", width: 128, has_data: false),
   column("minimum", "Minimum", width: 96),
   column("service", "Service", width: 84),
-  column("deadline", "Final count", width: 170),
+  column("tax", "Tax", width: 68),
+  column("deadline", "Final count", width: 144),
   column("low", "Low", width: 100),
   column("high", "High", width: 100),
 ]
@@ -54,6 +56,7 @@ fn row_at(at: Size) -> Row {
     event: vendor.event,
     minimum: vendor.minimum,
     service: vendor.service_rate,
+    tax: vendor.tax_rate,
     deadline: vendor.deadline.date(),
     low: wedding.low.lines[at].total(),
     high: wedding.high.lines[at].total(),
@@ -108,6 +111,7 @@ view Cell(row: Row, field: Str) {
     "rate" => <Charges rate={vendor.rate}/>
     "minimum" => if row.minimum > 0 { {dollars(row.minimum)} } else { "–" }
     "service" => if row.service > 0 { {words.percent(row.service)} } else { "–" }
+    "tax" => if row.tax > 0 { {words.fine_percent(row.tax)} } else { "–" }
     "deadline" => <FinalCount deadline={vendor.deadline}/>
     "low" => <Money cents={row.low}/>
     else => <Money cents={row.high}/>

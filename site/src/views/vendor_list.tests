@@ -1,5 +1,5 @@
 import test_tabs { css, open_tab }
-import ../helpers { open_wedding }
+import ../helpers { open_wedding, set_term }
 
 with test_tabs
 
@@ -17,6 +17,19 @@ test "each vendor's row has its terms and both of its bills" {
   expect tab.texts(css("td[data-label='Final count'] small")) == ["tomorrow"]
   expect tab.texts(css("td[data-label=Low]")) == ["$385.00", "$200.00", "$300.00", "$100.00"]
   expect tab.texts(css("td[data-label=High]")) == ["$495.00", "$400.00", "$300.00", "$100.00"]
+}
+
+test "each row has its tax rate, and sorting by it brings up those who have none" {
+  tab = open_wedding()
+  set_term(tab, "Caterer", "Tax", "18.875")
+  set_term(tab, "Coach", "Tax", "8")
+  expect tab.texts(css("td[data-label=Tax]")) == ["18.875%", "–", "8%", "–"]
+  tab.click("Tax")
+  expect tab.texts(css("td[data-label=Vendor]")) == ["Florist", "Cafe", "Coach", "Caterer"]
+
+  tab.resize(1280, 800)
+  expect not tab.overflows_horizontally(css(".data-table"))
+  expect not tab.overflows_horizontally(css("td", text: "18.875%"))
 }
 
 test "a chosen vendor's bill is shown line by line" {
