@@ -22,6 +22,8 @@ pub fn opened(current: Plan, backup: Plan, shown: Preview) -> Plan {
   // It has today's date, so no deadline is left to lock after it's open.
   claim if succeeds { result.today == current.today }
 
+  claim if succeeds { identical(result.called_off, backup.called_off) }
+
   // It opens with its own households and its own counts, whatever is locked now.
   claim if succeeds {
     result.households.size == backup.households.size and every i, household in result.households {

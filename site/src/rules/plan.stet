@@ -4,7 +4,7 @@ import json { Json }
 import time { Date }
 import ./contract { is_count_for, paid_to }
 import ./edits { merged }
-import ./guests { Household }
+import ./guests { Event, Household }
 import ./payments { Payment, Sum, most_payments }
 import ./vendors { Price, Vendor }
 
@@ -41,6 +41,7 @@ pub type Plan {
   pub readonly today: Date,
   pub readonly households: List<Household> = [],
   pub readonly vendors: List<Vendor> = [],
+  pub readonly called_off: Set<Event> = Set(),
   next_id: Size = 1,
 }
   // A deadline that has passed is always locked, so no cancellation can slip in ahead of the lock.
@@ -83,6 +84,7 @@ pub type Plan {
     }
   }
   claim every method except [move_to] { @today == old @today }
+  claim every method except [set_called_off] { identical(@called_off, old @called_off) }
   // A tick or an open form may outlast its record, so no id is given out twice.
   claim every method { @next_id >= old @next_id }
 
@@ -102,6 +104,7 @@ pub fn Plan.new(today: Date) -> Plan { Plan { today } }
 // A payment keeps its id, since it's only ever found through its vendor's.
 pub fn Plan.numbered_after(self, earlier: Plan) -> Plan {
   claim result.details == @details and result.today == @today
+  claim identical(result.called_off, @called_off)
   claim result.households.size == @households.size and result.vendors.size == @vendors.size
   claim result.next_id >= earlier.next_id
   claim every i, household in result.households {
@@ -162,6 +165,17 @@ pub fn Plan.move_to(edit self, today: Date) {
 
   @vendors = @vendors.map(vendor => lock_if_past(vendor, @households, today))
   @today = today
+}
+
+// The event's guests and vendors are left as they are, for when it's put back on.
+pub fn Plan.set_called_off(edit self, event: Event, is_called_off: Bool) {
+  claim identical(self, Plan { ..old self, called_off: @called_off })
+  claim every other: Event {
+    @called_off.has(other)
+      == if other == event { is_called_off } else { (old @called_off).has(other) }
+  }
+
+  if is_called_off { @called_off.add(event) } else { @called_off.swap_remove(event) }
 }
 
 pub fn Plan.households_in(self, ids: Set<Int>) -> List<Household> {

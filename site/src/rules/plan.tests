@@ -118,3 +118,22 @@ test "saved payments read back, unless a number is out of range" {
     expect json.try_decode<Plan>(saved.replace(good, bad)) is none
   }
 }
+
+test "each event is called off and put back by itself, however often that's asked for" {
+  var plan = small_plan()
+  for event in [Event.brunch, Event.dinner, Event.brunch] { plan.set_called_off(event, true) }
+  expect plan.called_off == Set.of([Event.dinner, Event.brunch])
+  for event in [Event.brunch, Event.reception] { plan.set_called_off(event, false) }
+  expect plan.called_off == Set.of([Event.dinner])
+  plan.set_called_off(:dinner, false)
+  expect plan == small_plan()
+}
+
+test "what's called off reads back, and a plan that doesn't say has every event on" {
+  var plan = small_plan()
+  plan.set_called_off(:brunch, true)
+  saved = json.encode(plan)
+  expect json.try_decode<Plan>(saved) == plan
+  expect json.try_decode<Plan>(saved.replace(`"called_off":["brunch"],`, "")) == small_plan()
+  expect json.try_decode<Plan>(saved.replace(`["brunch"]`, `["lunch"]`)) is none
+}
