@@ -1,5 +1,5 @@
 // What opening a backup does to the guarantees.
-import ./contract { is_count_for }
+import ./contract { is_turnout_for }
 import ./guests { Count, Household, Name }
 import ./plan { Plan, Refusal }
 
@@ -35,7 +35,7 @@ pub fn opened(current: Plan, backup: Plan, shown: Preview) -> Plan {
     result.vendors.size == backup.vendors.size and every i, vendor in result.vendors {
       if backup.vendors[i].deadline is :due(date) and date < current.today {
         vendor.deadline is :locked(_, count)
-          and is_count_for(count, vendor, result.households, :low)
+          and is_turnout_for(count, vendor, result.households, result.called_off, :low)
       } else {
         vendor.deadline == backup.vendors[i].deadline
       }

@@ -1,7 +1,7 @@
 // What a wedding costs, stated on numbers that have no limit. The code claims to agree with this,
 // and promises.stet reasons about it. None of it is run, and it calls none of the code, so that one
 // slip can't change both.
-import ./guests { Count, Household, Outlook, Party }
+import ./guests { Count, Event, Household, Outlook, Party }
 import ./payments { Amount }
 import ./vendors { Rate, Vendor }
 
@@ -38,6 +38,15 @@ pub spec fn owed(vendor: Vendor, adults: Int, children: Int) -> Int {
   max(spend + service + (taxed * vendor.tax_rate + 50_000) / 100_000, kept_by(vendor))
 }
 
+// Calling off an event releases neither guests who were guaranteed nor a deposit.
+pub spec fn owed_if_called_off(vendor: Vendor) -> Int {
+  if vendor.deadline is :locked(_, guarantee) and guarantee.adults + guarantee.children > 0 {
+    owed(vendor, 0, 0)
+  } else {
+    kept_by(vendor)
+  }
+}
+
 // What an unpaid payment comes to, once `ahead` has come off the bill.
 pub spec fn comes_to(amount: Amount, bill: Int, ahead: Int) -> Int {
   asked = match amount {
@@ -55,7 +64,7 @@ pub spec fn steps(vendor: Vendor, heads: Int) -> Int {
   (max(heads, guaranteed) + step.seats - 1) / step.seats
 }
 
-// A vendor serves those who are coming to its event, and a bus only those who take the shuttle.
+// While its event is on, a vendor serves those who are coming, and a bus only those who ride.
 pub spec fn served_by(vendor: Vendor, household: Household, outlook: Outlook) -> Party {
   party = match vendor.event {
     :dinner => household.dinner
@@ -87,16 +96,45 @@ pub spec fn is_count_for(
     and count.children == children_for(vendor, households, outlook)
 }
 
-pub spec fn owed_for(vendor: Vendor, households: [Household], outlook: Outlook) -> Int {
+// The same, but nobody comes to an event that's called off.
+pub spec fn is_turnout_for(
+  count: Count,
+  vendor: Vendor,
+  households: [Household],
+  called_off: Set<Event>,
+  outlook: Outlook,
+) -> Bool {
+  if called_off.has(vendor.event) { return count == Count {} }
+  is_count_for(count, vendor, households, outlook)
+}
+
+pub spec fn owed_for(
+  vendor: Vendor,
+  households: [Household],
+  called_off: Set<Event>,
+  outlook: Outlook,
+) -> Int {
+  if called_off.has(vendor.event) { return owed_if_called_off(vendor) }
   owed(vendor, adults_for(vendor, households, outlook), children_for(vendor, households, outlook))
 }
 
-pub spec fn steps_for(vendor: Vendor, households: [Household], outlook: Outlook) -> Int {
+pub spec fn steps_for(
+  vendor: Vendor,
+  households: [Household],
+  called_off: Set<Event>,
+  outlook: Outlook,
+) -> Int {
+  if called_off.has(vendor.event) { return steps(vendor, 0) }
   steps(vendor, adults_for(vendor, households, outlook) + children_for(vendor, households, outlook))
 }
 
-pub spec fn total_for(hired: [Vendor], households: [Household], outlook: Outlook) -> Int {
-  hired.sum(vendor => owed_for(vendor, households, outlook))
+pub spec fn total_for(
+  hired: [Vendor],
+  households: [Household],
+  called_off: Set<Event>,
+  outlook: Outlook,
+) -> Int {
+  hired.sum(vendor => owed_for(vendor, households, called_off, outlook))
 }
 
 pub proof fn more_guests_never_cost_less(

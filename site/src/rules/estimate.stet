@@ -1,14 +1,33 @@
 // What a plan costs, and how that would change with fewer guests or more.
-import ./contract { adults_for, children_for, owed, steps }
+import ./contract { adults_for, children_for, is_turnout_for, owed, owed_if_called_off, steps }
 import ./guests { Count, Household, Outlook }
 import ./plan { Plan }
 import ./seating { Seating }
-import ./vendors { Unit, Vendor }
+import ./vendors { Bill, Unit, Vendor }
 
 // A vendor, and the guests that it's expecting.
-pub data Line { vendor: Vendor, count: Count }
+pub data Line { vendor: Vendor, is_called_off: Bool, count: Count }
 
-pub fn Line.total(self) -> Int { @vendor.bill(@count).total }
+pub fn Line.new(vendor: Vendor, plan: Plan, outlook: Outlook) -> Line {
+  Line {
+    vendor,
+    is_called_off: plan.called_off.has(vendor.event),
+    count: vendor.turnout(plan.households, plan.called_off, outlook),
+  }
+}
+
+pub fn Line.bill(self) -> Bill {
+  claim result.total == owed_on(self)
+
+  if @is_called_off { @vendor.bill_if_called_off() } else { @vendor.bill(@count) }
+}
+
+pub fn Line.total(self) -> Int { @bill().total }
+
+pub spec fn owed_on(line: Line) -> Int {
+  if line.is_called_off { return owed_if_called_off(line.vendor) }
+  owed(line.vendor, line.count.adults, line.count.children)
+}
 
 // There's a line for each of the plan's vendors, in order.
 pub data Estimate { outlook: Outlook, lines: List<Line> }
@@ -17,22 +36,21 @@ pub fn Estimate.new(plan: Plan, outlook: Outlook) -> Estimate {
   claim result.outlook == outlook and result.lines.size == plan.vendors.size
   claim every i, line in result.lines {
     line.vendor == plan.vendors[i]
-      and line.count.adults == adults_for(plan.vendors[i], plan.households, outlook)
-      and line.count.children == children_for(plan.vendors[i], plan.households, outlook)
+      and line.is_called_off == plan.called_off.has(plan.vendors[i].event)
+      and is_turnout_for(line.count, plan.vendors[i], plan.households, plan.called_off, outlook)
   }
 
-  lines = plan.vendors.map(vendor => Line { vendor, count: vendor.count(plan.households, outlook) })
-
-  Estimate { outlook, lines }
+  Estimate { outlook, lines: plan.vendors.map(vendor => Line(vendor, plan, outlook)) }
 }
 
 pub fn Estimate.total(self) -> Int {
-  claim result == @lines.sum(line => owed(line.vendor, line.count.adults, line.count.children))
+  claim result == @lines.sum(owed_on)
 
   @lines.sum(line => line.total())
 }
 
-// What some guests mean to one vendor, as its counts without them and with them.
+// What some guests mean to one vendor, as its counts without them and with them. Those are the same
+// if its event is called off.
 pub data Effect { vendor: Vendor, before: Count, after: Count }
 
 pub spec fn rise(effect: Effect) -> Int {
@@ -104,7 +122,7 @@ pub fn without_flat_fees(effects: [Effect]) -> List<Effect> {
 }
 
 fn Line.effect_of(self, chosen: [Household], outlook: Outlook) -> Effect {
-  theirs = @vendor.count(chosen, outlook)
+  theirs = if @is_called_off { Count {} } else { @vendor.count(chosen, outlook) }
   Effect { vendor: @vendor, before: @count.minus(theirs), after: @count }
 }
 
@@ -115,19 +133,20 @@ pub fn Estimate.effects_of(self, chosen: [Household]) -> List<Effect> {
   claim every i, effect in result {
     effect.vendor == @lines[i].vendor
       and effect.after == @lines[i].count
-      and effect.before.adults
-        == effect.after.adults - adults_for(@lines[i].vendor, chosen, @outlook)
-      and effect.before.children
-        == effect.after.children - children_for(@lines[i].vendor, chosen, @outlook)
+      and if @lines[i].is_called_off {
+        effect.before == effect.after
+      } else {
+        effect.before.adults == effect.after.adults - adults_for(@lines[i].vendor, chosen, @outlook)
+          and effect.before.children
+            == effect.after.children - children_for(@lines[i].vendor, chosen, @outlook)
+      }
   }
 
   @lines.map(line => line.effect_of(chosen, @outlook))
 }
 
 pub fn Estimate.saving(self, chosen: [Household]) -> Int {
-  claim result
-    == @lines.sum(line => owed(line.vendor, line.count.adults, line.count.children))
-      - @lines.sum(line => owed_without(line, chosen, @outlook))
+  claim result == @lines.sum(owed_on) - @lines.sum(line => owed_without(line, chosen, @outlook))
 
   var saved = 0
   for line in @lines { saved += line.effect_of(chosen, @outlook).cost() }
@@ -135,6 +154,7 @@ pub fn Estimate.saving(self, chosen: [Household]) -> Int {
 }
 
 pub spec fn owed_without(line: Line, chosen: [Household], outlook: Outlook) -> Int {
+  if line.is_called_off { return owed_if_called_off(line.vendor) }
   owed(
     line.vendor,
     line.count.adults - adults_for(line.vendor, chosen, outlook),

@@ -1,5 +1,5 @@
 import time { Date }
-import ./guests { Party, PartySize, Reply }
+import ./guests { Event, Party, PartySize, Reply }
 import ./payments { Payment }
 import ./plan { no_id }
 import ./vendors { Step }
@@ -69,9 +69,10 @@ fn plain_charge(rate: vendors.Rate, adults: Int, children: Int) -> Int {
   cents
 }
 
-fn plain_bill(vendor: Vendor, households: [Household], outlook: Outlook) -> Int {
+fn plain_bill(vendor: Vendor, households: [Household], off: [Event], outlook: Outlook) -> Int {
   var adults = 0, children = 0
   for household in households {
+    if off.has(vendor.event) { continue }
     party = [household.dinner, household.reception, household.brunch][Int(vendor.event)]
     if party.reply == :no or (party.reply == :unknown and outlook == :low) { continue }
     if vendor.rate is :per_step(step) and step.unit == :bus and not household.rides_shuttle {
@@ -83,9 +84,13 @@ fn plain_bill(vendor: Vendor, households: [Household], outlook: Outlook) -> Int 
   }
 
   var spend = max(plain_charge(vendor.rate, adults, children), vendor.minimum)
+  var is_released = off.has(vendor.event)
   if vendor.deadline is :locked(_, floor) {
     spend = max(spend, plain_charge(vendor.rate, floor.adults, floor.children))
+    if floor.adults > 0 or floor.children > 0 { is_released = false }
   }
+
+  if is_released { spend = 0 }
 
   served = (spend * (10_000 + vendor.service_rate) * 2 + 10_000) / 20_000
   exact_tax = i128(if vendor.is_service_taxed { served } else { spend }) * vendor.tax_rate
@@ -103,18 +108,21 @@ test "totals and savings match the slow model" (
   households: List<Household>,
   hired: List<Vendor>,
   outlook: Outlook,
+  called_off: List<Event>,
 ) {
-  whole = plan_of(households, hired)
-  total = whole.vendors.sum(vendor => plain_bill(vendor, households, outlook))
+  off = each(List<Event>(), called_off)
+  var whole = plan_of(households, hired)
+  for event in off { whole.set_called_off(event, true) }
+  total = whole.vendors.sum(vendor => plain_bill(vendor, households, off, outlook))
   expect Estimate(whole, outlook).total() == total
 
   half = households.size / 2
-  rest = whole.vendors.sum(vendor => plain_bill(vendor, households[half..], outlook))
+  rest = whole.vendors.sum(vendor => plain_bill(vendor, households[half..], off, outlook))
   expect Estimate(whole, outlook).saving(households[..half]) == total - rest
   expect Estimate(whole, outlook).effects_of(households[..half]).map(effect => effect.cost())
     == whole.vendors.map(
-      vendor => plain_bill(vendor, households, outlook)
-        - plain_bill(vendor, households[half..], outlook)
+      vendor => plain_bill(vendor, households, off, outlook)
+        - plain_bill(vendor, households[half..], off, outlook)
     )
 }
 

@@ -1,5 +1,5 @@
 // What guests who aren't on the list yet would cost.
-import ./contract { owed, served_by }
+import ./contract { owed, owed_if_called_off, served_by }
 import ./estimate { Effect, Estimate, Line, rise }
 import ./guests { Count, Crowd, Event, Heads, Household, Outlook, Party }
 import ./plan { no_id }
@@ -38,6 +38,7 @@ pub spec fn Newcomer.household(self) -> Household {
 
 // What a line's vendor would be owed with `number` more guests like this one.
 pub spec fn owed_with(line: Line, guest: Newcomer, number: Int, outlook: Outlook) -> Int {
+  if line.is_called_off { return owed_if_called_off(line.vendor) }
   one = served_by(line.vendor, guest.household(), outlook)
   owed(
     line.vendor,
@@ -53,7 +54,7 @@ pub fn Newcomer.effects(self, base: Estimate, place: Place = 1) -> List<Effect> 
       - owed_with(line, self, place - 1, base.outlook)
   )
 
-  serving = base.lines.filter(line => @joins(line.vendor.crowd()))
+  serving = base.lines.filter(line => not line.is_called_off and @joins(line.vendor.crowd()))
   serving.map(line => Effect {
     vendor: line.vendor,
     before: line.count.plus(@times(place - 1)),

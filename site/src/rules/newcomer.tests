@@ -20,6 +20,7 @@ test "each guest costs what adding them to the list would" {
   }
 
   var growing = example.wedding(Date { year: 2027, month: 3, day: 1 })
+  if each(false, true) { growing.set_called_off(guest.event, true) }
   base = Estimate(growing, outlook)
   for place in 1..=30 {
     before = Estimate(growing, outlook).total()

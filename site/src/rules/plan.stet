@@ -2,7 +2,7 @@
 // here, each of which has to keep the plan's claims.
 import json { Json }
 import time { Date }
-import ./contract { is_count_for, paid_to }
+import ./contract { is_turnout_for, paid_to }
 import ./edits { merged }
 import ./guests { Event, Household }
 import ./payments { Payment, Sum, most_payments }
@@ -136,21 +136,26 @@ pub fn Plan.skip_ids_of(edit self, other: Plan) {
 }
 
 // Whether `after` is the same vendor, except that a deadline that has passed is locked, at the
-// count of those who have said yes.
-spec fn is_settled(after: Vendor, before: Vendor, households: [Household], today: Date) -> Bool {
-  if before.deadline is :due(date) and date < today {
+// count of those who have said yes, or at nobody if its event is called off.
+spec fn is_settled(after: Vendor, before: Vendor, wedding: Plan) -> Bool {
+  if before.deadline is :due(date) and date < wedding.today {
     after.deadline is :locked(_, count)
-      and is_count_for(count, before, households, :low)
+      and is_turnout_for(count, before, wedding.households, wedding.called_off, :low)
       and after == Vendor { ..before, deadline: :locked(date, count) }
   } else {
     after == before
   }
 }
 
-fn lock_if_past(vendor: Vendor, households: [Household], today: Date) -> Vendor {
+fn lock_if_past(
+  vendor: Vendor,
+  households: [Household],
+  called_off: Set<Event>,
+  today: Date,
+) -> Vendor {
   :due(date) = vendor.deadline else return vendor
   if date >= today { return vendor }
-  Vendor { ..vendor, deadline: :locked(date, vendor.count(households, :low)) }
+  Vendor { ..vendor, deadline: :locked(date, vendor.turnout(households, called_off, :low)) }
 }
 
 // The page may have been closed when a deadline passed. Nobody can have changed the list since, so
@@ -158,12 +163,12 @@ fn lock_if_past(vendor: Vendor, households: [Household], today: Date) -> Vendor 
 pub fn Plan.move_to(edit self, today: Date) {
   claim @today == today and @households == old @households and @vendors.size == old @vendors.size
   claim @details == old @details
-  claim every i, before in old @vendors { is_settled(@vendors[i], before, @households, today) }
+  claim every i, before in old @vendors { is_settled(@vendors[i], before, self) }
 
   // This runs whenever the page opens, so a panic would put the saved plan out of reach.
   claim never panics
 
-  @vendors = @vendors.map(vendor => lock_if_past(vendor, @households, today))
+  @vendors = @vendors.map(vendor => lock_if_past(vendor, @households, @called_off, today))
   @today = today
 }
 
@@ -237,23 +242,18 @@ pub fn Plan.put_vendor(edit self, vendor: Vendor) {
     @vendors.size == was.size
   } else {
     @vendors.size == was.size + 1
-      and is_settled(
-        @vendors[was.size],
-        Vendor { ..vendor, id: old @next_id, payments: [] },
-        @households,
-        @today,
-      )
+      and is_settled(@vendors[was.size], Vendor { ..vendor, id: old @next_id, payments: [] }, self)
   }
 
   claim every i, other in was {
     if other.id == vendor.id {
-      is_settled(@vendors[i], Vendor { ..vendor, payments: other.payments }, @households, @today)
+      is_settled(@vendors[i], Vendor { ..vendor, payments: other.payments }, self)
     } else {
       @vendors[i] == other
     }
   }
 
-  settled = lock_if_past(vendor, @households, @today)
+  settled = lock_if_past(vendor, @households, @called_off, @today)
   if @vendors.find_where(other => other.id == vendor.id) is some(at) {
     @vendors[at] = Vendor { ..settled, payments: copy @vendors[at].payments }
   } else {

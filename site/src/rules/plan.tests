@@ -137,3 +137,12 @@ test "what's called off reads back, and a plan that doesn't say has every event 
   expect json.try_decode<Plan>(saved.replace(`"called_off":["brunch"],`, "")) == small_plan()
   expect json.try_decode<Plan>(saved.replace(`["brunch"]`, `["lunch"]`)) is none
 }
+
+test "a deadline that passes while its event is called off locks at nobody" {
+  (event, adults) = each((Event.reception, 0), (Event.brunch, 5))
+  var plan = small_plan()
+  plan.set_called_off(event, true)
+  plan.move_to(march(11))
+  plan.set_called_off(event, false)
+  expect plan.vendors[0].guarantee() == Count { adults }
+}

@@ -1,8 +1,7 @@
 // The rules that compare one plan's totals with another's. They're proved, and never run.
 import ./accounts { Account }
 import ./contract {
-  adults_for, children_for, more_guests_never_cost_less, owed, owed_for, served_by, steps_for,
-  total_for,
+  adults_for, children_for, more_guests_never_cost_less, owed_for, served_by, steps_for, total_for,
 }
 import ./estimate { Estimate, owed_without, rise, total_cost }
 import ./guests { Event, Household, Outlook }
@@ -22,7 +21,8 @@ pub proof fn saving_is_real(plan: Plan, ids: Set<Int>, outlook: Outlook) {
 
   total_is_as_contracted(after, outlook)
   prove every i, vendor in plan.vendors {
-    owed_without(whole.lines[i], chosen, outlook) == owed_for(vendor, after.households, outlook)
+    owed_without(whole.lines[i], chosen, outlook)
+      == owed_for(vendor, after.households, plan.called_off, outlook)
   } by {
     counts_split(vendor, plan.households, ids, outlook)
   }
@@ -32,7 +32,7 @@ pub proof fn saving_is_real(plan: Plan, ids: Set<Int>, outlook: Outlook) {
     whole.lines,
     plan.vendors,
     line => owed_without(line, chosen, outlook),
-    vendor => owed_for(vendor, after.households, outlook),
+    vendor => owed_for(vendor, after.households, plan.called_off, outlook),
   )
 }
 
@@ -50,17 +50,17 @@ pub proof fn lines_are_real(plan: Plan, ids: Set<Int>, outlook: Outlook, at: Siz
   spec chosen = plan.households_in(ids)
   spec rest = after_removing(plan, ids).households
   spec vendor = plan.vendors[at]
-  spec bill = owed_for(vendor, plan.households, outlook)
-  spec booked = steps_for(vendor, plan.households, outlook)
+  spec bill = owed_for(vendor, plan.households, plan.called_off, outlook)
+  spec booked = steps_for(vendor, plan.households, plan.called_off, outlook)
   claim if whole.effects_of(chosen) returns effects {
     effects[at].vendor == vendor
-      and effects[at].cost() == bill - owed_for(vendor, rest, outlook)
-      and effects[at].added_steps() == booked - steps_for(vendor, rest, outlook)
+      and effects[at].cost() == bill - owed_for(vendor, rest, plan.called_off, outlook)
+      and effects[at].added_steps() == booked - steps_for(vendor, rest, plan.called_off, outlook)
   }
 
   // Removing guests never costs more, and never saves what would be owed even if nobody came.
   claim if whole.effects_of(chosen) returns effects {
-    0 <= effects[at].cost() <= bill - owed(vendor, 0, 0)
+    0 <= effects[at].cost() <= bill - owed_for(vendor, [], plan.called_off, outlook)
   }
 
   counts_split(vendor, plan.households, ids, outlook)
@@ -89,12 +89,15 @@ pub proof fn price_of_a_guest_is_real(plan: Plan, guest: Newcomer, place: Place,
   spec after = with_guests(plan.households, guest, place)
   claim if guest.effects(base, place) returns effects {
     total_cost(effects)
-      == total_for(plan.vendors, after, outlook) - total_for(plan.vendors, before, outlook)
+      == total_for(plan.vendors, after, plan.called_off, outlook)
+        - total_for(plan.vendors, before, plan.called_off, outlook)
   }
 
   prove every i, vendor in plan.vendors {
-    owed_with(base.lines[i], guest, place, outlook) == owed_for(vendor, after, outlook)
-      and owed_with(base.lines[i], guest, place - 1, outlook) == owed_for(vendor, before, outlook)
+    owed_with(base.lines[i], guest, place, outlook)
+        == owed_for(vendor, after, plan.called_off, outlook)
+      and owed_with(base.lines[i], guest, place - 1, outlook)
+        == owed_for(vendor, before, plan.called_off, outlook)
   } by {
     // These are the vendor's counts with this guest.
     counts_grow(vendor, plan.households, guest, place, outlook)
@@ -107,20 +110,21 @@ pub proof fn price_of_a_guest_is_real(plan: Plan, guest: Newcomer, place: Place,
     base.lines,
     plan.vendors,
     line => owed_with(line, guest, place, outlook) - owed_with(line, guest, place - 1, outlook),
-    vendor => owed_for(vendor, after, outlook),
-    vendor => owed_for(vendor, before, outlook),
+    vendor => owed_for(vendor, after, plan.called_off, outlook),
+    vendor => owed_for(vendor, before, plan.called_off, outlook),
   )
 }
 
 pub proof fn total_is_as_contracted(plan: Plan, outlook: Outlook) {
-  claim Estimate(plan, outlook).total() == total_for(plan.vendors, plan.households, outlook)
+  claim Estimate(plan, outlook).total()
+    == total_for(plan.vendors, plan.households, plan.called_off, outlook)
 }
 
 // The figures at the top of the Payments tab come to the total.
 pub proof fn payments_come_to_the_total(plan: Plan, outlook: Outlook) {
   claim if Schedule(plan) returns listed {
     listed.paid() + listed.still_to_pay().at(outlook) - listed.refunds().at(outlook)
-      == total_for(plan.vendors, plan.households, outlook)
+      == total_for(plan.vendors, plan.households, plan.called_off, outlook)
   }
 
   if Schedule(plan) returns listed { accounts_add_up(listed.accounts, plan.vendors, plan) }
@@ -131,12 +135,13 @@ pub proof fn low_is_never_above_high(plan: Plan) {
 
   total_is_as_contracted(plan, :low)
   total_is_as_contracted(plan, :high)  // So it's enough to compare the contract's totals.
-  totals_follow_counts(plan.vendors, plan.households, :low, plan.households, :high)
+  totals_follow_counts(plan.vendors, plan.called_off, plan.households, :low, plan.households, :high)
 }
 
 // As replies arrive, the low total never falls and the high total never rises.
 pub proof fn replies_narrow_the_range(before: Plan, after: Plan, outlook: Outlook) {
   require identical(after.vendors, before.vendors)
+    and identical(after.called_off, before.called_off)
     and after.households.size == before.households.size
   require every i, household in before.households {
     has_only_replied(household, after.households[i])
@@ -148,8 +153,12 @@ pub proof fn replies_narrow_the_range(before: Plan, after: Plan, outlook: Outloo
 
   total_is_as_contracted(before, outlook)
   total_is_as_contracted(after, outlook)  // So it's enough to compare the contract's totals.
-  totals_follow_counts(before.vendors, before.households, :low, after.households, :low)
-  totals_follow_counts(before.vendors, after.households, :high, before.households, :high)
+  totals_follow_counts(
+    before.vendors, before.called_off, before.households, :low, after.households, :low,
+  )
+  totals_follow_counts(
+    before.vendors, before.called_off, after.households, :high, before.households, :high,
+  )
 }
 
 fn after_removing(plan: Plan, ids: Set<Int>) -> Plan {
@@ -178,6 +187,7 @@ spec fn has_only_replied(before: Household, after: Household) -> Bool {
 
 proof fn totals_follow_counts(
   hired: [Vendor],
+  called_off: Set<Event>,
   few: [Household],
   few_outlook: Outlook,
   many: [Household],
@@ -192,10 +202,12 @@ proof fn totals_follow_counts(
     }
   }
 
-  claim total_for(hired, few, few_outlook) <= total_for(hired, many, many_outlook)
+  claim total_for(hired, few, called_off, few_outlook)
+    <= total_for(hired, many, called_off, many_outlook)
 
   prove every vendor in hired {
-    owed_for(vendor, few, few_outlook) <= owed_for(vendor, many, many_outlook)
+    owed_for(vendor, few, called_off, few_outlook)
+      <= owed_for(vendor, many, called_off, many_outlook)
   } by {
     sums_in_order(
       few,
@@ -221,9 +233,9 @@ proof fn accounts_add_up(all: [Account], hired: [Vendor], plan: Plan) {
   spec paid = all.sum(account => contract.paid_to(account.vendor))
   spec dues = all.flat_map(account => account.dues)
   claim paid + dues.sum(due => due.amount.low) - all.sum(account => account.refund.low)
-    == total_for(hired, plan.households, :low)
+    == total_for(hired, plan.households, plan.called_off, :low)
   claim paid + dues.sum(due => due.amount.high) - all.sum(account => account.refund.high)
-    == total_for(hired, plan.households, :high)
+    == total_for(hired, plan.households, plan.called_off, :high)
 
   if all.size > 0 {
     accounts_add_up(all[..all.size - 1], hired[..hired.size - 1], plan)

@@ -3,6 +3,7 @@ import fields
 import time { Date }
 import ./accounts { Account, Due, Span }
 import ./contract { owed_for, paid_to }
+import ./estimate { Line }
 import ./guests { Name, Outlook }
 import ./payments { Payment, Sum }
 import ./plan { Plan }
@@ -28,9 +29,9 @@ pub fn Schedule.new(plan: Plan) -> Schedule {
 pub spec fn adds_up(account: Account, plan: Plan) -> Bool {
   paid = paid_to(account.vendor)
   paid + account.dues.sum(due => due.amount.low) - account.refund.low
-      == owed_for(account.vendor, plan.households, :low)
+      == owed_for(account.vendor, plan.households, plan.called_off, :low)
     and paid + account.dues.sum(due => due.amount.high) - account.refund.high
-      == owed_for(account.vendor, plan.households, :high)
+      == owed_for(account.vendor, plan.households, plan.called_off, :high)
 }
 
 spec fn is_by_date(dues: [Due]) -> Bool {
@@ -47,7 +48,7 @@ fn account_of(vendor: Vendor, plan: Plan) -> Account {
 }
 
 fn bill_for(vendor: Vendor, plan: Plan, outlook: Outlook) -> Int {
-  vendor.bill(vendor.count(plan.households, outlook)).total
+  Line(vendor, plan, outlook).total()
 }
 
 // The sort is stable, so ties stay in the vendors' order, with a balance after its payments.

@@ -1,5 +1,5 @@
 import ./estimate { Estimate }
-import ./guests { Household }
+import ./guests { Event, Household }
 import ./plan { no_id }
 
 const days = [1, 2, 3].map(day => Date { year: 2027, month: 3, day })
@@ -68,8 +68,10 @@ test "the rows, their order and the totals match the slow model" (
   hired: List<Vendor>,
   wedding_day: Date?,
   outlook: Outlook,
+  called_off: Event?,
 ) {
-  wedding = plan_of(households, hired, wedding_day)
+  var wedding = plan_of(households, hired, wedding_day)
+  if called_off is some(event) { wedding.set_called_off(event, true) }
   listed = Schedule(wedding)
   model = walk_the_calendar(wedding, outlook)
   other = walk_the_calendar(wedding, if outlook == :low { :high } else { :low })

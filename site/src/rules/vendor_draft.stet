@@ -117,6 +117,8 @@ spec fn has_right_deadline(vendor: Vendor, draft: Draft, wedding: Plan) -> Bool 
 
   (adults, children) = if was is some(:locked(_, kept)) {
     (Int(kept.adults), Int(kept.children))
+  } else if wedding.called_off.has(vendor.event) {
+    (0, 0)
   } else {
     (adults_for(vendor, wedding.households, :low), children_for(vendor, wedding.households, :low))
   }
@@ -211,7 +213,9 @@ pub fn Draft.deadline(self, wedding: Plan) -> Deadline {
 
 // What a guarantee that's left blank stands for.
 pub fn Draft.standing_guarantee(self, wedding: Plan) -> Count {
-  @saved_in(wedding)?.guarantee() else head_count(wedding.households, @crowd(), :low)
+  if @saved_in(wedding)?.guarantee() is some(kept) { return kept }
+  if wedding.called_off.has(@event) { return Count {} }
+  head_count(wedding.households, @crowd(), :low)
 }
 
 // A guarantee that was given for the guests `before`, and would be kept for those `after`.

@@ -82,3 +82,11 @@ test "clearing the date, or moving it to today, lifts the lock" {
   expect Draft { ..locked, due: none }.deadline(wedding) == :open
   expect Draft { ..locked, due: today }.deadline(wedding) == :due(today)
 }
+
+test "a late vendor of a called-off event is guaranteed nobody, unless a count is typed" {
+  var wedding = small_plan()
+  wedding.set_called_off(:reception, true)
+  save(edit wedding, Draft { ..due_today, due: yesterday })
+  save(edit wedding, Draft { ..due_today, due: yesterday, guaranteed_adults: 4 })
+  expect wedding.vendors.map(vendor => vendor.guarantee()) == [Count {}, Count { adults: 4 }]
+}

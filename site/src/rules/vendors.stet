@@ -50,13 +50,13 @@ pub Vendor is Json
 
 pub data Bill {
   // What the guests who are coming use.
-  usage: Int,
+  usage: Int = 0,
   // What's charged for places that were guaranteed and aren't used.
-  unused_guarantee: Int,
+  unused_guarantee: Int = 0,
   // What it then takes to reach the minimum spend.
-  unused_minimum: Int,
-  service: Int,
-  tax: Int,
+  unused_minimum: Int = 0,
+  service: Int = 0,
+  tax: Int = 0,
   // What all of that falls short of the non-refundable money that has been paid.
   unused_deposit: Int,
   total: Int,
@@ -111,11 +111,27 @@ pub fn Vendor.balance_date(self, wedding_day: Date?) -> Date? {
 
 pub fn Vendor.crowd(self) -> Crowd { Crowd { event: @event, riders_only: @step()?.unit == :bus } }
 
+// Those whom the vendor serves if its event is on.
 pub fn Vendor.count(self, households: [Household], outlook: Outlook) -> Count {
   claim contract.is_count_for(result, self, households, outlook)
 
   head_count(households, @crowd(), outlook)
 }
+
+pub fn Vendor.turnout(
+  self,
+  households: [Household],
+  called_off: Set<Event>,
+  outlook: Outlook,
+) -> Count {
+  claim contract.is_turnout_for(result, self, households, called_off, outlook)
+
+  if called_off.has(@event) { Count {} } else { @count(households, outlook) }
+}
+
+// A deadline that passes while the event is called off locks at nobody, which mustn't bring back
+// the vendor's fee or minimum.
+pub fn Vendor.has_guaranteed_guests(self) -> Bool { (@guarantee()?.heads() else 0) > 0 }
 
 pub fn Vendor.bill(self, count: Count) -> Bill {
   claim result.total == contract.owed(self, count.adults, count.children)
@@ -152,6 +168,18 @@ pub fn Vendor.bill(self, count: Count) -> Bill {
     unused_deposit: total - charged,
     total,
   }
+}
+
+pub fn Vendor.bill_if_called_off(self) -> Bill {
+  claim result.total == contract.owed_if_called_off(self)
+  claim if @has_guaranteed_guests() {
+    result == @bill(Count {})
+  } else {
+    result == Bill { unused_deposit: result.total, total: result.total }
+  }
+
+  if @has_guaranteed_guests() { return @bill(Count {}) }
+  Bill { unused_deposit: @deposit(), total: @deposit() }
 }
 
 // Whole thousands of dollars are taxed apart, since the largest bill times a rate would overflow.

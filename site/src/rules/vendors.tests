@@ -67,3 +67,18 @@ test "the largest bill can have the highest tax" {
 
   expect dearest.bill(Count { adults: 1_000_000 }).total == 4_000_000_000_000_00
 }
+
+const with_every_term = Vendor { ..caterer, minimum: 500_00, service_rate: 10_00, tax_rate: 8_000 }
+
+test "a called-off event's vendor charges nothing, unless guests were guaranteed" {
+  rate = each(caterer.rate, florist.rate, Rate.flat(150_00))
+  deadline = each(Deadline.open, Deadline.due(march_first), Deadline.locked(march_first, Count {}))
+  expect Vendor { ..with_every_term, rate, deadline }.bill_if_called_off()
+    == Bill { unused_deposit: 0, total: 0 }
+}
+
+test "a guarantee outlasts its event, with the minimum, service and tax" {
+  (guarantee, total) = each((Count { children: 1 }, 594_00), (Count { adults: 10 }, 1188_00))
+  locked = Vendor { ..with_every_term, deadline: :locked(march_first, guarantee) }
+  expect locked.bill_if_called_off().total == total
+}
