@@ -2,7 +2,7 @@
 import json
 import test_tabs { BrowserTab, css, open_tab, role }
 import time { Date }
-import ./rules/guests { Household, Party }
+import ./rules/guests { Event, Household, Party }
 import ./rules/payments { Amount, Payment, Sum }
 import ./rules/plan { Plan, no_id }
 import ./rules/vendors { Step, Vendor }
@@ -112,6 +112,9 @@ pub fn adds(tab: BrowserTab, household: Str) -> List<Text> {
   tab.click("Clear selection")
   savings
 }
+
+// The event's "Called off" switch.
+pub fn switch_for(event: Event) -> Text { "{event.label}: Called off" }
 
 pub fn set_term(tab: BrowserTab, vendor: Str, field: Str, text: Str) {
   for control in ["Vendors", role(:button, vendor), "Edit terms"] { tab.click(control) }

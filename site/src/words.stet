@@ -1,6 +1,6 @@
 // How the page words its numbers.
 import ./rules/contract
-import ./rules/guests { Count }
+import ./rules/guests { Count, Event }
 import ./rules/payments { Amount }
 import ./rules/seating { Seating }
 import ./rules/vendors { Unit, Vendor }
@@ -49,6 +49,8 @@ pub fn people(count: Count) -> Text {
   if count.children == 0 { return adults }
   "{adults}, {count.children.with_noun("child", "children")}"
 }
+
+pub fn called_off(event: Event) -> Text { "The {event.label.lower_ascii()} is called off." }
 
 pub fn units(count: Int, unit: Unit) -> Text { count.with_noun(unit.one, unit.many) }
 

@@ -1,5 +1,6 @@
 import test_tabs { css, open_tab }
-import ../helpers { open_wedding, totals }
+import ../helpers { open_wedding, switch_for, totals }
+import ../rules/guests { Event }
 
 with test_tabs
 
@@ -38,4 +39,46 @@ test "with no riders, the card warns that the first needs a bus" {
   for control in ["Select all rows shown", "Remove from the list"] { tab.click(control) }
   expect tab.texts(css(".event-card .caution:not(.calm)"))
     == ["The first guest needs a table.", "The first rider needs a bus."]
+}
+
+test "a called-off event's card says so, in place of its counts, its price and its warnings" {
+  tab = open_wedding()
+  before = tab.texts(css(".event-card"))
+  tab.click(switch_for(:reception))
+  expect tab.texts(css(".event-card"))
+    == [before[0], "Reception Called off The reception is called off.", before[2]]
+  expect Event.all.map(event => tab.is_checked(switch_for(event))) == [false, true, false]
+  tab.click(switch_for(:reception))
+  expect tab.texts(css(".event-card")) == before
+}
+
+test "it says what its guarantees and deposits still cost" {
+  tab = open_tab("/")
+  for event in Event.all { tab.click(switch_for(event)) }
+  expect tab.texts(css(".free"))
+    == ["Guarantees and deposits still cost $2,352.", "Guarantees and deposits still cost $2,850."]
+  expect totals(tab) == ["$5,202.00", "$5,202.00"]
+}
+
+test "a phone can reach each switch" {
+  tab = open_tab("/")
+  tab.resize(390, 800)
+  for event in Event.all {
+    tab.click(switch_for(event))
+    box = tab.bounding_box(switch_for(event))
+    expect tab.is_checked(switch_for(event)) and box.x >= 0.0 and box.x + box.width <= 390.0
+    expect not tab.overflows_horizontally(css("html"))
+  }
+}
+
+test "the Guests tab fits a laptop, whichever events are called off" {
+  tab = open_tab("/")
+  tab.resize(1280, 800)
+
+  // This goes through all eight choices, and ends with every event on.
+  for at in [2, 0, 2, 1, 2, 0, 2, 1] {
+    tab.click(switch_for(Event.all[at]))
+    page = tab.bounding_box(css("main"))
+    expect page.y + page.height <= 800.0 and not tab.overflows_horizontally(css("html"))
+  }
 }

@@ -1,8 +1,9 @@
+/* It's tight enough that a verdict of two lines doesn't push the grid off a laptop's screen. */
 .totals {
   display: grid;
-  gap: 0.75rem;
+  gap: 0.5rem;
   align-content: space-between;
-  padding: 1.1rem 1.25rem;
+  padding: 0.9rem 1.25rem;
   border-radius: var(--card-radius);
   background: linear-gradient(140deg, #2f4f43, #1e362e);
   color: #f7f3e8;
@@ -13,7 +14,7 @@ dl { display: flex; flex-wrap: wrap; justify-content: space-between; gap: 0.5rem
 dt { color: #e6c98f; font-size: 0.75rem; font-weight: 600; letter-spacing: 0.1em; text-transform: uppercase; }
 dd { margin: 0; color: #c9d6cd; font-size: 0.75rem; }
 dd.total { color: inherit; font: 2.2rem/1.2 var(--font-heading); }
-p { margin: 0; }
+p { margin: 0; line-height: 1.25; }
 
 .range { position: relative; height: 0.8rem; border-radius: 1rem; background: #ffffff1f; }
 .range > div { position: absolute; inset: 0 auto 0 0; border-radius: inherit; transition: width 0.3s; }
