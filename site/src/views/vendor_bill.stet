@@ -17,6 +17,12 @@ pub view VendorPanel(low: Line, high: Line, on.edit) {
       <button on.click={on.edit()}><Icon name={icons.pencil}/>"Edit terms"</button>
       <button class="ghost" on.click={remove(low.vendor)}>"Remove vendor"</button>
     </div>
+    if low.is_called_off {
+      <p class="caution">
+        {words.called_off(low.vendor.event)}
+        if low.vendor.has_guaranteed_guests() { " The count is locked, so its guarantee is still charged." }
+      </p>
+    }
     <Statement line={low} outlook={:low}/>
     <Statement line={high} outlook={:high}/>
   </aside>
@@ -47,7 +53,7 @@ action remove(vendor: Vendor) {
 }
 
 view Statement(line: Line, outlook: Outlook) {
-  live bill = line.vendor.bill(line.count)
+  live bill = line.bill()
 
   <h3>"{outlook.label}, {outlook.meaning}"</h3>
   <ul class="ledger bill-{outlook.name}">
@@ -88,6 +94,7 @@ fn tax_label(vendor: Vendor) -> Text {
 }
 
 fn usage(line: Line) -> Text {
+  if line.is_called_off and not line.vendor.has_guaranteed_guests() { return "Called off" }
   heads = line.count.heads()
   match line.vendor.rate {
     :per_head(_, _) => words.people(line.count)

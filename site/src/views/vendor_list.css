@@ -2,6 +2,7 @@
 .sheet-bar p { flex: 1; margin: 0; }
 .row-link { font-weight: 600; text-align: start; }
 small { display: block; color: var(--muted-foreground); }
+.called-off { padding-inline: 0.55rem; font-weight: 600; }
 .locked { color: var(--warning); }
 .event-tag { padding: 0.15rem 0.55rem; border-radius: 1rem; background: var(--tint); color: var(--ink); font-size: 0.78rem; font-weight: 600; }
 

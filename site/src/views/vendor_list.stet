@@ -107,7 +107,10 @@ view Cell(row: Row, field: Str) {
     >
       {row.name}
     </button>
-    "event" => <span class="event-tag event-{row.event.name}">{row.event.short_label}</span>
+    "event" => <div>
+      <span class="event-tag event-{row.event.name}">{row.event.short_label}</span>
+      if wedding.current.called_off.has(row.event) { " " <small class="called-off">"Called off"</small> }
+    </div>
     "rate" => <Charges rate={vendor.rate}/>
     "minimum" => if row.minimum > 0 { {dollars(row.minimum)} } else { "–" }
     "service" => if row.service > 0 { {words.percent(row.service)} } else { "–" }
