@@ -1,8 +1,8 @@
 // What the rest of the page makes of an event that's called off.
 import test_tabs { BrowserTab, css, open_tab, role, wait }
 import ./helpers {
-  deposit, due_in, first_totals, open_plan, open_wedding, prepaid, rows_of, summary, switch_for,
-  totals, wedding_with,
+  adds, deposit, due_in, first_totals, open_plan, open_wedding, prepaid, rows_of, set_term, summary,
+  switch_for, totals, wedding_with,
 }
 
 with test_tabs
@@ -111,4 +111,37 @@ test "a deadline that passes while it's called off brings back no charge" {
   expect totals(tab) == ["$29,879.00", "$34,979.12"]
   tab.click(switch_for(:brunch))
   expect totals(tab) == ["$32,239.00", "$37,339.12"]
+}
+
+test "a household adds nothing for it, and removing them saves just what's shown" {
+  tab = open_wedding()
+  set_term(tab, "Cafe", "Price per adult", "80")
+  expect adds(tab, "Abara") == ["$635.00", "$835.00"]
+  tab.click(switch_for(:brunch))
+  expect adds(tab, "Abara") == ["$575.00", "$775.00"]
+  expect tab.texts(css("td .adds .money"))[0] == "$775.00"
+  tab.click("Select Abara")
+  expect not tab.has_text(css(".effects"), "Cafe")
+  tab.click("Remove from the list")
+  expect totals(tab) == ["$310.00", "$420.00"]
+}
+
+test "without the reception, no table or bus is booked or warned of, and its guests cost nothing" {
+  tab = open_wedding()
+  tab.click(switch_for(:reception))
+  expect totals(tab) == ["$100.00", "$100.00"] and adds(tab, "Berg") == ["$0.00", "$0.00"]
+  expect tab.texts(css("figcaption strong")) == ["0 tables for 0 guests", "0 buses for 0 riders"]
+
+  // This rider would need a second bus if the reception were on.
+  for control in ["Shuttle for Berg", "Select Berg"] { tab.click(control) }
+  expect tab.count(css(".caution, .toast, .tips")) == 0
+  for control in ["Shuttle for Berg", "One more guest"] { tab.click(control) }
+  for place in 1..=30 { expect tab.is_visible("Guest {place}: $0") }
+  expect tab.texts(css(".panel .caution")) == ["The reception is called off."]
+
+  tab.click(switch_for(:brunch))
+  expect totals(tab) == ["$0.00", "$0.00"]
+  for control in [switch_for(:reception), switch_for(:brunch)] { tab.click(control) }
+  expect totals(tab) == first_totals and tab.is_visible("Guest 1: $410")
+  expect tab.count(css(".panel .caution")) == 0
 }

@@ -33,6 +33,9 @@ pub view NextGuests() {
       </h2>
       <p class="price"><Money cents={cost_at(@chosen)}/></p>
       <h3>"With service and tax, {wedding.outlook.meaning}"</h3>
+      if wedding.current.called_off.has(@guest.event) {
+        <p class="caution">{words.called_off(@guest.event)}</p>
+      }
       <EffectList effects={@guest.effects(wedding.assumed, @chosen)}/>
       if @chosen > 1 {
         <p class="muted">

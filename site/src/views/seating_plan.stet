@@ -33,11 +33,12 @@ pub view SeatingPanel() {
 }
 
 view Fleet(line: Line) {
-  live confirmed = line.vendor.count(wedding.current.households, :low).heads()
+  live confirmed = Line(line.vendor, wedding.current, :low).count.heads()
 
   seats = Seating.at(line.vendor, line.count) else return
   unit = seats.step.unit
   skipped = max(0, seats.booked - most_drawn)
+  spare = seats.spare_seats().with_noun("spare seat", "spare seats")
 
   <figure class="event-{line.vendor.event.name}">
     <figcaption>
@@ -46,7 +47,7 @@ view Fleet(line: Line) {
       </strong>
       " "
       <small>
-        "{line.vendor.name} · {seats.spare_seats().with_noun("spare seat", "spare seats")}"
+        "{line.vendor.name} · " if line.is_called_off { "Called off" } else { {spare} }
       </small>
     </figcaption>
     <div class="fleet" aria-hidden="true">

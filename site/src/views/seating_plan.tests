@@ -1,5 +1,5 @@
 import test_tabs { BrowserTab, css }
-import ../helpers { open_wedding, type_in_cell }
+import ../helpers { in_days, open_wedding, set_term, switch_for, type_in_cell }
 
 with test_tabs
 
@@ -23,4 +23,13 @@ test "a huge party draws only the last tables" {
   type_in_cell(tab, 2, "Reception adults", "996")
   expect tab.count(css(".round-table")) == 48
     and tab.has_text(css("figure:has(.round-table)"), "250 tables")
+}
+
+test "a called-off event keeps just the tables that were guaranteed, with nobody at them" {
+  tab = open_wedding()
+  set_term(tab, "Florist", "Final count due", "{in_days(-1)}")
+  for control in ["Guests", switch_for(:reception)] { tab.click(control) }
+  expect tab.texts(css("figcaption"))
+    == ["1 table for 0 guests Florist · Called off", "0 buses for 0 riders Coach · Called off"]
+  expect dots(tab, ".round-table") == [0, 0, 4] and dots(tab, ".bus") == [0, 0, 0]
 }
