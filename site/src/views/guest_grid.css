@@ -72,6 +72,7 @@
 .reply-yes { background: var(--success-soft); color: var(--success); }
 .reply-no { background: var(--secondary); color: var(--muted-foreground); }
 .reply-unknown { outline: 1px dashed var(--input); outline-offset: -1px; }
+.dimmed { opacity: 0.55; }
 
 .shuttle { display: inline-flex; justify-content: center; width: 2.7rem; color: var(--input); opacity: 0.35; vertical-align: middle; }
 .shuttle:hover { opacity: 1; }

@@ -51,11 +51,16 @@ pub view GuestGrid(table: data_table.table<Row>, has_all_columns: Bool) {
         } else if field == "adds" {
           <Adds row={row}/>
         } else {
-          "{table.cell_text(row, field)}"
+          <span class.dimmed={is_called_off(field)}>{table.cell_text(row, field)}</span>
         }
       }
     </grid.Grid>
   </div>
+}
+
+// Whether this column belongs to an event that's called off.
+fn is_called_off(field: Str) -> Bool {
+  wedding.current.called_off.any(event => field.starts_with("{event.name}."))
 }
 
 // A press gives the grid the focus, and the browser would then scroll the page to show all of it,
@@ -86,6 +91,7 @@ view ReplyButton(household: Household, occasion: Event) {
   if household.party(occasion) != Party {} {
     <button
       class="plain reply reply-{@reply.name}"
+      class.dimmed={wedding.current.called_off.has(occasion)}
       tabindex="-1"
       aria-label="{household.name}, {occasion.short_label}: {@reply.label}"
       on.click={cycle()}

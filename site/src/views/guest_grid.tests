@@ -1,5 +1,5 @@
 import test_tabs { BrowserTab, css, open_tab, role, wait }
-import ../helpers { cell, first_totals, open_wedding, totals, type_in_cell }
+import ../helpers { cell, first_totals, open_wedding, switch_for, totals, type_in_cell }
 import ../rules/guests { Event }
 
 with test_tabs
@@ -163,4 +163,18 @@ test "on any phone and for any event, the names, replies and Adds are a laptop's
         and not tab.overflows_horizontally(css("html"))
     }
   }
+}
+
+test "a called-off event's numbers and replies are dimmed, and can be changed for when it's back on" {
+  tab = open_wedding()
+  tab.click(switch_for(:brunch))
+  expect tab.texts(css(".dimmed")).filter(text => text != "") == ["2", "Yes"]
+  type_in_cell(tab, 2, "Brunch adults", "4")
+  tab.click("Berg, Brunch: Unknown")
+  expect tab.texts(css(".dimmed")).filter(text => text != "") == ["2", "Yes", "4", "Yes"]
+  expect totals(tab) == ["$885.00", "$1,195.00"]
+
+  tab.click(switch_for(:brunch))
+  expect tab.texts(css(".event-brunch .heads")) == ["6 yes · 0 unknown"]
+  expect totals(tab) == ["$1,005.00", "$1,315.00"] and tab.count(css(".dimmed")) == 0
 }
