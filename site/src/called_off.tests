@@ -145,3 +145,31 @@ test "without the reception, no table or bus is booked or warned of, and its gue
   expect totals(tab) == first_totals and tab.is_visible("Guest 1: $410")
   expect tab.count(css(".panel .caution")) == 0
 }
+
+test "the keys undo and redo it while its switch has the focus" {
+  tab = open_wedding()
+  tab.click(switch_for(:brunch))
+  tab.press_in(switch_for(:brunch), "ctrl+z")
+  expect totals(tab) == first_totals and not tab.is_checked(switch_for(:brunch))
+  tab.press_in(switch_for(:brunch), "ctrl+shift+z")
+  expect totals(tab) == without_brunch and tab.is_checked(switch_for(:brunch))
+}
+
+test "the guest list downloads as before, and a new wedding has every event on" {
+  tab = open_wedding()
+  for control in [
+    "Plan",
+    "Download the guest list",
+    switch_for(:brunch),
+    "Plan",
+    "Download the guest list",
+  ] {
+    tab.click(control)
+  }
+
+  expect tab.downloads()[1].text() == tab.downloads()[0].text()
+  for control in ["Plan", "New wedding…"] { tab.click(control) }
+  tab.type("Couple", "Ana & Bo")
+  tab.click("Start")
+  expect not tab.is_checked(switch_for(:brunch))
+}

@@ -1,6 +1,6 @@
-// Plans that were saved before there were tax and payments.
+// Plans that were saved before there were tax, payments and events that are called off.
 import test_tabs { BrowserTab, css, open_tab }
-import ./helpers { first_totals, summary, totals, type_payment }
+import ./helpers { first_totals, summary, switch_for, totals, type_payment }
 
 with test_tabs
 
@@ -69,4 +69,28 @@ test "it takes tax from one tab and a payment from another, and a new backup has
     tab.click("Payments")
     expect summary(tab)[0] == "$100.00" and totals(tab) == ["$1,023.50", "$1,344.50"]
   }
+}
+
+test "it takes a budget from one tab as another calls off the brunch, and opens again with it on" {
+  set_time_limit(2m)
+  first = open_tab("/")
+  open_backup(first, old_plan.bytes)
+  for control in ["Plan", "Name, date and budget…"] { first.click(control) }
+  second = open_tab("/")
+  second.click(switch_for(:brunch))
+  first.type("Budget", "1200")
+  for control in ["Save", "Save a backup"] { first.click(control) }
+
+  elsewhere = open_tab("/", browser: "phone")
+  open_backup(elsewhere, first.downloads()[0].body)
+  for tab in [first, second, elsewhere] {
+    for is_reloaded in [false, true] {
+      if is_reloaded { tab.reload() }
+      expect tab.is_checked(switch_for(:brunch)) and totals(tab) == ["$885.00", "$1,195.00"]
+      expect tab.is_visible("Within the $1,200 budget, with at least $5 to spare.")
+    }
+  }
+
+  open_backup(first, old_plan.bytes)
+  expect not first.is_checked(switch_for(:brunch)) and totals(first) == first_totals
 }

@@ -1,8 +1,8 @@
 // Edits that are under way while another tab changes the plan.
 import json
 import test_tabs { BrowserTab, css, open_tab, role }
-import ./helpers { in_days, open_plan, open_wedding, small_wedding, totals }
-import ./rules/guests { Count }
+import ./helpers { in_days, open_plan, open_wedding, small_wedding, switch_for, totals }
+import ./rules/guests { Count, Event }
 import ./rules/plan { Plan }
 import ./rules/vendors { Vendor }
 
@@ -135,4 +135,14 @@ test "a form whose household or vendor has gone says so, and stays open" {
   tab.click("Save")
   expect tab.has_text(css(".toast"), "That wasn't saved. They're no longer in the plan")
   expect tab.count(css("dialog")) == 1
+}
+
+test "a switch keeps what another tab has called off unheard, even if that's the same event" {
+  (event, low) = each((Event.brunch, "$885.00"), (Event.reception, "$0.00"))
+  var elsewhere = small_wedding()
+  elsewhere.set_called_off(event, true)
+  tab = open_wedding()
+  tab.store(:local, "wedding", json.encode(elsewhere), is_heard: false)
+  tab.click(switch_for(:brunch))
+  expect totals(tab)[0] == low
 }

@@ -1,6 +1,8 @@
 import json
 import test_tabs { BrowserTab, css, open_blank_tab, open_tab, wait }
-import ./helpers { first_totals, in_days, open_wedding, small_wedding, totals, type_in_cell }
+import ./helpers {
+  first_totals, in_days, open_wedding, small_wedding, switch_for, totals, type_in_cell,
+}
 import ./rules/vendors { Vendor }
 
 with test_tabs
@@ -208,4 +210,12 @@ test "a yes after the deadline is charged for, but doesn't raise the guarantee" 
   expect tab.texts(css(".locked small")) == ["3 adults, 1 child"]
   for control in ["Guests", "Cruz, Reception: Yes"] { tab.click(control) }
   expect totals(tab) == ["$985.00", "$985.00"]
+}
+
+test "calling off an event just after midnight doesn't get in ahead of the lock" {
+  set_time_limit(2m)
+  tab = reopen_wedding(until_deadline_ends_in_utc - 30s)
+  wait_until_just_after_midnight()
+  tab.click(switch_for(:reception))
+  expect totals(tab) == ["$485.00", "$485.00"]
 }

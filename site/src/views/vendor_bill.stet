@@ -20,7 +20,9 @@ pub view VendorPanel(low: Line, high: Line, on.edit) {
     if low.is_called_off {
       <p class="caution">
         {words.called_off(low.vendor.event)}
-        if low.vendor.has_guaranteed_guests() { " The count is locked, so its guarantee is still charged." }
+        if low.vendor.has_guaranteed_guests() {
+          " The count is locked, so its guarantee is still charged."
+        }
       </p>
     }
     <Statement line={low} outlook={:low}/>

@@ -109,7 +109,9 @@ view Cell(row: Row, field: Str) {
     </button>
     "event" => <div>
       <span class="event-tag event-{row.event.name}">{row.event.short_label}</span>
-      if wedding.current.called_off.has(row.event) { " " <small class="called-off">"Called off"</small> }
+      if wedding.current.called_off.has(row.event) {
+        " " <small class="called-off">"Called off"</small>
+      }
     </div>
     "rate" => <Charges rate={vendor.rate}/>
     "minimum" => if row.minimum > 0 { {dollars(row.minimum)} } else { "–" }
