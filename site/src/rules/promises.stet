@@ -4,7 +4,7 @@ import ./contract {
   adults_for, children_for, more_guests_never_cost_less, owed_for, served_by, steps_for, total_for,
 }
 import ./estimate { Estimate, owed_without, rise, total_cost }
-import ./guests { Event, Household, Outlook }
+import ./guests { Count, Event, Household, Outlook }
 import ./newcomer { Newcomer, Place, owed_with }
 import ./plan { Plan }
 import ./schedule { Schedule, adds_up }
@@ -159,6 +159,50 @@ pub proof fn replies_narrow_the_range(before: Plan, after: Plan, outlook: Outloo
   totals_follow_counts(
     before.vendors, before.called_off, after.households, :high, before.households, :high,
   )
+}
+
+// Calling off an event, or putting it back on, changes no bill of another event's vendors.
+pub proof fn other_events_keep_their_bills(
+  plan: Plan,
+  event: Event,
+  is_called_off: Bool,
+  outlook: Outlook,
+  at: Size,
+) {
+  require at < plan.vendors.size and plan.vendors[at].event != event
+
+  spec was = Estimate(plan, outlook).lines[at]
+  spec now = Estimate(after_switching(plan, event, is_called_off), outlook).lines[at]
+  claim now == was
+}
+
+// Every figure is worked out from the plan, which holds every reply and payment.
+pub proof fn putting_it_back_restores_the_plan(plan: Plan, event: Event) {
+  require not plan.called_off.has(event)
+  claim after_switching(after_switching(plan, event, true), event, false) == plan
+}
+
+// Calling off an event never costs the couple more, and never takes from a vendor what a guarantee
+// or a deposit has promised them. With neither, they're owed nothing.
+pub proof fn calling_off_is_fair(plan: Plan, outlook: Outlook, at: Size) {
+  require at < plan.vendors.size
+
+  spec vendor = plan.vendors[at]
+  spec was = Estimate(plan, outlook).lines[at]
+  spec now = Estimate(after_switching(plan, vendor.event, true), outlook).lines[at]
+  claim now.count == Count {}
+  claim contract.kept_by(vendor) <= now.total() <= was.total()
+  claim if vendor.deadline is :locked(_, guarantee) and guarantee != Count {} {
+    now.total() >= Vendor { ..vendor, deadline: :open }.bill(guarantee).total
+  } else {
+    now.total() == contract.kept_by(vendor)
+  }
+}
+
+fn after_switching(plan: Plan, event: Event, is_called_off: Bool) -> Plan {
+  var after = plan
+  after.set_called_off(event, is_called_off)
+  after
 }
 
 fn after_removing(plan: Plan, ids: Set<Int>) -> Plan {
