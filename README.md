@@ -119,19 +119,21 @@ These are **proved**, for every calculation that finishes. One wouldn't with num
 
 | Rule | Where |
 |-|-|
-| A vendor counts those who said yes to its event, and the unknowns too in the high total. A bus counts only riders. | vendors.stet |
+| A vendor counts those who said yes to its event, and the unknowns too in the high total. A bus counts only riders. Nobody is counted for an event that's called off. | vendors.stet, estimate.stet |
+| Calling off an event, or putting it back on, changes no bill of another event's vendors. Calling it off and putting it straight back gives the same plan. No other edit, and no passing day, changes what's called off. | promises.stet, plan.stet |
+| Calling off an event never raises a bill. A vendor who's locked at one guest or more is still owed at least what they'd cost, and any other is owed just their paid non-refundable payments. | promises.stet |
 | Tables and buses come in whole numbers, with room for everyone who's coming or guaranteed, and one fewer wouldn't do. They're the ones that are billed. | seating.stet |
 | Tables or buses count as full just when one more guest would need another, the first included, and there's then a warning to give. One has a lone guest just when one guest fewer would free it. | seating.stet, ../words.stet |
-| A deadline locks once the plan's date is past it, and no sooner, at the vendor's count of those who said yes. | plan.stet |
+| A deadline locks once the plan's date is past it, and no sooner, at the vendor's count of those who said yes, or at nobody if its event is called off. | plan.stet |
 | Adding, changing or removing a household or a vendor changes no other household or vendor, and so nobody else's guarantee. A change of date, either way, leaves a lock as it is. | plan.stet |
-| A backup opens with the same households, vendors and details, under ids that the last plan never used. | plan.stet |
-| A backup keeps its own guarantees and payments, and a deadline of its that has since passed locks at its own yeses. | backups.stet |
+| A backup opens with the same households, vendors, details and called-off events, under ids that the last plan never used. | plan.stet |
+| A backup keeps its own guarantees and payments, and a deadline of its that has since passed locks at its own yeses, or at nobody if it has that event called off. | backups.stet |
 | A backup's two lists have every locked vendor with their guarantee, and no others, in the plan that's replaced and in the one that opens. It opens just when the lists that were shown are still those, which is checked on every call. | backups.stet |
 | A vendor's terms are accepted just when they have a name, a price and any seats that are needed. The event, prices, minimum, service charge, tax and balance's date are the ones that were given. | vendor_draft.stet |
-| A vendor's form locks just when its date has passed, or is the one that's already locked. The guarantee is what's typed, or else the one that stands, or else the vendor's count of those who said yes. Editing only the other terms changes neither, however long the form has been open. | vendor_draft.stet |
+| A vendor's form locks just when its date has passed, or is the one that's already locked. The guarantee is what's typed, or else the one that stands, or else the vendor's count of those who said yes, which is nobody for a called-off event. Editing only the other terms changes neither, however long the form has been open. | vendor_draft.stet |
 | A vendor's form that's filled in has a note to give just when it would keep a guarantee for other guests. Its count is those of the new ones who said yes. | vendor_draft.stet |
-| However many cancel, a locked vendor's bill is at least what the guaranteed count would cost. | vendors.stet |
-| A bill's lines add up, none is negative, and it meets the minimum spend. Its total has the tax, and is raised to the paid non-refundable payments just when it falls short of them. The totals, savings and prices below all rest on it. | vendors.stet |
+| However many cancel, a locked vendor's bill is at least what the guaranteed count would cost. Only a guarantee of nobody, at a called-off event, doesn't keep a minimum or a flat fee. | vendors.stet, promises.stet |
+| A bill's lines add up, none is negative, and it meets the minimum spend unless its event is called off. Its total has the tax, and is raised to the paid non-refundable payments just when it falls short of them. The totals, savings and prices below all rest on it. | vendors.stet |
 | For each vendor, low and high, paid plus still to pay, less any refund, is the bill. The list has just those payments and balances, by date with the undated last. The Payments tab's three figures come to the total in the same way. | schedule.stet, promises.stet |
 | Each unpaid payment, by date, comes to its amount or to what's left. Any balance is the rest, on the vendor's date or else the wedding's, and is never $0 in both outlooks. A refund is what's paid beyond the bill, and never more than the refundable money. | accounts.stet |
 | A row is overdue just when its day has ended and it isn't $0 in both outlooks. | accounts.stet |
@@ -164,7 +166,10 @@ The proofs stop there, and these are **only tested**:
 - That **Mark paid** offers the right amount, and that a removal or a balance's payment first checks
   what another tab has paid.
 - That a phone shows each payment without scrolling sideways, and that **Edit terms** stays in sight.
-- That plans and backups from before tax and payments open with the same totals.
+- That plans and backups from before tax, payments and calling off open with the same totals, and
+  with every event on.
+- That a card's switch calls off its own event, that Undo and two tabs keep it, that a phone can
+  reach it, and that the example's Guests tab fits 1280x800 whatever is called off.
 - That each form gives the rules what was typed, and only closes once that's saved.
 - That two tabs' edits to different fields are both kept, and that Undo gives no id out twice.
 - How one more guest's price is split between vendors, which tables or buses they need, and the
