@@ -114,40 +114,53 @@ At the top are Undo (Ctrl+Z), backups, the budget and a CSV of the list.
 The rules are in site/src/rules/, which has no vars or views. contract.stet says whom each vendor
 counts and what it's owed, and calls none of the code that's proved against it.
 
-These are **proved**, for every calculation that finishes. One wouldn't with numbers too large for
-64 bits. A change of date is proved never to panic, and that the rest finish is only tested.
+The rules below are **proved**, with two limits:
+
+- They're about the calculations, and not the page around them. Which row a click reaches, what a
+  form hands over, and what's drawn or saved aren't proved. REVIEWS.md has bugs that were found
+  there.
+- They say that an answer is right, and not that there will be one. A calculation stops if its
+  numbers are too large for 64 bits. Only moving the plan to a new day is proved never to stop with
+  an error.
+
+A vendor is *locked* once their final count is past due, and their *guarantee* is the count that
+they were locked at. A *deposit* is non-refundable money that has been paid.
 
 | Rule | Where |
 |-|-|
 | A vendor counts those who said yes to its event, and the unknowns too in the high total. A bus counts only riders. Nobody is counted for an event that's called off. | vendors.stet, estimate.stet |
-| Calling off an event, or putting it back on, changes no bill of another event's vendors. Calling it off and putting it straight back gives the same plan. No other edit, and no passing day, changes what's called off. | promises.stet, plan.stet |
-| Calling off an event never raises a bill. A vendor who's locked at one guest or more is still owed at least what they'd cost, and any other is owed just their paid non-refundable payments. | promises.stet |
-| Tables and buses come in whole numbers, with room for everyone who's coming or guaranteed, and one fewer wouldn't do. They're the ones that are billed. | seating.stet |
-| Tables or buses count as full just when one more guest would need another, the first included, and there's then a warning to give. One has a lone guest just when one guest fewer would free it. | seating.stet, ../words.stet |
-| A deadline locks once the plan's date is past it, and no sooner, at the vendor's count of those who said yes, or at nobody if its event is called off. | plan.stet |
-| Adding, changing or removing a household or a vendor changes no other household or vendor, and so nobody else's guarantee. A change of date, either way, leaves a lock as it is. | plan.stet |
-| A backup opens with the same households, vendors, details and called-off events, under ids that the last plan never used. | plan.stet |
-| A backup keeps its own guarantees and payments, and a deadline of its that has since passed locks at its own yeses, or at nobody if it has that event called off. | backups.stet |
-| A backup's two lists have every locked vendor with their guarantee, and no others, in the plan that's replaced and in the one that opens. It opens just when the lists that were shown are still those, which is checked on every call. | backups.stet |
-| A vendor's terms are accepted just when they have a name, a price and any seats that are needed. The event, prices, minimum, service charge, tax and balance's date are the ones that were given. | vendor_draft.stet |
-| A vendor's form locks just when its date has passed, or is the one that's already locked. The guarantee is what's typed, or else the one that stands, or else the vendor's count of those who said yes, which is nobody for a called-off event. Editing only the other terms changes neither, however long the form has been open. | vendor_draft.stet |
-| A vendor's form that's filled in has a note to give just when it would keep a guarantee for other guests. Its count is those of the new ones who said yes. | vendor_draft.stet |
-| However many cancel, a locked vendor's bill is at least what the guaranteed count would cost. Only a guarantee of nobody, at a called-off event, doesn't keep a minimum or a flat fee. | vendors.stet, promises.stet |
-| A bill's lines add up, none is negative, and it meets the minimum spend unless its event is called off. Its total has the tax, and is raised to the paid non-refundable payments just when it falls short of them. The totals, savings and prices below all rest on it. | vendors.stet |
-| For each vendor, low and high, paid plus still to pay, less any refund, is the bill. The list has just those payments and balances, by date with the undated last. The Payments tab's three figures come to the total in the same way. | schedule.stet, promises.stet |
-| Each unpaid payment, by date, comes to its amount or to what's left. Any balance is the rest, on the vendor's date or else the wedding's, and is never $0 in both outlooks. A refund is what's paid beyond the bill, and never more than the refundable money. | accounts.stet |
-| A row is overdue just when its day has ended and it isn't $0 in both outlooks. | accounts.stet |
-| No reply, change of date or saving of terms changes a payment. Adding, changing or removing one, or paying a balance, changes nothing else in the plan. A new one is refused just when its vendor has 24 or has gone. | plan.stet |
-| An edit of a payment's other fields keeps what's recorded as paid. | payments.stet |
-| The saving that's worked out for a selection, or for one row, equals the change in the total from removing it, both low and high. | promises.stet |
-| A selection's lines by vendor add up to its saving. Each has the money, and the tables or buses, that removing it frees. None is negative, or cuts into a guarantee or a minimum. | promises.stet |
-| Leaving out flat fees, and vendors that don't serve the guests, doesn't change what the lines add up to. | estimate.stet |
-| The price of one more guest, and of each one after, is what putting them on the list would add to the total. | promises.stet |
+| Calling off an event, or putting it back on, changes no bill of another event's vendors. Calling it off and putting it back gives the same plan, if no deadline passes and nothing is edited in between. No other edit, and no passing day, changes what's called off. | promises.stet, plan.stet |
+| Calling off an event never raises a bill. A vendor with a guarantee of one guest or more is still owed at least what those guests would cost. Any other is owed just their deposit. | promises.stet |
+| Tables and buses come in whole numbers, with room for everyone who's coming or guaranteed, and one fewer wouldn't do. That's how many are billed. | seating.stet |
+| Tables or buses count as full, and have a warning, whenever one more guest would need another or the first. They count as having a lone guest just when one guest fewer would free one. | seating.stet, ../words.stet |
+| A vendor locks once their deadline's day has ended, and no sooner. The guarantee is their count of those who said yes. If the event is called off then, it's nobody, even once the event is back on. | plan.stet |
+| Adding, changing or removing a household or a vendor changes no other household or vendor, and so nobody else's guarantee. Nor does a change of today's date, forward or back, alter a lock. | plan.stet |
+| A backup opens with its own households, called-off events, guarantees and payments. A deadline that has passed since it was made locks at the backup's yeses, or at nobody if it has that event called off. | backups.stet |
+| The question before opening a backup lists just the locked vendors and their guarantees, now and once it's open. It opens only if those lists are still right, which is checked on every call. | backups.stet |
+| A vendor's terms are accepted just when they have a name, a price and any seats that are needed. The event, prices, minimum, service charge, tax and balance's date are taken as given. | vendor_draft.stet |
+| Saving a vendor's form locks them just when its date has passed, or they're already locked on that date. The guarantee is what's typed. Left blank, it's the one that they have, or else their count of yeses, which is nobody for a called-off event. | vendor_draft.stet |
+| Editing a vendor's other terms leaves their deadline and guarantee alone, however long the form has been open. | vendor_draft.stet |
+| A filled-in vendor's form has a warning just when it would keep a guarantee that was for other guests, such as another event's. The warning counts the new guests who said yes. | vendor_draft.stet |
+| However many cancel, a locked vendor's bill is at least what their guarantee would cost, with any minimum or flat fee. But a guarantee of nobody adds nothing while its event is called off. | vendors.stet, promises.stet |
+| A bill's lines add up, none is negative, and it meets the minimum spend unless its event is called off. Its total has service and tax, and is raised to the deposit if it falls short of that. | vendors.stet |
+| For each vendor, low and high, paid plus still to pay, less any refund, is the bill. The Payments tab's three figures come to the total in the same way. Its list has every unpaid payment and balance, by date with the undated last. | schedule.stet, promises.stet |
+| Each unpaid payment, by date, comes to its amount or to what's left of the bill. The rest is the balance, which is left out if it's $0 both low and high, and is due on the vendor's date if they have one. A refund is what's paid beyond the bill, and never includes a deposit. | accounts.stet |
+| A payment or a balance is overdue just when its day has ended, unless it's $0 both low and high. | accounts.stet |
+| No reply, passing day or change of terms alters a payment. Adding, changing or removing one, or paying a balance, changes nothing else in the plan. A new one is refused just when its vendor already has 24 or has been removed. | plan.stet |
+| Editing a payment's other fields keeps what's recorded as paid. | payments.stet |
+| The saving for a selection, or for one row, equals the change in the total from removing it, both low and high. | promises.stet |
+| A selection's lines by vendor add up to its saving, even with flat fees and unaffected vendors left out. Each has the money, and the tables or buses, that removing it frees. None is negative, or cuts into a guarantee or a minimum. | promises.stet, estimate.stet |
+| The price of one more guest, and of each one after, is what their yes to that one event would add to the total. | promises.stet |
 | Low is never above high. As unknowns reply, low never falls and high never rises. | promises.stet |
-| No handler or task saves the plan without first calling the date check. This rests on Stet's experimental model of a page. | ../app.stet |
+| The page checks the date before every save. This rests on Stet's experimental model of a page. | ../app.stet |
 
 The proofs stop there, and these are **only tested**:
 
+- That a vendor's form opens with their saved terms, so that the prices, service and tax that you
+  don't touch stay as they were.
+- That a balance with no date of its own is due on the wedding day.
+- That a backup opens with its own prices, title, date and budget, and under ids that the last plan
+  never used. Each step of opening it is proved to keep these, but the whole isn't.
 - That the date check reads the device's own day, and that the plan is moved to it ahead of an edit,
   an undo or a redo just after midnight.
 - That a lock is saved at once, and that Undo and a form that's left open keep it.
@@ -171,7 +184,8 @@ The proofs stop there, and these are **only tested**:
 - That a card's switch calls off its own event, that Undo and two tabs keep it, that a phone can
   reach it, and that the example's Guests tab fits 1280x800 whatever is called off.
 - That each form gives the rules what was typed, and only closes once that's saved.
-- That two tabs' edits to different fields are both kept, and that Undo gives no id out twice.
+- That Undo gives no id out twice, and that two tabs' edits to different fields are both kept. They
+  aren't after a save has failed, as REVIEWS.md shows.
 - How one more guest's price is split between vendors, which tables or buses they need, and the
   reason that's given when a guarantee, a minimum or a deposit covers someone.
 - All that's drawn, including which plan, selection and outlook each view gives the rules. Page tests
