@@ -78,3 +78,80 @@ I saw each of these. They follow from rules or gaps that README.md gives, but co
 - **"Same as an adult" is only copied once.** Add a vendor at $10 an adult with the child's price
   blank, and later change it to $20. A child is still $10, as the form and the row show.
 - **The Waiting list includes replies to a called-off event.** Cruz is in it with the reception off.
+
+## 2027-01-08, second review, of 6320ba2
+
+I looked where the review above didn't, with real keys, clicks, touches and the clipboard, in the
+release build in Chromium from 390 to 1920 wide. Its three bugs are still open, and aren't repeated.
+
+I tried typing in the grid, sorted and filtered too, and pasting, copying and clearing its blocks.
+I also tried a half-typed cell against Undo, a backup, scrolling and another tab's removal, Ctrl+Z
+inside forms, Undo and Redo across a new wedding, double clicks on Save, amounts in German, French
+and Arabic browsers, a two-digit year, and scrolling through 40 vendors and 240 payments. Apart from
+what follows, those held. Pasting a block over 3,000 households takes under a second. I found no
+wrong sum, but the bugs below put wrong guests into the sums.
+
+All start from the example, whose totals are $32,239 and $37,339.12.
+
+### Bugs, worst first
+
+**1. Typing "Unknown" in a reply's cell records No.**
+
+- Input: click The Iyers' reception Kids cell, press Right, type `Unknown` and press Enter.
+- Right answer: their reply is Unknown, and the high total stays $37,339.12. That's the choice's own
+  name, the grid says "Click a cell and type", and pasting the same word there works.
+- What it did: their reply became **No**, with no notice. The high total fell to $35,587.54, under
+  the budget, and they no longer owe a reply. `unknown` and `unsure` do the same, typed fast or at
+  0.4 seconds a key. Just `u` works. `?`, which is what the cell shows for Unknown, is silently ignored.
+
+**2. On a tablet, clicking a reply moves the grid, so the next click changes another household.**
+Unlike the first bug of the review above, this needs no filter or sort.
+
+- Input: on a first visit at 820x1180, click or tap the middle of The Iyers' reception "Yes" twice,
+  0.7 seconds apart, without moving.
+- Right answer: The Iyers go to No and then Unknown, nobody else changes, and the totals are as they
+  began. That's what happens at 1024 and 1280 wide.
+- What it did: the grid jumped up over 50 pixels at the first click. The Iyers stayed No, and
+  **The Desais went from Yes to No**, with no notice, for totals of $31,931 and $35,145.60. It's the
+  same at 768 and 834 wide.
+- A saved plan does it too, by 18 pixels. Call off the brunch, put it back on, and click the middle
+  of Cousin Arjun's reception "?" three times, 0.6 seconds apart. He should be back at "?". He was
+  left at No, and The Iyers went from Yes to No, for a high total of $35,394.02.
+
+**3. An arrow key after typing in a cell saves a wrong count or reply.**
+
+- Input: click Cousin Arjun's reception Adults cell, and press `2`, Right, `1`, Enter.
+- Right answer: 2 adults and 1 child, for a high total of $37,895.54, as with Tab. README.md says to
+  type them "as in a spreadsheet", where an arrow keeps what was typed and moves on.
+- What it did: it saved **21 adults**, for $42,133.52. The only notice was of 3 more tables. In the
+  first row's brunch Adults, `3`, Down, `4`, Enter saved 34, with no notice at all.
+- In The Mehtas' reception reply, `y`, Down and a click on another cell saved **No**, not Yes.
+
+**4. A pasted line whose number touches a bracket or a dash becomes a household of nobody.**
+
+- Input: in Paste a list, give these three lines.
+
+      Ann Lee, 2
+      The Okafors (4)
+      Bo Ng-3
+
+- Right answer: a refusal. README.md says that "a pasted line that has a number and only one cell is
+  refused", and `Bo Ng: 3` is.
+- What it did: it added "The Okafors (4)" and "Bo Ng-3" with no guests, so seven people are in no
+  total. The only sign was the form's count, "3 households, with 2 adults". `Bo x3` and `Cy|2|1` do
+  the same. A test accepts `Jo +1` on purpose, so the rule's wording may be too wide as well.
+
+### For the owner to decide
+
+I saw each of these. They may be meant, but could hurt a planner.
+
+- **Paying part of an overdue payment clears the warning.** Mark Valley Coaches' overdue $500 as
+  paid, at $100. Nothing is overdue, and the other $400 joins the balance that's due on the wedding
+  day. The vendor would still expect it now.
+- **Delete, after ticking a household, clears another household's cell, even out of sight.** Click
+  Anil & Sunita Rao's reception Adults, scroll to the end, tick The lab and press Delete. The lab
+  stays, the Raos' 2 adults are gone, and the grid doesn't scroll or name them: "Changed 1 cell".
+- **A Shift-click on a reply changes it.** Selecting a block to copy, from the first name to The
+  Iyers' brunch "Yes", turned that to No.
+- **A pasted list takes repeats and a spreadsheet's total as households.** Ann with 2, Bo with 3 and
+  a last row of `Total` with 5 come to 10 adults. The same line twice counts twice, with no warning.
