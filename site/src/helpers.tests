@@ -1,6 +1,6 @@
 // A wedding that's small enough to price by hand, and the steps that page tests share.
 import json
-import test_tabs { BrowserTab, css, open_tab, role }
+import test_tabs { BrowserTab, css, open_tab, role, wait }
 import time { Date }
 import ./rules/guests { Event, Household, Party }
 import ./rules/payments { Amount, Payment, Sum }
@@ -94,6 +94,8 @@ pub fn wedding_with(entries: [(Str, Payment)]) -> Plan {
 
 pub const first_totals: List<Text> = ["$985.00", "$1,295.00"]
 
+pub const example_totals: List<Text> = ["$32,239.00", "$37,339.12"]
+
 pub fn open_wedding() -> BrowserTab { open_plan(small_wedding()) }
 
 pub fn open_plan(saved: Plan) -> BrowserTab {
@@ -155,4 +157,11 @@ pub fn type_in_cell(tab: BrowserTab, row: Int, column: Str, text: Str) {
   tab.double_click(cell(row, column))
   tab.type(css("[role=grid] td input:not([type=checkbox])"), text)
   tab.press("enter")
+}
+
+// Clicks whatever is now under the pointer, too late to be the second half of a double click.
+pub fn click_again(tab: BrowserTab) {
+  wait(600ms)
+  tab.pointer_down()
+  tab.pointer_up()
 }

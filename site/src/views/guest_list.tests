@@ -1,6 +1,6 @@
 import json
-import test_tabs { BrowserTab, css, role }
-import ../helpers { cell, open_wedding, small_wedding, totals, type_in_cell }
+import test_tabs { BrowserTab, css, open_tab, role }
+import ../helpers { cell, click_again, open_wedding, small_wedding, totals, type_in_cell }
 import ../rules/estimate { Estimate }
 import ../rules/guests { Outlook }
 import ../rules/plan { Plan }
@@ -110,9 +110,7 @@ test "after any two moves, only boxes and Clear have changed the ticks, and all 
           ("Replies", "Waiting")
         }
 
-        tab.click(css(".sheet-bar button", showing: field))
-        tab.click(css("label", showing: option))
-        tab.press("escape")
+        toggle_filter(tab, field, option)
       }
       :reply => {
         seen = copy whole.households[2]
@@ -195,4 +193,40 @@ test "turning a phone upright doesn't lose a half-typed count" {
   tab.resize(390, 800)
   tab.press("enter")
   expect totals(tab) == ["$985.00", "$1,515.00"] and tab.is_visible("All columns")
+}
+
+fn names(tab: BrowserTab) -> List<Text> { tab.texts(css("td.household")) }
+
+fn toggle_filter(tab: BrowserTab, field: Str, option: Str) {
+  tab.click(css(".sheet-bar button", showing: field))
+  tab.click(css("label", showing: option))
+  tab.press("escape")
+}
+
+test "two clicks in the Waiting list take one household to No, and it stays until the next filter" {
+  tab = open_tab("/")
+  toggle_filter(tab, "Replies", "Waiting")
+  arjun = "Cousin Arjun, Reception: Unknown"
+  tab.hover(arjun)
+  if each(false, true) {
+    tab.double_click(arjun)
+  } else {
+    for _ in 0..2 { click_again(tab) }
+  }
+
+  expect names(tab)[2..4] == ["Cousin Arjun", "The Desais"]
+  expect [3, 4].flat_map(row => tab.texts(cell(row, "Reception reply"))) == ["No", "Yes"]
+  expect totals(tab) == ["$32,239.00", "$37,145.60"]
+  for _ in 0..2 { toggle_filter(tab, "Replies", "Waiting") }
+  expect names(tab)[..3] == ["Nani Rao", "The Mehtas", "The Desais"]
+}
+
+test "two clicks in a list that's sorted by reply take one household to No" {
+  tab = open_tab("/")
+  for _ in 0..2 { tab.click(role(:button, "Reception reply")) }
+  tab.hover("The Mehtas, Reception: Unknown")
+  for _ in 0..2 { click_again(tab) }
+  expect names(tab)[..2] == ["The Mehtas", "Cousin Arjun"]
+  expect [1, 2].flat_map(row => tab.texts(cell(row, "Reception reply"))) == ["No", "?"]
+  expect totals(tab) == ["$32,239.00", "$35,809.88"]
 }
