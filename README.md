@@ -82,9 +82,13 @@ At the top are Undo (Ctrl+Z), backups, the budget and a CSV of the list.
 - A child takes a seat, a household can be split between tables, and a bus makes one trip.
 - An event's card warns whenever one more guest would need another table or bus, or the first. A
   selection's warnings are just for the vendors that count someone in it.
+- **No row moves or disappears because of a change in the grid.** The list catches up when the
+  search, a filter or the sort next changes. Until then, a row that stays counts as shown, for the
+  ticks and the heading's box. Figures follow at once, and households that are added, removed or
+  brought back by Undo still come and go.
 - No search or filter changes the ticks. The selection's figures and **Remove from the list** cover
   every ticked household, and the panel says how many are hidden. The box in the grid's heading ticks
-  or unticks only the rows that match, and **Clear selection** clears them all.
+  or unticks only the rows shown, and **Clear selection** clears them all.
 - While there's a selection, notices move clear of it: to the left, or in a narrow window the top.
 - The selection's panel says how many vendors and warnings are out of sight below, and pressing that
   scrolls on. Any warnings after the first two follow the vendors.

@@ -12,15 +12,25 @@ import ./guest_rows { Row }
 import ./money { Money }
 import ./unit_icon { UnitIcon }
 
-pub view GuestGrid(table: data_table.table<Row>, has_all_columns: Bool) {
+pub view GuestGrid(table: data_table.table<Row>, has_all_columns: Bool, on.before_change) {
   live cursor = grid.cursor(
     table,
     can_edit: (_, field) => field != "adds",
-    on.edit: wedding.edit_households(value.map(change => Edit {
+    on.edit: save(value.map(change => Edit {
       seen: change.before.household(),
       typed: change.after.household(),
     })),
   )
+
+  fn save(changes: [Edit<Household>]) {
+    on.before_change()
+    wedding.edit_households(changes)
+  }
+
+  // The page hears this key next, and it may be Undo or Redo.
+  fn allow_for_shortcut(key: KeyEvent) {
+    if key.ctrl or key.meta { on.before_change() }
+  }
 
   task guard_typing {
     run while @cursor.editing is not none
@@ -33,6 +43,7 @@ pub view GuestGrid(table: data_table.table<Row>, has_all_columns: Bool) {
     class.all-columns={has_all_columns}
     class.one-event={not has_all_columns}
     on.mount={focus_without_scrolling(element)}
+    on.keydown={allow_for_shortcut(event)}
   >
     <grid.Grid
       table={table}
@@ -43,9 +54,9 @@ pub view GuestGrid(table: data_table.table<Row>, has_all_columns: Bool) {
     >
       view cell(row, field) {
         if Event.all.first_where(event => field == "{event.name}.reply") is some(occasion) {
-          <ReplyButton household={row.household()} occasion={occasion}/>
+          <ReplyButton household={row.household()} occasion={occasion} on.edit={save([value])}/>
         } else if field == "rides_shuttle" {
-          <ShuttleButton household={row.household()}/>
+          <ShuttleButton household={row.household()} on.edit={save([value])}/>
         } else if field == "name" {
           <span class="name">{row.name}</span>
         } else if field == "adds" {
@@ -79,13 +90,13 @@ table after(reply: Reply) -> Reply {
   :no      => :unknown
 }
 
-view ReplyButton(household: Household, occasion: Event) {
+view ReplyButton(household: Household, occasion: Event, on.edit: Edit<Household>) {
   live reply = household.party(occasion).reply
 
   fn cycle() {
     var changed = copy household
     changed.party(occasion).reply = after(@reply)
-    wedding.edit_households([Edit { seen: household, typed: changed }])
+    on.edit(Edit { seen: household, typed: changed })
   }
 
   if household.party(occasion) != Party {} {
@@ -102,10 +113,10 @@ view ReplyButton(household: Household, occasion: Event) {
   }
 }
 
-view ShuttleButton(household: Household) {
+view ShuttleButton(household: Household, on.edit: Edit<Household>) {
   fn toggle() {
     changed = Household { ..household, rides_shuttle: not household.rides_shuttle }
-    wedding.edit_households([Edit { seen: household, typed: changed }])
+    on.edit(Edit { seen: household, typed: changed })
   }
 
   <button

@@ -325,3 +325,10 @@ test "while rows stay, households that are added, removed or brought back still 
   for _ in 0..2 { tab.click("Undo") }
   expect names(tab) == ["Adams", "Zed", "Berg", "Bose", "Cruz"]
 }
+
+test "a new filter or search shows its first rows" {
+  tab = open_tab("/")
+  tab.scroll_by(css(".data-grid"), 0.0, 2000.0)
+  arrange(tab, each(Arrangement.filtered("Replies", "Replied"), Arrangement.searched("a")))
+  expect tab.bounding_box(cell(1, "Household")).y > tab.bounding_box(css(".data-grid")).y
+}
