@@ -54,3 +54,71 @@ test "Up keeps a count, Down refuses one that's too large, and Left stays in an 
   press_all(tab, ["F2", "end", "left", "u", "enter"])
   expect tab.texts(cell(2, "Household")) == ["Berug"]
 }
+
+// Puts the cursor on a cell, without changing it. Columns count from 0.
+fn go_to(tab: BrowserTab, row: Int, column: Int) {
+  tab.click(cell(row, "Household"))
+  for _ in 0..column { tab.press("right") }
+}
+
+fn cursor(tab: BrowserTab) -> Text? { tab.attribute(css("[role=grid]"), "aria-activedescendant") }
+
+fn saved(tab: BrowserTab) -> Text? { tab.stored(:local, "wedding") }
+
+// A cell of each kind, with something that it takes, and any that it refuses.
+table Sample | row: Int | column: Int | good: Str | bad: Str? {
+  name       | 1        | 0           | "z"       | none
+  group      | 3        | 1           | "z"       | none
+  bus        | 2        | 2           | "y"       | none
+  count      | 2        | 6           | "7"       | "x"
+  answer     | 3        | 8           | "n"       | none
+}
+
+const arrows = ["up", "down", "left", "right"]
+
+test "after typing over any cell, an arrow saves what Enter would, and moves as it always does" {
+  set_time_limit(2m)
+  sample = each(Sample.all)
+  tab = open_wedding()
+  before = saved(tab)
+  go_to(tab, sample.row, sample.column)
+  press_all(tab, [sample.good, "enter"])
+  entered = saved(tab)
+  expect entered != before
+  for arrow in arrows {
+    tab.store(:local, "wedding", before)
+    go_to(tab, sample.row, sample.column)
+    start = cursor(tab)
+    tab.press(arrow)
+    destination = cursor(tab)
+
+    go_to(tab, sample.row, sample.column)
+    if sample.bad is some(mistake) {
+      press_all(tab, [mistake, arrow])
+      expect saved(tab) == before and cursor(tab) == start and news(tab) != ""
+      tab.press("escape")
+    }
+
+    press_all(tab, [sample.good, arrow])
+    expect saved(tab) == entered and cursor(tab) == destination
+    expect tab.is_focused(css("[role=grid]"))
+  }
+}
+
+test "in a cell that's opened, the arrows move the caret or the choice, even after typing over one" {
+  opener = each("enter", "F2", "double click")
+  tab = open_wedding()
+  go_to(tab, 1, 6)
+  press_all(tab, ["2", "down"])
+  if opener == "double click" {
+    tab.double_click(cell(2, "Reception adults"))
+  } else {
+    tab.press(opener)
+  }
+
+  press_all(tab, ["end", "left", "2", "right", "3", "enter"])
+  expect tab.texts(cell(2, "Reception adults")) == ["213"]
+  go_to_reply(tab, 2)
+  press_all(tab, ["enter", "down", "enter"])
+  expect tab.texts(cell(2, "Reception reply")) == ["No"]
+}
