@@ -86,6 +86,9 @@ At the top are Undo (Ctrl+Z), backups, the budget and a CSV of the list.
   search, a filter or the sort next changes. Until then, a row that stays counts as shown, for the
   ticks and the heading's box. Figures follow at once, and households that are added, removed or
   brought back by Undo still come and go.
+- In a cell that was begun by typing over it, an arrow keeps what was typed and moves one cell, or
+  stays at the edge. It refuses what Enter would. In a cell that's opened by Enter, F2 or a double
+  click, the arrows move the caret or the choice.
 - No search or filter changes the ticks. The selection's figures and **Remove from the list** cover
   every ticked household, and the panel says how many are hidden. The box in the grid's heading ticks
   or unticks only the rows shown, and **Clear selection** clears them all.

@@ -8,6 +8,7 @@ import ../rules/edits { Edit }
 import ../rules/guests { Event, Household, Party, Reply }
 import ../rules/estimate { added_units }
 import ../wedding
+import ./grid_typing
 import ./guest_rows { Row }
 import ./money { Money }
 import ./unit_icon { UnitIcon }
@@ -42,7 +43,10 @@ pub view GuestGrid(table: data_table.table<Row>, has_all_columns: Bool, on.befor
     class="guest-grid"
     class.all-columns={has_all_columns}
     class.one-event={not has_all_columns}
-    on.mount={focus_without_scrolling(element)}
+    on.mount={
+      focus_without_scrolling(element)
+      grid_typing.listen(element, table, @cursor)
+    }
     on.keydown={allow_for_shortcut(event)}
   >
     <grid.Grid
