@@ -1,6 +1,6 @@
 // What's typed in the guest list's cells is recorded as it was given, or refused.
-import test_tabs { BrowserTab, css, open_tab }
-import ../helpers { cell, open_wedding, totals }
+import test_tabs { BrowserTab, css, open_tab, wait }
+import ../helpers { cell, example_totals, open_wedding, totals }
 
 with test_tabs
 
@@ -121,4 +121,33 @@ test "in a cell that's opened, the arrows move the caret or the choice, even aft
   go_to_reply(tab, 2)
   press_all(tab, ["enter", "down", "enter"])
   expect tab.texts(cell(2, "Reception reply")) == ["No"]
+}
+
+fn spell(tab: BrowserTab, word: Str, pause: Duration = 0s) {
+  for letter in word.chars {
+    tab.press(if letter == ' ' { "space" } else { "{letter}" })
+    wait(pause)
+  }
+
+  tab.press("enter")
+}
+
+test "Unknown can be typed as a reply, at any speed, and unsure can't" {
+  set_time_limit(2m)
+  pause = each(0s, 400ms)
+  tab = open_tab("/")
+  for word in ["Unknown", "unknown", "u", "?"] {
+    go_to_reply(tab, 6)
+    spell(tab, word, pause)
+    expect tab.texts(cell(6, "Reception reply")) == ["?"] and totals(tab) == example_totals
+    tab.click("Undo")
+  }
+
+  for word in ["unsure", "not sure"] {
+    go_to_reply(tab, 6)
+    spell(tab, word, pause)
+    expect news(tab) == "Reception reply: This isn't one of the choices."
+    tab.press("escape")
+    expect tab.texts(cell(6, "Reception reply")) == ["Yes"] and totals(tab) == example_totals
+  }
 }
