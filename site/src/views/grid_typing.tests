@@ -69,9 +69,9 @@ fn saved(tab: BrowserTab) -> Text? { tab.stored(:local, "wedding") }
 table Sample | row: Int | column: Int | good: Str | bad: Str? {
   name       | 1        | 0           | "z"       | none
   group      | 3        | 1           | "z"       | none
-  bus        | 2        | 2           | "y"       | none
+  bus        | 2        | 2           | "y"       | "?"
   count      | 2        | 6           | "7"       | "x"
-  answer     | 3        | 8           | "n"       | none
+  answer     | 3        | 8           | "n"       | "x"
 }
 
 const arrows = ["up", "down", "left", "right"]
@@ -150,4 +150,64 @@ test "Unknown can be typed as a reply, at any speed, and unsure can't" {
     tab.press("escape")
     expect tab.texts(cell(6, "Reception reply")) == ["Yes"] and totals(tab) == example_totals
   }
+}
+
+type Way = typed_over | opened | pasted
+
+// Each word that has a meaning follows one that has another, so ignoring it would show.
+const meanings: List<(Text, Text?)> = [
+  ("N", "No"),
+  ("yes", "Yes"),
+  ("?", "?"),
+  ("nO", "No"),
+  ("UNKNOWN", "?"),
+  ("y", "Yes"),
+  ("U", "?"),
+  ("ye", none),
+  ("nope", none),
+  ("y n", none),
+  ("un", none),
+  ("maybe", none),
+  ("1", none),
+]
+
+test "however a word is given to a reply or a bus, it's recorded as what it means, or refused" {
+  set_time_limit(3m)
+  (way, is_bus) = (each(Way.all), each(false, true))
+  tab = open_wedding()
+  go_to(tab, 1, if is_bus { 2 } else { 8 })
+  for (word, meaning) in meanings {
+    before = saved(tab)
+    if way == :opened { tab.press("enter") }
+    if way == :pasted { tab.paste(css("[role=grid]"), word) } else { spell(tab, word) }
+    if meaning is none or (is_bus and meaning == "?") {
+      expect saved(tab) == before and news(tab).contains("This isn't one of the choices.")
+      tab.press("escape")
+    } else if is_bus {
+      expect tab.attribute("Shuttle for Abara", "aria-pressed") == "{meaning == "Yes"}"
+    } else {
+      expect tab.texts(cell(1, "Reception reply")).first() == meaning
+    }
+
+    tab.press("up")
+  }
+}
+
+test "in a reply that's opened, the arrows go on from a choice that's been typed" {
+  tab = open_wedding()
+  go_to_reply(tab, 3)
+  press_all(tab, ["F2", "y", "down", "enter"])
+  expect tab.texts(cell(3, "Reception reply")) == ["No"]
+}
+
+test "a reply that's typed is kept or refused when another cell is clicked" {
+  tab = open_wedding()
+  for key in ["n", "x"] {
+    go_to_reply(tab, 3)
+    tab.press(key)
+    tab.click(cell(1, "Household"))
+    expect tab.texts(cell(3, "Reception reply")) == ["No"]
+  }
+
+  expect news(tab) == "“x” wasn't kept."
 }
