@@ -89,6 +89,8 @@ At the top are Undo (Ctrl+Z), backups, the budget and a CSV of the list.
 - In a cell that was begun by typing over it, an arrow keeps what was typed and moves one cell, or
   stays at the edge. It refuses what Enter would. In a cell that's opened by Enter, F2 or a double
   click, the arrows move the caret or the choice.
+- A reply's cell takes yes, y, no, n, unknown, u and ?, typed or pasted, in capitals or not. A bus's
+  takes the first four. Anything else is refused. An emptied cell is unknown, or no bus.
 - No search or filter changes the ticks. The selection's figures and **Remove from the list** cover
   every ticked household, and the panel says how many are hidden. The box in the grid's heading ticks
   or unticks only the rows shown, and **Clear selection** clears them all.

@@ -69,6 +69,9 @@ pub view GuestGrid(table: data_table.table<Row>, has_all_columns: Bool, on.befor
           <span class.dimmed={is_called_off(field)}>{table.cell_text(row, field)}</span>
         }
       }
+      view editor(editing) {
+        <grid_typing.CellEditor cursor={@cursor} editing={editing}/>
+      }
     </grid.Grid>
   </div>
 }

@@ -1,10 +1,13 @@
 // A household as a row of the grid, where an empty cell stands for nobody, or for no reply.
 import fields
-import extra/data_table { Column, column }
+import extra/data_table { Column, FilterOption, column }
 import ../rules/guests { Event, Household, Name, Party, PartySize, Reply }
 import ../rules/vendor_draft { Hundredths }
 
 pub type Progress = waiting | replied
+
+// The grid wouldn't take y or n for a Bool.
+pub type Riding = no | yes
 
 pub data PartyCells { adults: PartySize? = none, children: PartySize? = none, reply: Reply? = none }
 
@@ -12,7 +15,7 @@ pub data Row {
   id: Int,
   name: Name,
   group: Text,
-  rides_shuttle: Bool,
+  rides_shuttle: Riding?,
   dinner: PartyCells,
   reception: PartyCells,
   brunch: PartyCells,
@@ -40,7 +43,7 @@ pub fn Row.new(household: Household, added_cents: Int) -> Row {
     id: household.id,
     name: household.name,
     group: household.group,
-    rides_shuttle: household.rides_shuttle,
+    rides_shuttle: if household.rides_shuttle { :yes } else { :no },
     dinner: PartyCells(household.dinner),
     reception: PartyCells(household.reception),
     brunch: PartyCells(household.brunch),
@@ -54,11 +57,22 @@ pub fn Row.household(self) -> Household {
     id: @id,
     name: @name,
     group: @group.trim(),
-    rides_shuttle: @rides_shuttle,
+    rides_shuttle: @rides_shuttle == :yes,
     dinner: @dinner.party(),
     reception: @reception.party(),
     brunch: @brunch.party(),
   }
+}
+
+// What can be typed or pasted in these cells, in capitals or not. A value's first word is its name.
+const reply_words = words_for("yes", ["Yes", "y"])
+  + words_for("no", ["No", "n"])
+  + words_for("unknown", ["Unknown", "u", "?"])
+
+const shuttle_words = words_for("yes", ["Yes", "y"]) + words_for("no", ["No", "n"])
+
+fn words_for(value: Str, words: [Str]) -> List<FilterOption> {
+  words.map(label => FilterOption { value, label })
 }
 
 // guest_grid.css finds the events' headers by their positions here.
@@ -66,7 +80,7 @@ pub fn columns() -> List<Column> {
   var all: List<Column> = [
     column("name", "Household", cell_class: "household"),
     column("group", "Group", filter: true, width: 92),
-    column("rides_shuttle", "Shuttle", width: 64, searchable: false),
+    column("rides_shuttle", "Shuttle", options: shuttle_words, width: 64, searchable: false),
   ]
   for event in Event.all { all.append(columns_for(event)) }
   all.push(column("adds", "Adds", width: 128, searchable: false))
@@ -86,7 +100,13 @@ fn columns_for(event: Event) -> List<Column> {
   [
     column("{event.name}.adults", "{event.short_label} adults", width: 54, searchable: false),
     column("{event.name}.children", "{event.short_label} children", width: 48, searchable: false),
-    column("{event.name}.reply", "{event.short_label} reply", width: 62, searchable: false),
+    column(
+      "{event.name}.reply",
+      "{event.short_label} reply",
+      options: reply_words,
+      width: 62,
+      searchable: false,
+    ),
   ]
 }
 
