@@ -112,7 +112,7 @@ fn read_household(columns: [Text], row: [Text]) -> Household {
     id: no_id,
     name,
     group: cells.get("group") else "",
-    rides_shuttle: read_reply(cells, "shuttle", name) == :yes,
+    rides_shuttle: read_shuttle(cells, name),
     dinner: read_party(cells, :dinner, name),
     reception: read_party(cells, :reception, name),
     brunch: read_party(cells, :brunch, name),
@@ -145,5 +145,14 @@ fn read_reply(cells: Cells, heading: Str, name: Str) -> Reply {
     "no" | "n" => :no
     "unknown" | "?" => :unknown
     else => fail Mistake { message: "For {name}, “{cell}” isn't yes, no or unknown." }
+  }
+}
+
+fn read_shuttle(cells: Cells, name: Str) -> Bool {
+  cell = cells.get("shuttle") else return false
+  match cell.lower_ascii() {
+    "yes" | "y" => true
+    "no" | "n" => false
+    else => fail Mistake { message: "For {name}, “{cell}” isn't yes or no." }
   }
 }

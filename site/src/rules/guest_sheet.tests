@@ -130,3 +130,13 @@ test "the commas in addresses don't hide a list's semicolons" {
     "Name" + ";Address".repeat(6) + ";Kids\nDiaz" + ";\"4 Elm St, Flat 2\nLeeds\"".repeat(6) + ";1"
   expect parse(text) == [Household { id: no_id, name: "Diaz", reception: Party { children: 1 } }]
 }
+
+test "a bus that's unknown is refused, and isn't recorded as no" {
+  word = each("?", "Unknown", "maybe")
+  expect parse("Name,Shuttle\nBerg,{word}") fails Mistake {
+    message: "For Berg, “{word}” isn't yes or no.",
+  }
+
+  expect parse("Name,Shuttle\nAbara,Y\nBerg,no\nCruz,").map(it => it.rides_shuttle)
+    == [true, false, false]
+}
