@@ -211,3 +211,12 @@ test "a reply that's typed is kept or refused when another cell is clicked" {
 
   expect news(tab) == "“x” wasn't kept."
 }
+
+test "a refusal is in sight when the grid runs on below the window" {
+  tab = open_tab("/")
+  tab.resize(820, 1180)
+  go_to_reply(tab, 6)
+  spell(tab, "x")
+  message = tab.bounding_box(css(".grid-news"))
+  expect message.height > 0.0 and message.y + message.height <= 1180.0
+}

@@ -18,7 +18,9 @@
 .all-columns :global(:is(th, td):nth-child(n + 4):nth-child(-n + 13)) { padding-inline: 0; text-align: center; }
 .all-columns :global(:is(th, td):nth-child(3n + 5)) { border-inline-start: 1px solid var(--border); }
 .guest-grid :global(.grid-news) { min-height: 0; margin: 0; padding-inline: 1rem; color: var(--warning); }
-.guest-grid :global(.grid-news:not(:empty)) { padding-top: 0.5rem; }
+
+/* A refusal stays in sight when the grid runs on below the window. */
+.guest-grid :global(.grid-news:not(:empty)) { position: sticky; bottom: 0; z-index: 6; padding-top: 0.5rem; background: var(--background); pointer-events: none; }
 
 /* The grid has one row of headers, with names such as "Brunch adults", which screen readers get.
    On the screen, each event's name is a band across its three columns. */
