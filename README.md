@@ -86,6 +86,9 @@ At the top are Undo (Ctrl+Z), backups, the budget and a CSV of the list.
   search, a filter or the sort next changes. Until then, a row that stays counts as shown, for the
   ticks and the heading's box. Figures follow at once, and households that are added, removed or
   brought back by Undo still come and go.
+- **A reply or a bus that's clicked or tapped stays under the pointer.** When what's above the grid
+  changes height, the page scrolls to match, or leaves a gap at its top until you go to another of
+  its tabs. Notices and the selection's panel keep clear, and a half-hidden cell stays where it is.
 - In a cell that was begun by typing over it, an arrow keeps what was typed and moves one cell, or
   stays at the edge. It refuses what Enter would. In a cell that's opened by Enter, F2 or a double
   click, the arrows move the caret or the choice.

@@ -21,7 +21,7 @@
 html, body { background: var(--paper); }
 h2 { font-family: var(--font-heading); letter-spacing: 0; }
 
-.page { display: grid; grid-template-columns: minmax(0, 1fr); gap: 1rem; max-width: 100rem; margin: auto; padding: 0.8rem 1rem 1rem; }
+.page { display: grid; grid-template-columns: minmax(0, 1fr); gap: 1rem; max-width: 100rem; margin: auto; padding: calc(0.8rem + var(--page-gap, 0px)) 1rem 1rem; }
 
 .overview { display: grid; grid-template-columns: 1.3fr repeat(3, 1fr); gap: 0.75rem; }
 
@@ -71,6 +71,9 @@ h2 { font-family: var(--font-heading); letter-spacing: 0; }
   /* The widget sets its own max-height inline. */
   :root:has(.selection) .toasts { --toasts-inset: 1rem 1rem auto auto; max-height: min(45dvh, 24rem) !important; overflow-y: auto; }
 }
+
+/* steady_grid.stet moves notices that would cover the reply or bus that was just clicked. */
+.notices-moved :is(.toasts, #notices) { top: var(--notices-top) !important; bottom: auto !important; max-height: var(--notices-room) !important; overflow-y: auto; }
 
 @media (width < 42rem) {
   .page { padding-inline: 0.6rem; }

@@ -61,8 +61,7 @@
 .guest-grid :global(.table-sort svg) { width: 0.75rem; height: 0.75rem; }
 .guest-grid :global(th:not([aria-sort$="ending"]) .table-sort svg) { display: none; }
 
-/* A press scrolls a half-hidden cell into view. These buttons cover their cells, so that they're
-   still under the pointer when it's released. */
+/* These buttons cover their cells, so that a press anywhere in one counts. */
 .guest-grid :global(td:has(> button)) { position: relative; }
 .reply::before, .shuttle::before { content: ""; position: absolute; inset: 0; }
 

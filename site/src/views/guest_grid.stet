@@ -11,6 +11,7 @@ import ../wedding
 import ./grid_typing
 import ./guest_rows { Row }
 import ./money { Money }
+import ./steady_grid
 import ./unit_icon { UnitIcon }
 
 pub view GuestGrid(table: data_table.table<Row>, has_all_columns: Bool, on.before_change) {
@@ -33,6 +34,16 @@ pub view GuestGrid(table: data_table.table<Row>, has_all_columns: Bool, on.befor
     if key.ctrl or key.meta { on.before_change() }
   }
 
+  // The grid takes the focus back after an edit, which would scroll the page to show all of it.
+  task leave_editor_without_scrolling {
+    run while @cursor.editing is not none
+
+    on_exit(() => document.query_selector("[role=grid]:focus-within")?.focus(prevent_scroll: true))
+    await sleep(forever)
+  }
+
+  task hold_still { await steady_grid.hold_still() }
+
   task guard_typing {
     run while @cursor.editing is not none
 
@@ -47,6 +58,8 @@ pub view GuestGrid(table: data_table.table<Row>, has_all_columns: Bool, on.befor
       focus_without_scrolling(element)
       grid_typing.listen(element, table, @cursor)
     }
+    // After a tap the grid would go on dragging, and the next touch would scroll it.
+    on.mouseup={@cursor.end_drag()}
     on.keydown={allow_for_shortcut(event)}
   >
     <grid.Grid

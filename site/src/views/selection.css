@@ -34,7 +34,8 @@ footer:has(.more) { border-top: 1px solid var(--border); }
   .savings > div { display: flex; flex-wrap: wrap; align-items: baseline; justify-content: space-between; }
 }
 
-/* With no room beside the grid, it stays in sight at the bottom of the window. */
+/* With no room beside the grid, it stays in sight at the bottom of the window, but under
+   the reply or bus that was just clicked. */
 @media screen and (width < 79rem) {
-  .selection { position: sticky; bottom: 0.5rem; z-index: 5; max-height: 38dvh; overflow-y: auto; box-shadow: 0 -4px 24px #0003; }
+  .selection { position: sticky; bottom: 0.5rem; z-index: 5; max-height: clamp(6rem, 100dvh - var(--clicked-bottom, 0px) - 0.5rem, 38dvh); overflow-y: auto; box-shadow: 0 -4px 24px #0003; }
 }

@@ -104,3 +104,13 @@ test "a count that's typed leaves its row in its place, and a click that ends it
   expect replies(tab) == ["?", "?", "No", "No", "Yes"]
   expect tab.texts(cell(6, "Reception adults")) == ["3"]
 }
+
+test "a reply that's half hidden isn't scrolled out from under the pointer" {
+  (tab, is_touch) = (first_visit(390, 1800), each(false, true))
+  tab.scroll_by(css(".data-grid"), 0.0, 130.0)
+  row = tab.bounding_box(cell(4, "Reception reply"))
+  spot = Spot { ..middle(tab, cell(4, "Reception reply")), y: row.y + row.height - 6.0 }
+  for _ in 0..2 { press_at(tab, spot, is_touch: is_touch) }
+  expect replies(tab) == ["No", "?", "Yes", "No", "Yes"]
+  expect (tab.bounding_box(cell(4, "Reception reply")).y - row.y).abs() < 1.0
+}
