@@ -76,9 +76,18 @@ test "a list is refused unless all its guests are counted" (
 }
 
 test "a name may stand alone, or have a number if its line has other cells" {
-  expect parse("Abara\nJo +1\nClass of 2012, 0").map(it => it.name)
+  expect parse("Abara\nJo +1, 2\nClass of 2012, 0").map(it => it.name)
     == ["Abara", "Jo +1", "Class of 2012"]
-  expect parse("Name\nClass of 2012").size == 1
+  expect parse("Name\nClass of 2012\nJo +1").size == 2
+}
+
+fn lone_cell(line: Str) -> Text {
+  "“{line}” would be a name with no guests. Put commas between the cells of every line, or tabs."
+}
+
+test "a number that touches a bracket, a letter or a sign isn't taken for part of a name" {
+  line = each("The Okafors (4)", "Bo Ng-3", "Bo x3", "Cy|2|1", "Jo +1")
+  expect parse(each("Ann Lee, 2\n", "") + line) fails Mistake { message: lone_cell(line) }
 }
 
 test "a name may have a nickname in quotation marks" {

@@ -48,3 +48,17 @@ test "a pasted list may have addresses, and the grid's own heading Kids" {
     == ["2", "1", "?"]
   expect totals(tab) == ["$985.00", "$1,570.00"]
 }
+
+test "a line whose number is in its name refuses the list, until it has a cell of its own" {
+  tab = open_wedding()
+  tab.click("Paste a list")
+  tab.type("List", "Ann Lee, 2\nThe Okafors (4)\nBo Ng-3")
+  tab.click("Add them")
+  expect tab.count(css("dialog .caution"), showing: "“The Okafors (4)”") == 1
+  expect totals(tab) == first_totals and tab.count(css("td.household")) == 3
+
+  tab.type("List", "Ann Lee, 2\nThe Okafors, 4\nBo Ng, 3")
+  tab.click("Add them")
+  expect tab.texts(css("td.household"))[3..] == ["Ann Lee", "The Okafors", "Bo Ng"]
+  expect totals(tab) == ["$985.00", "$2,685.00"]
+}
