@@ -149,3 +149,20 @@ test "a bus that's unknown is refused, and isn't recorded as no" {
   expect parse("Name,Shuttle\nAbara,Y\nBerg,no\nCruz,").map(it => it.rides_shuttle)
     == [true, false, false]
 }
+
+test "a digit in a line of one cell refuses the list, whatever is round it and wherever it comes" (
+  before: Text,
+  after: Text,
+  is_last: Bool,
+) {
+  var line = "Bo" + before + each("0", "4", "９", "٤") + after + "."
+  for mark in [",", "\n", "\r", `"`] { line = line.replace(mark, "") }
+  others = ["Ann Lee, 2, 1", "Di, 1"]
+  rows = if is_last { others.join("\n") + "\n{line}" } else { "{line}\n" + others.join("\n") }
+  expect parse("Name, Adults, Kids\n{rows}") fails Mistake { message: lone_cell(line) }
+}
+
+test "a list of several lines may have bars between its cells" {
+  expect parse("Cy|2|1\nDi|3").map(it => it.reception)
+    == [Party { adults: 2, children: 1 }, Party { adults: 3 }]
+}
