@@ -119,7 +119,9 @@ At the top are Undo (Ctrl+Z), backups, the budget and a CSV of the list.
 - A pasted list's headings may say Kids for children, and any columns headed Address, Email, Phone
   or Notes are skipped, in capitals or not. Any other unknown heading refuses the list, and so does
   a row with no name, even if it has only skipped cells.
-- A pasted line that has a number and only one cell is refused, so write `Class of 2012, 0`.
+- A pasted line that has only one cell and any digit refuses the list, unless Name is its only
+  heading. So write `Class of 2012, 0`, and `Jo, 2` for `Jo +1`. Bars separate cells only in a list
+  of several lines that use them, so `Cy|2|1` alone is refused too. So is a Shuttle that's unknown.
 
 ## The rules that it keeps
 

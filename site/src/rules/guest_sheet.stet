@@ -1,5 +1,6 @@
 // The guest list as a spreadsheet's text.
 import csv
+import unicode
 import ./guests { Event, Household, Name, Party, PartySize, Reply }
 import ./plan { no_id }
 
@@ -76,7 +77,11 @@ fn separator_in(text: Str) -> csv.Separator {
   unquoted = first_line.replace(`"`, "")
   cells = unquoted.split(guess).list()
   has_headings = cells.size > 1 and cells.any(cell => heading_for(cell) == "household")
-  if has_headings { guess } else { csv.guess_separator(text) }
+  if has_headings { return guess }
+
+  // One line isn't enough to show that its bars are between cells.
+  separator = csv.guess_separator(text)
+  if separator == '|' and text.trim().lines().size == 1 { ',' } else { separator }
 }
 
 fn heading_for(cell: Str) -> Text {
@@ -91,8 +96,8 @@ fn heading_for(cell: Str) -> Text {
 }
 
 fn read_household(columns: [Text], row: [Text]) -> Household {
-  // A line that has a number and didn't split was separated in some other way than the rest.
-  if columns.size > 1 and row is [line] and has_number(line) {
+  // A line that has a digit and didn't split was separated in some other way than the rest.
+  if columns.size > 1 and row is [line] and has_digit(line) {
     fail Mistake {
       message: "“{line}” would be a name with no guests. Put commas between the cells of every line, or tabs.",
     }
@@ -119,9 +124,12 @@ fn read_household(columns: [Text], row: [Text]) -> Household {
   }
 }
 
-fn has_number(line: Str) -> Bool {
-  spaced = line.replace(",", " ").replace(";", " ")
-  spaced.words().list().any(word => word.parse_digits(10) is not none)
+fn has_digit(line: Str) -> Bool {
+  for letter in line.chars {
+    if unicode.is_digit(letter) { return true }
+  }
+
+  false
 }
 
 fn read_party(cells: Cells, event: Event, name: Str) -> Party {

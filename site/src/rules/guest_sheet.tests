@@ -87,7 +87,7 @@ fn lone_cell(line: Str) -> Text {
 
 test "a number that touches a bracket, a letter or a sign isn't taken for part of a name" {
   line = each("The Okafors (4)", "Bo Ng-3", "Bo x3", "Cy|2|1", "Jo +1")
-  expect parse(each("Ann Lee, 2\n", "") + line) fails Mistake { message: lone_cell(line) }
+  expect parse(each("Ann Lee, 2\n", "", "\n") + line) fails Mistake { message: lone_cell(line) }
 }
 
 test "a name may have a nickname in quotation marks" {
