@@ -9,16 +9,6 @@ It's written in Stet, whose pages are experimental, and it has been tried only i
     stet prove
     stet release        # writes the site to site/dist
 
-## Open questions
-
-- **Should calling off an event release a guarantee or a deposit?** Its vendors are meant to cost
-  nothing, but the brief says that cancellations never take a bill below the guaranteed count, and
-  non-refundable money is spent. Those two rules win, so the example's rehearsal dinner still costs
-  $2,352 when it's called off. If a vendor lets the couple off, clear the date of their final count,
-  or make the payment refundable.
-- **What's guaranteed if a deadline passes while its event is called off?** Nobody is, since nobody
-  was coming. That stands once the event is back on, so type the count that the vendor is then given.
-
 ## Using it
 
 It opens on an example, which **Start your own** replaces. The low total is the cost if every
@@ -38,6 +28,27 @@ household or a guest is priced against.
 
 At the top are Undo (Ctrl+Z), backups, the budget and a CSV of the list.
 
+## Limits, and what to do about them
+
+- **After a failed save, that tab's next change overwrites what other tabs have saved.** Save a
+  backup from it, and reload it before you change anything more. Then enter again what wasn't saved.
+- **Two ditto marks (`"`) in a pasted list hide the rows between them.** Write those cells out or
+  empty them, and check the form's count of households before you add them.
+- **Repeats and a total row in a pasted list count as households.** Take them out first.
+- **Paying part of a payment moves the rest to the balance, where it's no longer overdue.** Add a
+  payment for the rest, with the first one's date.
+- **Calling off can bring an overdue non-refundable payment to $0.** Ask the vendor whether it's
+  still owed. If you pay it, mark it paid and type the amount.
+- **Waiting includes replies to a called-off event.** They're dimmed, and needn't be chased.
+- **Opening a backup loses the payments recorded since.** Note them first, and enter them again. Or
+  press Undo straight away.
+- **A blank child's price copies the adult's only once.** When the adult's changes, change both.
+- **Delete clears the current cell, even with another household ticked.** Use **Remove from the
+  list** for a household, and Undo if a cell was cleared.
+- **A Shift-click changes a reply.** Select a block with Shift and the arrows instead.
+- **A typed guarantee is dropped if another tab clears its date.** Edit a vendor in one tab at a
+  time. If it happens, enter the date and the count again.
+
 ## Rules that the brief doesn't give
 
 - **The guaranteed count is those who had said yes when the deadline's day ended,** by the device's
@@ -52,7 +63,10 @@ At the top are Undo (Ctrl+Z), backups, the budget and a CSV of the list.
 - **Nobody counts as coming to an event that's called off,** and its vendors charge no flat fee,
   minimum, service or tax. But one who's locked at one guest or more is billed as if everyone had
   canceled, with all of those, and paid non-refundable money stays spent. The card says what's left.
-- A deadline still locks while its event is called off, at nobody, unless you type another count.
+  If a vendor lets the couple off, clear the date of their final count, or make the payment
+  refundable.
+- A deadline that passes while its event is called off locks at nobody. That stands once the event
+  is back on, so type the count that the vendor is then given.
 - **Calling off an event changes no bill of another event's vendors, and putting it straight back on
   leaves every figure, reply and payment as it was.**
 - A guarantee is a floor on the charge, so children can't stand in for adults at a lower price.
@@ -82,6 +96,9 @@ At the top are Undo (Ctrl+Z), backups, the budget and a CSV of the list.
 - A child takes a seat, a household can be split between tables, and a bus makes one trip.
 - An event's card warns whenever one more guest would need another table or bus, or the first. A
   selection's warnings are just for the vendors that count someone in it.
+- **Clicking again in the same place never changes another household.**
+- **What's typed or pasted is recorded as it was given, or refused with a message,** apart from the
+  limits above.
 - **No row moves or disappears because of a change in the grid.** The list catches up when the
   search, a filter or the sort next changes. Until then, a row that stays counts as shown, for the
   ticks and the heading's box. Figures follow at once, and households that are added, removed or
@@ -184,6 +201,9 @@ The proofs stop there, and these are **only tested**:
 - That the ticks outlast any search or filter, that all of them reach the rules, and how many are
   hidden. They're compared with a plain set through every pair of moves, and their saving with the
   change from removing that set.
+- That a row keeps its place through each kind of change in the grid, under a search, a filter or a
+  sort. That a pressed reply or bus is neither moved nor covered, at five widths from 390 to 1920.
+- What the arrows do in each kind of cell, and which words a reply or a bus takes.
 - That a backup's question draws its lists and hands them back to the rules, even at midnight or
   when another tab makes a lock, and that the cards and the vendor's form draw their warnings.
 - That notices keep clear of the selection, that its panel shows three vendors at 1280x800 and says
@@ -199,7 +219,7 @@ The proofs stop there, and these are **only tested**:
   reach it, and that the example's Guests tab fits 1280x800 whatever is called off.
 - That each form gives the rules what was typed, and only closes once that's saved.
 - That Undo gives no id out twice, and that two tabs' edits to different fields are both kept. They
-  aren't after a save has failed, as REVIEWS.md shows.
+  aren't after a save has failed, as the limits say.
 - How one more guest's price is split between vendors, which tables or buses they need, and the
   reason that's given when a guarantee, a minimum or a deposit covers someone.
 - All that's drawn, including which plan, selection and outlook each view gives the rules. Page tests
@@ -222,4 +242,5 @@ menus, tooltips, shortcuts and combobox. The chart and the seats are drawn by ha
 part for them. It leaves extra/panes, since the grid needs all of its width, and on a narrow screen
 the side panel has to move below it. A backup's question is an AlertDialog, since the words of
 dialog.confirm can't follow a lock that's made while it waits. The ticks are kept beside the data
-table's own, which a search clears.
+table's own, which a search clears. One data table finds and sorts the rows, and a second draws them,
+so that they can be held in place.

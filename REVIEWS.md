@@ -1,5 +1,8 @@
 # Reviews
 
+The first review's bug 1 and the second's four bugs have been fixed. The owner has kept the other two
+bugs and the points to decide as they are, and README.md gives them as limits or rules.
+
 ## 2027-01-08, of b8f9f1a
 
 I tried the built page in Chromium, from 390 to 1280 wide, and through page tests that aren't
