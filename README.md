@@ -96,7 +96,8 @@ At the top are Undo (Ctrl+Z), backups, the budget and a CSV of the list.
 - A child takes a seat, a household can be split between tables, and a bus makes one trip.
 - An event's card warns whenever one more guest would need another table or bus, or the first. A
   selection's warnings are just for the vendors that count someone in it.
-- **Clicking again in the same place never changes another household.**
+- **Clicking again in the same place never changes another household,** unless rows have come or
+  gone in between, as by Undo or in another tab.
 - **What's typed or pasted is recorded as it was given, or refused with a message,** apart from the
   limits above.
 - **No row moves or disappears because of a change in the grid.** The list catches up when the
