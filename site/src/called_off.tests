@@ -1,8 +1,8 @@
 // What the rest of the page makes of an event that's called off.
 import test_tabs { BrowserTab, css, open_tab, role, wait }
 import ./helpers {
-  adds, deposit, due_in, first_totals, open_plan, open_wedding, prepaid, rows_of, set_term, summary,
-  switch_for, totals, wedding_with,
+  adds, deposit, due_in, example_totals, open_plan, open_wedding, payment_totals, prepaid, rows_of,
+  set_term, small_totals, switch_for, totals, wedding_with_payments,
 }
 
 with test_tabs
@@ -24,7 +24,7 @@ test "the example is within its budget without the brunch, and Undo puts it back
   expect ["Vendor", "Event", "Low", "High"].map(label => column(tab, label)[6])
     == ["Sunday Kitchen", "Brunch Called off", "$0.00", "$0.00"]
   tab.click("Undo")
-  expect totals(tab) == ["$32,239.00", "$37,339.12"] and not tab.is_checked(switch_for(:brunch))
+  expect totals(tab) == example_totals and not tab.is_checked(switch_for(:brunch))
 }
 
 test "its vendors charge no flat fee, minimum, service or tax, and their rows and bills say why" {
@@ -57,35 +57,37 @@ test "its vendors charge no flat fee, minimum, service or tax, and their rows an
 }
 
 test "nothing is overdue for it, and what's been paid is to be refunded" {
-  tab = open_plan(wedding_with([("Cafe", prepaid(30_00)), ("Cafe", due_in(-1, :fixed(50_00)))]))
+  tab = open_plan(wedding_with_payments([
+    ("Cafe", prepaid(30_00)), ("Cafe", due_in(-1, :fixed(50_00))),
+  ]))
   tab.click("Payments")
   expect tab.texts(css(".overdue-count")) == ["1 payment overdue"]
-  before = [summary(tab), rows_of(tab, "dues"), rows_of(tab, "receipts")]
+  before = [payment_totals(tab), rows_of(tab, "dues"), rows_of(tab, "receipts")]
 
   tab.click(switch_for(:brunch))
   expect rows_of(tab, "dues")[0] == "Cafe | $50 | Feb 28, 2027 | $0.00 | $0.00"
   expect tab.count(css(".overdue-count")) == 0
-  expect summary(tab) == ["$30.00", "$885.00", "$1,195.00", "$30.00", "$30.00"]
+  expect payment_totals(tab) == ["$30.00", "$885.00", "$1,195.00", "$30.00", "$30.00"]
   expect rows_of(tab, "refunds") == ["Cafe | $30.00 | $30.00"]
 
   tab.click(switch_for(:brunch))
-  expect [summary(tab), rows_of(tab, "dues"), rows_of(tab, "receipts")] == before
+  expect [payment_totals(tab), rows_of(tab, "dues"), rows_of(tab, "receipts")] == before
 }
 
 test "a deposit stays spent, and only the refundable money comes back" {
-  tab = open_plan(wedding_with([("Cafe", deposit(40_00)), ("Cafe", prepaid(30_00))]))
+  tab = open_plan(wedding_with_payments([("Cafe", deposit(40_00)), ("Cafe", prepaid(30_00))]))
   for control in [switch_for(:brunch), "Vendors", role(:button, "Cafe")] { tab.click(control) }
   expect totals(tab) == ["$925.00", "$1,235.00"]
   expect tab.texts(css(".bill-low li"))
     == ["Called off $0.00", "Deposit not returned $40.00", "Total $40.00"]
   tab.click("Payments")
-  expect summary(tab) == ["$70.00", "$885.00", "$1,195.00", "$30.00", "$30.00"]
+  expect payment_totals(tab) == ["$70.00", "$885.00", "$1,195.00", "$30.00", "$30.00"]
 }
 
 test "a guarantee that was already locked is still charged" {
   tab = open_tab("/")
   for control in [switch_for(:dinner), "Vendors"] { tab.click(control) }
-  expect totals(tab) == ["$32,239.00", "$37,339.12"]
+  expect totals(tab) == example_totals
   expect tab.texts(css("#vendor-bill .caution")) == [
     "The rehearsal dinner is called off. The count is locked, so its guarantee is still charged.",
   ]
@@ -110,7 +112,7 @@ test "a deadline that passes while it's called off brings back no charge" {
   expect column(tab, "Final count")[6] == "Locked 0 adults"
   expect totals(tab) == ["$29,879.00", "$34,979.12"]
   tab.click(switch_for(:brunch))
-  expect totals(tab) == ["$32,239.00", "$37,339.12"]
+  expect totals(tab) == example_totals
 }
 
 test "a household adds nothing for it, and removing them saves just what's shown" {
@@ -142,7 +144,7 @@ test "without the reception, no table or bus is booked or warned of, and its gue
   tab.click(switch_for(:brunch))
   expect totals(tab) == ["$0.00", "$0.00"]
   for control in [switch_for(:reception), switch_for(:brunch)] { tab.click(control) }
-  expect totals(tab) == first_totals and tab.is_visible("Guest 1: $410")
+  expect totals(tab) == small_totals and tab.is_visible("Guest 1: $410")
   expect tab.count(css(".panel .caution")) == 0
 }
 
@@ -150,7 +152,7 @@ test "the keys undo and redo it while its switch has the focus" {
   tab = open_wedding()
   tab.click(switch_for(:brunch))
   tab.press_in(switch_for(:brunch), "ctrl+z")
-  expect totals(tab) == first_totals and not tab.is_checked(switch_for(:brunch))
+  expect totals(tab) == small_totals and not tab.is_checked(switch_for(:brunch))
   tab.press_in(switch_for(:brunch), "ctrl+shift+z")
   expect totals(tab) == without_brunch and tab.is_checked(switch_for(:brunch))
 }

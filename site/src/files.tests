@@ -1,6 +1,6 @@
 import json
 import test_tabs { BrowserTab, css, open_tab, wait }
-import ./helpers { first_totals, in_days, open_plan, open_wedding, small_wedding, totals }
+import ./helpers { in_days, open_plan, open_wedding, small_totals, small_wedding, totals }
 import ./rules/guests { Count }
 import ./rules/vendors { Deadline, Vendor }
 
@@ -9,11 +9,11 @@ with test_tabs
 test "a backup brings back the plan as it was" {
   tab = open_wedding()
   for control in ["Save a backup", "Shuttle for Berg"] { tab.click(control) }
-  expect totals(tab) != first_totals
+  expect totals(tab) != small_totals
   tab.add_file("backup.json", "application/json", tab.downloads()[0].body)
   tab.type(css("input[type=file]"), "backup.json")
   tab.click("Open")
-  expect totals(tab) == first_totals
+  expect totals(tab) == small_totals
 }
 
 test "a backup from before a deadline locks at its own count" {
@@ -30,7 +30,7 @@ test "any other file is refused" {
   tab = open_wedding()
   tab.add_file("other.json", "application/json", "\{}".bytes)
   tab.type(css("input[type=file]"), "other.json")
-  expect tab.is_visible("That file isn't a backup from this page.") and totals(tab) == first_totals
+  expect tab.is_visible("That file isn't a backup from this page.") and totals(tab) == small_totals
 }
 
 test "the guest list downloads for a spreadsheet" {
@@ -60,13 +60,13 @@ test "a backup's households don't take over the last plan's ticks" {
   tab.add_file("backup.json", "application/json", json.encode(small_wedding()).bytes)
   tab.type(css("input[type=file]"), "backup.json")
   tab.click("Open")
-  expect totals(tab) == first_totals and tab.texts(css(".selection h2")) == []
+  expect totals(tab) == small_totals and tab.texts(css(".selection h2")) == []
 }
 
 test "the last good plan isn't called the example when its save is damaged" {
   tab = open_wedding()
   tab.store(:local, "wedding", "damaged")
-  expect totals(tab) == first_totals and not tab.has_text(css(".alert"), "example")
+  expect totals(tab) == small_totals and not tab.has_text(css(".alert"), "example")
   tab.reload()
   expect tab.has_text(css(".alert"), "example")
 }
@@ -131,10 +131,10 @@ test "the question shows a guarantee that a backup would lower" {
 
   choose_backup(tab, backup)
   tab.click("Open")
-  expect totals(tab) == first_totals
+  expect totals(tab) == small_totals
 }
 
-fn wedding_with(caterer: Deadline, coach: Deadline) -> Plan {
+fn wedding_with_deadlines(caterer: Deadline, coach: Deadline) -> Plan {
   var changed = small_wedding()
   changed.put_vendor(Vendor { ..changed.vendors[0], deadline: caterer })
   changed.put_vendor(Vendor { ..changed.vendors[2], deadline: coach })
@@ -156,10 +156,10 @@ test "a backup opens only once the question has listed the locks from before and
   wait(Clock.now().round_up(24h) - Clock.now() - 30s)
   (tonight, locked) = (Deadline.due(in_days(0)), Deadline.locked(in_days(-1), Count { adults: 7 }))
   (current, backup) = each(
-    (wedding_with(:open, :open), wedding_with(tonight, locked)),
-    (wedding_with(locked, tonight), wedding_with(:open, :open)),
+    (wedding_with_deadlines(:open, :open), wedding_with_deadlines(tonight, locked)),
+    (wedding_with_deadlines(locked, tonight), wedding_with_deadlines(:open, :open)),
   )
-  elsewhere = json.encode(wedding_with(locked, locked))
+  elsewhere = json.encode(wedding_with_deadlines(locked, locked))
   tab = open_plan(current)
   tab.click("Vendors")
   choose_backup(tab, json.encode(backup))

@@ -82,7 +82,7 @@ pub fn prepaid(sum: Sum) -> Payment { Payment { ..due_in(0, :fixed(sum)), paid: 
 pub fn deposit(sum: Sum) -> Payment { Payment { ..prepaid(sum), is_refundable: false } }
 
 // The small wedding, with payments to the vendors that are named.
-pub fn wedding_with(entries: [(Str, Payment)]) -> Plan {
+pub fn wedding_with_payments(entries: [(Str, Payment)]) -> Plan {
   var small = small_wedding()
   for (name, payment) in entries {
     id = small.vendors.first_where(it => it.name == name)?.id else panic("that's not a vendor")
@@ -92,8 +92,8 @@ pub fn wedding_with(entries: [(Str, Payment)]) -> Plan {
   small
 }
 
-pub const first_totals: List<Text> = ["$985.00", "$1,295.00"]
-
+// The low and high totals of the small wedding, and of the example that a first visit shows.
+pub const small_totals: List<Text> = ["$985.00", "$1,295.00"]
 pub const example_totals: List<Text> = ["$32,239.00", "$37,339.12"]
 
 pub fn open_wedding() -> BrowserTab { open_plan(small_wedding()) }
@@ -138,7 +138,7 @@ pub fn type_payment(tab: BrowserTab, vendor: Str, amount: Str, days: Int) {
 }
 
 // What's paid, then what's still to pay and the refunds due, each low and high.
-pub fn summary(tab: BrowserTab) -> List<Text> { tab.texts(css(".payments dl .money")) }
+pub fn payment_totals(tab: BrowserTab) -> List<Text> { tab.texts(css(".payments dl .money")) }
 
 // The rows of one of the Payments tab's lists, without their buttons.
 pub fn rows_of(tab: BrowserTab, list: Str) -> List<Text> {

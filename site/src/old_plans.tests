@@ -1,6 +1,6 @@
 // Plans that were saved before there were tax, payments and events that are called off.
 import test_tabs { BrowserTab, css, open_tab }
-import ./helpers { first_totals, summary, switch_for, totals, type_payment }
+import ./helpers { payment_totals, small_totals, switch_for, totals, type_payment }
 
 with test_tabs
 
@@ -47,8 +47,8 @@ test "an old save or backup has the same totals, all still to pay" {
   }
 
   tab.click("Payments")
-  expect totals(tab) == first_totals
-  expect summary(tab) == ["$0.00", "$985.00", "$1,295.00", "$0.00", "$0.00"]
+  expect totals(tab) == small_totals
+  expect payment_totals(tab) == ["$0.00", "$985.00", "$1,295.00", "$0.00", "$0.00"]
 }
 
 test "it takes tax from one tab and a payment from another, and a new backup has both" {
@@ -67,7 +67,7 @@ test "it takes tax from one tab and a payment from another, and a new backup has
   open_backup(elsewhere, first.downloads()[0].body)
   for tab in [first, second, elsewhere] {
     tab.click("Payments")
-    expect summary(tab)[0] == "$100.00" and totals(tab) == ["$1,023.50", "$1,344.50"]
+    expect payment_totals(tab)[0] == "$100.00" and totals(tab) == ["$1,023.50", "$1,344.50"]
   }
 }
 
@@ -92,5 +92,5 @@ test "it takes a budget from one tab as another calls off the brunch, and opens 
   }
 
   open_backup(first, old_plan.bytes)
-  expect not first.is_checked(switch_for(:brunch)) and totals(first) == first_totals
+  expect not first.is_checked(switch_for(:brunch)) and totals(first) == small_totals
 }

@@ -1,7 +1,7 @@
 import json
 import test_tabs { BrowserTab, css, open_blank_tab, open_tab, wait }
 import ./helpers {
-  first_totals, in_days, open_wedding, small_wedding, switch_for, totals, type_in_cell,
+  in_days, open_wedding, small_totals, small_wedding, switch_for, totals, type_in_cell,
 }
 import ./rules/vendors { Vendor }
 
@@ -13,7 +13,7 @@ test "a removal can be undone and redone" {
   for control in ["Select Berg", "Remove from the list"] { tab.click(control) }
   expect tab.is_visible("Removed 1 household, saving $310 on the high total.")
   tab.click("Undo")
-  expect totals(tab) == first_totals
+  expect totals(tab) == small_totals
   tab.click("Redo")
   expect totals(tab) == ["$875.00", "$985.00"]
 }
@@ -25,7 +25,7 @@ test "an edit that triggers tables says so, and the keys undo it" {
   type_in_cell(tab, 2, "Reception adults", "9")
   expect tab.has_text(css(".toast"), "That takes 2 more tables from Florist, adding $400.")
   for _ in 0..2 { tab.press("ctrl+z") }
-  expect totals(tab) == first_totals
+  expect totals(tab) == small_totals
 }
 
 test "undo can't take back a yes that a deadline has since guaranteed" {

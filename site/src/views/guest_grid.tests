@@ -1,12 +1,12 @@
 import test_tabs { BrowserTab, css, open_tab, role, wait }
-import ../helpers { cell, first_totals, open_wedding, switch_for, totals, type_in_cell }
+import ../helpers { cell, open_wedding, small_totals, switch_for, totals, type_in_cell }
 import ../rules/guests { Event }
 
 with test_tabs
 
 test "a count that's typed changes both totals, and is saved" {
   tab = open_wedding()
-  expect totals(tab) == first_totals
+  expect totals(tab) == small_totals
   type_in_cell(tab, 2, "Reception children", "2")
   expect totals(tab) == ["$1,295.00", "$1,405.00"]
   tab.reload()
@@ -20,7 +20,7 @@ test "a click takes a reply from unknown to yes, no and back" {
   tab.click("Cruz, Reception: Yes")
   expect totals(tab) == ["$985.00", "$985.00"]
   tab.click("Cruz, Reception: No")
-  expect totals(tab) == first_totals
+  expect totals(tab) == small_totals
 }
 
 test "the keys clear a count and set a reply" {
@@ -46,7 +46,7 @@ test "a block from a spreadsheet is pasted as one change" {
   tab.paste(css("[role=grid]"), "2\t\tNo\n3\t1\tYes")
   expect totals(tab) == ["$1,460.00", "$1,460.00"]
   tab.click("Undo")
-  expect totals(tab) == first_totals
+  expect totals(tab) == small_totals
 }
 
 test "one more rider needs a whole bus" {
@@ -61,7 +61,7 @@ test "a count that makes no sense changes nothing" {
     type_in_cell(tab, 1, "Reception adults", mistake)
     expect tab.has_text(css(".grid-news"), "Reception adults")
     tab.press("escape")
-    expect totals(tab) == first_totals
+    expect totals(tab) == small_totals
   }
 }
 

@@ -23,7 +23,7 @@ test "a whole group can be selected and priced" {
   expect tab.texts(css(".savings dd")) == ["$110.00", "$420.00"]
 }
 
-fn summary(tab: BrowserTab) -> List<Text> {
+fn selection_summary(tab: BrowserTab) -> List<Text> {
   tab.texts(css(".selection h2, .selection .out-of-sight, .savings dd"))
 }
 
@@ -34,7 +34,7 @@ test "households can be gathered from two searches, and removed together" {
     tab.click("Select {name}")
   }
 
-  expect summary(tab)
+  expect selection_summary(tab)
     == ["Added by 2 households", "1 hidden by the search or filters", "$110.00", "$420.00"]
   tab.click("Remove from the list")
   tab.type("Search", "")
@@ -49,10 +49,10 @@ test "the heading's box ticks and unticks only the rows that match" {
 
   tab.press("escape")
   tab.click("Select all rows shown")
-  expect summary(tab)
+  expect selection_summary(tab)
     == ["Added by 3 households", "1 hidden by the search or filters", "$885.00", "$1,195.00"]
   tab.click("Select all rows shown")
-  expect summary(tab)
+  expect selection_summary(tab)
     == ["Added by Abara", "1 hidden by the search or filters", "$575.00", "$775.00"]
 }
 
@@ -123,7 +123,7 @@ test "after any two moves, only boxes and Clear have changed the ticks, and all 
     }
 
     shown = tab.texts(css("td.household"))
-    expect summary(tab) == expected_summary(whole, ticked, shown)
+    expect selection_summary(tab) == expected_summary(whole, ticked, shown)
     for name in shown { expect tab.is_checked("Select {name}") == ticked.has(name) }
   }
 }
@@ -137,7 +137,7 @@ test "Space and a Shift-click make ticks that outlast a search and a visit to an
   tab.key_up("shift")
   tab.type("Search", "Nobody")
   for control in ["Vendors", "Guests"] { tab.click(control) }
-  expect summary(tab)
+  expect selection_summary(tab)
     == ["Added by 3 households", "3 hidden by the search or filters", "$885.00", "$1,195.00"]
 }
 
@@ -149,7 +149,7 @@ test "a hidden household that leaves the plan isn't ticked if it comes back" {
   without.remove_households(Set.of([without.households[0].id]))
   for elsewhere in [without, small_wedding()] {
     tab.store(:local, "wedding", json.encode(elsewhere))
-    expect summary(tab) == []
+    expect selection_summary(tab) == []
   }
 }
 
@@ -303,12 +303,12 @@ test "a row that stays counts as shown for the ticks and the heading's box, unti
   tab = open_wedding()
   toggle_filter(tab, "Replies", "Waiting")
   for control in ["Cruz, Reception: Unknown", "Select all rows shown"] { tab.click(control) }
-  expect summary(tab) == ["Added by Cruz", "$310.00", "$310.00"]
+  expect selection_summary(tab) == ["Added by Cruz", "$310.00", "$310.00"]
   tab.click("Select all rows shown")
-  expect summary(tab) == []
+  expect selection_summary(tab) == []
   for control in ["Select Cruz", role(:button, "Household")] { tab.click(control) }
   expect names(tab) == []
-  expect summary(tab)
+  expect selection_summary(tab)
     == ["Added by Cruz", "1 hidden by the search or filters", "$310.00", "$310.00"]
 }
 

@@ -1,5 +1,5 @@
 import test_tabs { css, role }
-import ../helpers { first_totals, open_wedding, totals }
+import ../helpers { open_wedding, small_totals, totals }
 
 with test_tabs
 
@@ -25,7 +25,7 @@ test "a household needs a name, and a canceled form starts over" {
   for control in ["Save", "Cancel", "Add household"] { tab.click(control) }
   expect tab.value("Reception adults") == "2"
   tab.press("escape")
-  expect totals(tab) == first_totals
+  expect totals(tab) == small_totals
 }
 
 test "a selected household can be changed in the form" {

@@ -1,13 +1,13 @@
 import test_tabs { css, open_tab, wait }
 import ../helpers {
-  adds, due_in, open_plan, open_wedding, prepaid, rows_of, summary, totals, type_payment,
-  wedding_with,
+  adds, due_in, open_plan, open_wedding, payment_totals, prepaid, rows_of, totals, type_payment,
+  wedding_with_payments,
 }
 
 with test_tabs
 
 test "what's marked paid stays paid when the bill falls, and the excess is a refund" {
-  tab = open_plan(wedding_with([
+  tab = open_plan(wedding_with_payments([
     ("Caterer", prepaid(100_00)), ("Caterer", due_in(10, :fixed(120_00))),
     ("Caterer", due_in(5, :share(50_00))),
   ]))
@@ -37,7 +37,7 @@ test "what's marked paid stays paid when the bill falls, and the excess is a ref
   expect rows_of(tab, "dues").filter(row => row.starts_with("Caterer"))
     == ["Caterer | $120 | Mar 11, 2027 | $0.00 | $0.00"]
   expect rows_of(tab, "refunds") == ["Caterer | $72.50 | $72.50"]
-  expect summary(tab) == ["$347.50", "$600.00", "$600.00", "$72.50", "$72.50"]
+  expect payment_totals(tab) == ["$347.50", "$600.00", "$600.00", "$72.50", "$72.50"]
   expect totals(tab) == ["$875.00", "$875.00"]
   tab.click("Mark paid: Caterer's $120")
   expect tab.value("Amount paid") == ""
@@ -58,7 +58,7 @@ test "a deposit counts once it's marked paid, and can be corrected or marked unp
   for refused in ["", "0", "-1", "0.001", "1000000.01"] {
     tab.type("Amount paid", refused)
     tab.click("Save")
-    expect summary(tab)[0] == "$250.00"
+    expect payment_totals(tab)[0] == "$250.00"
   }
 
   tab.type("Amount paid", "200")
@@ -69,16 +69,16 @@ test "a deposit counts once it's marked paid, and can be corrected or marked unp
 }
 
 test "a double click marks only one payment unpaid" {
-  tab = open_plan(wedding_with([1_00, 2_00, 4_00].map(sum => ("Cafe", prepaid(sum)))))
+  tab = open_plan(wedding_with_payments([1_00, 2_00, 4_00].map(sum => ("Cafe", prepaid(sum)))))
   tab.resize(1280, 1200)
   tab.click("Payments")
   tab.double_click("Mark unpaid: Cafe's $2")
-  expect summary(tab)[0] == "$5.00"
+  expect payment_totals(tab)[0] == "$5.00"
 }
 
 test "a paid balance becomes a payment, leaves a new balance, and can be undone" {
   set_time_limit(2m)
-  tab = open_plan(wedding_with([("Florist", due_in(1, :fixed(50_00)))]))
+  tab = open_plan(wedding_with_payments([("Florist", due_in(1, :fixed(50_00)))]))
   wait(48h)
   tab.click("Payments")
   before = rows_of(tab, "dues")
@@ -105,18 +105,19 @@ test "a balance that another tab has just paid takes a second press" {
   }
 
   for tab in [first, second] { tab.click("Save") }
-  expect summary(first)[0] == "$100.00" and second.is_visible("They've been paid $100 so far.")
+  expect payment_totals(first)[0] == "$100.00"
+    and second.is_visible("They've been paid $100 so far.")
   expect second.has_text(css(".toast"), "Another tab has just changed what they've been paid")
   second.click("Save")
-  expect summary(first)[0] == "$200.00"
+  expect payment_totals(first)[0] == "$200.00"
 }
 
 test "a payment that another tab has just marked paid is neither unmarked nor removed" {
-  first = open_plan(wedding_with([("Cafe", due_in(1, :fixed(10_00)))]))
+  first = open_plan(wedding_with_payments([("Cafe", due_in(1, :fixed(10_00)))]))
   second = open_tab("/")
   (start, finish) = each(("Change Cafe's $10", "Save"), ("Remove Cafe's $10", "Remove"))
   for control in ["Payments", start] { first.click(control) }
   for control in ["Payments", "Mark paid: Cafe's $10", "Save"] { second.click(control) }
   first.click(finish)
-  expect summary(first)[0] == "$10.00"
+  expect payment_totals(first)[0] == "$10.00"
 }

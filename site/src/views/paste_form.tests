@@ -1,5 +1,5 @@
 import test_tabs { css, open_tab, wait }
-import ../helpers { cell, first_totals, open_wedding, totals }
+import ../helpers { cell, open_wedding, small_totals, totals }
 
 with test_tabs
 
@@ -23,7 +23,7 @@ test "a list of over a million guests can't stop the page from opening after a d
   tab.click("Add them")
   tab.close()
   wait(48h)
-  expect totals(open_tab("/")) == first_totals
+  expect totals(open_tab("/")) == small_totals
 }
 
 test "a reload asks before it loses a list that's been typed" {
@@ -39,7 +39,7 @@ test "a pasted list may have addresses, and the grid's own heading Kids" {
   tab.click("Paste a list")
   tab.type("List", "Name,Address,Adults,Kidz\nDiaz,4 Elm St,2,1")
   tab.click("Add them")
-  expect tab.is_visible("There's no column called “kidz”.") and totals(tab) == first_totals
+  expect tab.is_visible("There's no column called “kidz”.") and totals(tab) == small_totals
 
   tab.type("List", "Name,Address,Adults,Kids\nDiaz,4 Elm St,2,1")
   tab.click("Add them")
@@ -55,7 +55,7 @@ test "a line whose number is in its name refuses the list, until it has a cell o
   tab.type("List", "Ann Lee, 2\nThe Okafors (4)\nBo Ng-3")
   tab.click("Add them")
   expect tab.count(css("dialog .caution"), showing: "“The Okafors (4)”") == 1
-  expect totals(tab) == first_totals and tab.count(css("td.household")) == 3
+  expect totals(tab) == small_totals and tab.count(css("td.household")) == 3
 
   tab.type("List", "Ann Lee, 2\nThe Okafors, 4\nBo Ng, 3")
   tab.click("Add them")

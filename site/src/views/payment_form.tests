@@ -1,7 +1,7 @@
 import test_tabs { css, open_tab }
 import ../helpers {
-  due_in, first_totals, in_days, open_plan, open_wedding, prepaid, rows_of, totals, type_payment,
-  wedding_with,
+  due_in, in_days, open_plan, open_wedding, prepaid, rows_of, totals, type_payment,
+  wedding_with_payments,
 }
 
 with test_tabs
@@ -33,7 +33,7 @@ test "a payment can be added, changed and removed, and each can be undone" {
 }
 
 test "changing a paid payment keeps what was paid" {
-  tab = open_plan(wedding_with([("Caterer", prepaid(450_00))]))
+  tab = open_plan(wedding_with_payments([("Caterer", prepaid(450_00))]))
   for control in ["Payments", "Change Caterer's $450", "Non-refundable"] { tab.click(control) }
   tab.type("Amount", "9")
   tab.click("Save")
@@ -62,14 +62,14 @@ test "a bad amount is refused, and so is no date or no vendor" {
 }
 
 test "a 25th payment is refused, and its form stays open" {
-  tab = open_plan(wedding_with(List.filled(24, ("Cafe", due_in(1, :fixed(1_00))))))
+  tab = open_plan(wedding_with_payments(List.filled(24, ("Cafe", due_in(1, :fixed(1_00))))))
   type_payment(tab, "Cafe", "5", 1)
   tab.click("Save")
   expect tab.has_text(css(".toast"), "can't have over 24 payments") and tab.value("Amount") == "5"
 }
 
 test "two tabs that change different parts of a payment keep both" {
-  first = open_plan(wedding_with([("Cafe", due_in(1, :fixed(10_00)))]))
+  first = open_plan(wedding_with_payments([("Cafe", due_in(1, :fixed(10_00)))]))
   second = open_tab("/")
   for tab in [first, second] {
     for control in ["Payments", "Change Cafe's $10"] { tab.click(control) }
@@ -89,7 +89,7 @@ test "each of the tab's forms keeps its typing, and refuses it, once another tab
     ("Mark paid: Caterer's balance", "Amount paid", "7"),
     ("Set date: Caterer's balance", "Balance due", "2027-04-01"),
   )
-  first = open_plan(wedding_with([("Caterer", due_in(1, :fixed(10_00)))]))
+  first = open_plan(wedding_with_payments([("Caterer", due_in(1, :fixed(10_00)))]))
   second = open_tab("/")
   first.click("Payments")
   first.click(control)

@@ -1,15 +1,15 @@
 // The clock starts at 09:00 UTC on March 1.
 import test_tabs { css, open_tab, wait }
 import ../helpers {
-  deposit, due_in, first_totals, in_days, open_plan, prepaid, rows_of, set_term, summary, totals,
-  wedding_with,
+  deposit, due_in, in_days, open_plan, payment_totals, prepaid, rows_of, set_term, small_totals,
+  totals, wedding_with_payments,
 }
 import ../rules/plan { Plan }
 
 with test_tabs
 
 test "payments are listed by date, and then the undated balances" {
-  tab = open_plan(wedding_with([
+  tab = open_plan(wedding_with_payments([
     ("Caterer", prepaid(100_00)), ("Caterer", due_in(10, :fixed(120_00))),
     ("Caterer", due_in(5, :share(50_00))),
   ]))
@@ -24,21 +24,23 @@ test "payments are listed by date, and then the undated balances" {
   ]
   expect rows_of(tab, "refunds") == []
   expect rows_of(tab, "receipts") == ["Caterer | $100 | Mar 1, 2027 | $100.00"]
-  expect summary(tab) == ["$100.00", "$885.00", "$1,195.00", "$0.00", "$0.00"]
-  expect totals(tab) == first_totals
+  expect payment_totals(tab) == ["$100.00", "$885.00", "$1,195.00", "$0.00", "$0.00"]
+  expect totals(tab) == small_totals
 }
 
 test "a refund takes nothing off what the other vendors are owed" {
-  tab = open_plan(wedding_with([("Caterer", deposit(450_00)), ("Caterer", prepaid(30_00))]))
+  tab = open_plan(wedding_with_payments([
+    ("Caterer", deposit(450_00)), ("Caterer", prepaid(30_00)),
+  ]))
   tab.click("Payments")
   expect rows_of(tab, "dues")[0] == "Caterer | Balance | No date | $0.00 | $15.00"
   expect rows_of(tab, "refunds") == ["Caterer | $30.00 | $0.00"]
-  expect summary(tab) == ["$480.00", "$600.00", "$815.00", "$30.00", "$0.00"]
+  expect payment_totals(tab) == ["$480.00", "$600.00", "$815.00", "$30.00", "$0.00"]
 }
 
 test "a row is overdue once its day has ended, which shows from every tab" {
   set_time_limit(2m)
-  tab = open_plan(wedding_with([("Florist", due_in(1, :fixed(50_00)))]))
+  tab = open_plan(wedding_with_payments([("Florist", due_in(1, :fixed(50_00)))]))
   wait(39h - 1m)
   expect tab.count(css(".overdue-count")) == 0
   wait(2m)
@@ -52,7 +54,7 @@ test "a row is overdue once its day has ended, which shows from every tab" {
 }
 
 test "balances are overdue after the wedding, but a row of nothing isn't" {
-  var past = wedding_with([("Cafe", prepaid(100_00)), ("Cafe", due_in(-5, :fixed(50_00)))])
+  var past = wedding_with_payments([("Cafe", prepaid(100_00)), ("Cafe", due_in(-5, :fixed(50_00)))])
   past.details.date = in_days(-1)
   tab = open_plan(past)
   tab.click("3 payments overdue")
@@ -65,7 +67,7 @@ test "balances are overdue after the wedding, but a row of nothing isn't" {
 test "the example has a few payments" {
   tab = open_tab("/")
   tab.click("Payments")
-  expect summary(tab) == ["$5,350.00", "$26,889.00", "$31,989.12", "$0.00", "$0.00"]
+  expect payment_totals(tab) == ["$5,350.00", "$26,889.00", "$31,989.12", "$0.00", "$0.00"]
   expect rows_of(tab, "receipts") == [
     "Alder Barn | 30% of the bill Non-refundable | Sep 2, 2026 | $2,850.00",
     "Fig & Thyme Catering | $2,500 | Dec 1, 2026 | $2,500.00",
@@ -80,7 +82,7 @@ test "a wedding with no vendors has nothing to pay" {
 }
 
 test "a phone shows each row's vendor, date and amounts without scrolling sideways" {
-  tab = open_plan(wedding_with([
+  tab = open_plan(wedding_with_payments([
     ("Caterer", deposit(1_000_000_00)), ("Coach", prepaid(1_000_000_00)),
     ("Florist", due_in(-1, :share(33_33))),
   ]))
@@ -105,7 +107,7 @@ test "a phone shows each row's vendor, date and amounts without scrolling sidewa
 }
 
 test "a balance is due on the date that's set for it, or else the wedding's" {
-  var dated = wedding_with([("Coach", due_in(20, :fixed(1_00)))])
+  var dated = wedding_with_payments([("Coach", due_in(20, :fixed(1_00)))])
   dated.details.date = in_days(20)
   tab = open_plan(dated)
   for control in ["Payments", "Set date: Cafe's balance"] { tab.click(control) }

@@ -1,7 +1,7 @@
 import test_tabs { css, open_tab, role, wait }
 import ../helpers {
-  adds, deposit, first_totals, in_days, open_plan, open_wedding, prepaid, set_term, totals,
-  wedding_with,
+  adds, deposit, in_days, open_plan, open_wedding, prepaid, set_term, small_totals, totals,
+  wedding_with_payments,
 }
 import ../rules/guests { Count }
 import ../rules/payments { Payment }
@@ -27,7 +27,7 @@ test "a tax rate that's too fine or out of range is refused" {
   tab = open_wedding()
   for rate in ["8.8755", "101", "100.001", "-1"] {
     set_term(tab, "Caterer", "Tax", rate)
-    expect tab.count(css("dialog")) == 1 and totals(tab) == first_totals
+    expect tab.count(css("dialog")) == 1 and totals(tab) == small_totals
     tab.click("Cancel")
   }
 }
@@ -49,12 +49,12 @@ test "a minimum and a guarantee are taxed" {
 }
 
 test "a non-refundable payment changes nothing while it's unpaid" {
-  tab = open_plan(wedding_with([("Coach", Payment { ..deposit(250_00), paid: none })]))
+  tab = open_plan(wedding_with_payments([("Coach", Payment { ..deposit(250_00), paid: none })]))
   expect adds(tab, "Abara") == ["$575.00", "$775.00"]
 }
 
 test "once it's paid, removing the guests doesn't save it" {
-  tab = open_plan(wedding_with([("Coach", deposit(250_00))]))
+  tab = open_plan(wedding_with_payments([("Coach", deposit(250_00))]))
   expect adds(tab, "Abara") == ["$325.00", "$525.00"]
   for control in ["Select Abara", "Remove from the list"] { tab.click(control) }
   expect tab.is_visible("Removed 1 household, saving $525 on the high total.")
@@ -65,7 +65,9 @@ test "once it's paid, removing the guests doesn't save it" {
 }
 
 test "a deposit that's above the bill covers a guest, and says so" {
-  tab = open_plan(wedding_with([("Caterer", deposit(450_00)), ("Caterer", prepaid(30_00))]))
+  tab = open_plan(wedding_with_payments([
+    ("Caterer", deposit(450_00)), ("Caterer", prepaid(30_00)),
+  ]))
   tab.click("Vendors")
   expect tab.texts(css(".bill-low li"))[2..] == ["Deposit not returned $65.00", "Total $450.00"]
   expect tab.texts(css(".bill-high li"))[2..] == ["Total $495.00"]
@@ -80,7 +82,7 @@ test "a deposit that's above the bill covers a guest, and says so" {
 }
 
 test "a deposit's shortfall comes after the tax, and a card says when it pays for one more" {
-  tab = open_plan(wedding_with([("Cafe", deposit(200_00))]))
+  tab = open_plan(wedding_with_payments([("Cafe", deposit(200_00))]))
   set_term(tab, "Cafe", "Tax", "10")
   expect tab.texts(css(".bill-low li"))[2..]
     == ["10% tax $10.00", "Deposit not returned $90.00", "Total $200.00"]
@@ -89,7 +91,7 @@ test "a deposit's shortfall comes after the tax, and a card says when it pays fo
 }
 
 test "Edit terms stays in sight on a laptop, however long the bill" {
-  var long = wedding_with([("Caterer", deposit(9000_00))])
+  var long = wedding_with_payments([("Caterer", deposit(9000_00))])
   long.put_vendor(Vendor {
     ..long.vendors[0],
     name: "The Fig & Thyme Catering Company of Alder Valley",
@@ -111,7 +113,9 @@ test "Edit terms stays in sight on a laptop, however long the bill" {
 }
 
 test "the question before removing a vendor says what they've been paid, if anything" {
-  tab = open_plan(wedding_with([("Caterer", deposit(450_00)), ("Caterer", prepaid(30_50))]))
+  tab = open_plan(wedding_with_payments([
+    ("Caterer", deposit(450_00)), ("Caterer", prepaid(30_50)),
+  ]))
   for control in ["Vendors", "Remove vendor"] { tab.click(control) }
   expect tab.has_text(css("dialog"), "They've been paid $480.50,")
   for control in ["Remove", "Remove vendor"] { tab.click(control) }
@@ -123,5 +127,5 @@ test "a vendor isn't removed if another tab has paid them since the question was
   for control in ["Vendors", "Remove vendor"] { first.click(control) }
   for control in ["Payments", "Mark paid: Caterer's balance", "Save"] { second.click(control) }
   first.click("Remove")
-  expect totals(first) == first_totals and first.has_text(css(".toast"), "what they've been paid")
+  expect totals(first) == small_totals and first.has_text(css(".toast"), "what they've been paid")
 }

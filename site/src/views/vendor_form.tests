@@ -1,5 +1,5 @@
 import test_tabs { BrowserTab, css, open_tab, role, wait }
-import ../helpers { first_totals, in_days, open_wedding, totals }
+import ../helpers { in_days, open_wedding, small_totals, totals }
 
 with test_tabs
 
@@ -26,7 +26,7 @@ test "a form with a mistake stays open, and canceling it changes nothing" {
     tab.type(field, text)
     tab.click("Save")
     tab.click("Cancel")
-    expect totals(tab) == first_totals
+    expect totals(tab) == small_totals
   }
 }
 
@@ -41,7 +41,7 @@ test "a typed guarantee holds the bill up until the deadline is moved on" {
   tab.click("Edit terms")
   tab.type("Final count due", "{in_days(5)}")
   tab.click("Save")
-  expect totals(tab) == first_totals
+  expect totals(tab) == small_totals
 }
 
 test "vendors can be removed until there are none" {
