@@ -1,8 +1,5 @@
+import ./helpers { march }
 import ./payments { Sum }
-
-fn march(day: Int) -> Date {
-  Date.of(2027, 3, day) else panic("that's not a day in March")
-}
 
 fn unpaid(id: Int, day: Int, amount: Amount) -> Payment { Payment { id, due: march(day), amount } }
 

@@ -1,21 +1,8 @@
-import time { Date }
 import ./guests { Event, Party, PartySize, Reply }
+import ./helpers { march, plan_of }
 import ./payments { Payment }
 import ./plan { no_id }
 import ./vendors { Step }
-
-const today = Date { year: 2027, month: 3, day: 1 }
-
-fn plan_of(households: [Household], hired: [Vendor]) -> Plan {
-  var built = Plan(today)
-  for household in households { built.add_household(household) }
-  for i, vendor in hired {
-    built.put_vendor(Vendor { ..vendor, id: no_id })
-    for payment in vendor.payments { built.add_payment(built.vendors[i].id, payment) }
-  }
-
-  built
-}
 
 fn party_of(adults: PartySize, reply: Reply) -> Household {
   Household { id: no_id, name: "Guests", reception: Party { adults, reply } }
@@ -127,7 +114,7 @@ test "totals and savings match the slow model" (
 }
 
 test "a deposit is the reason for a guest's price only where the minimum leaves it something" {
-  deposit = Payment { id: 1, due: today, amount: :fixed(1), is_refundable: false, paid: 400_00 }
+  deposit = Payment { id: 1, due: march(1), amount: :fixed(1), is_refundable: false, paid: 400_00 }
   vendor = Vendor { ..small_plan().vendors[0], minimum: 150_00, payments: [deposit] }
   cushions = [1, 2, 4, 5].map(
     adults => Effect {

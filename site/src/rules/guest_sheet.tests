@@ -1,9 +1,8 @@
-import time { Date }
 import ./example
+import ./helpers { march }
 
 test "a list that's written reads back" {
-  var households = example.wedding(Date { year: 2027, month: 3, day: 1 }).households
-    .map(it => Household { ..it, id: no_id })
+  var households = example.wedding(march(1)).households.map(it => Household { ..it, id: no_id })
   households.push(Household { id: no_id, name: `=Smith, "Jo"; Al`, group: "+1s" })
   households.push(Household { id: no_id, name: "Tab\tand\nline" })
   expect parse(write(households)) == households
@@ -111,8 +110,7 @@ test "a list reads the same with Kids for children, and with asides in any colum
   says_kids: Bool,
   casing: Casing,
 ) {
-  households = example.wedding(Date { year: 2027, month: 3, day: 1 }).households[..4]
-    .map(it => Household { ..it, id: no_id })
+  households = example.wedding(march(1)).households[..4].map(it => Household { ..it, id: no_id })
   var rows = csv.rows(write(households), ',')
   for (aside, place) in asides {
     for i, edit row in rows {

@@ -1,7 +1,7 @@
-import time { Date }
 import ./estimate { total_cost }
 import ./example
 import ./guests { Household, Outlook, Party }
+import ./helpers { march }
 import ./plan { no_id }
 
 test "each guest costs what adding them to the list would" {
@@ -19,7 +19,7 @@ test "each guest costs what adding them to the list would" {
     Party { adults: 1, reply: :yes }
   }
 
-  var growing = example.wedding(Date { year: 2027, month: 3, day: 1 })
+  var growing = example.wedding(march(1))
   if each(false, true) { growing.set_called_off(guest.event, true) }
   base = Estimate(growing, outlook)
   for place in 1..=30 {

@@ -1,8 +1,5 @@
 import ./guests { Count, Party, Reply }
-
-fn march(day: Int) -> Date {
-  Date.of(2027, 3, day) else panic("that's not a day in March")
-}
+import ./helpers { march }
 
 fn household(id: Int, adults: guests.PartySize, reply: Reply) -> Household {
   Household { id, name: "Guests", reception: Party { adults, reply } }

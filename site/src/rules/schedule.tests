@@ -1,24 +1,18 @@
 import ./estimate { Estimate }
 import ./guests { Event, Household }
-import ./plan { no_id }
+import ./helpers { march, plan_of }
 
-const days = [1, 2, 3].map(day => Date { year: 2027, month: 3, day })
+const days = [1, 2, 3].map(march)
 
 // Generated dates are moved onto three days, so that many of them tie.
 fn tied(date: Date) -> Date { days[date.day % 3] }
 
-fn plan_of(households: [Household], hired: [Vendor], wedding_day: Date?) -> Plan {
-  var built = Plan(days[0])
-  built.details.date = wedding_day.map(tied)
-  for household in households { built.add_household(household) }
-  for i, vendor in hired {
-    built.put_vendor(Vendor { ..vendor, id: no_id, balance_due: vendor.balance_due.map(tied) })
-    for payment in vendor.payments {
-      built.add_payment(built.vendors[i].id, Payment { ..payment, due: tied(payment.due) })
-    }
+fn with_tied_dates(vendor: Vendor) -> Vendor {
+  Vendor {
+    ..vendor,
+    balance_due: vendor.balance_due.map(tied),
+    payments: vendor.payments.map(payment => Payment { ..payment, due: tied(payment.due) }),
   }
-
-  built
 }
 
 data Row { vendor_id: Int, payment_id: Int?, date: Date?, cents: Int }
@@ -70,7 +64,8 @@ test "the rows, their order and the totals match the slow model" (
   outlook: Outlook,
   called_off: Event?,
 ) {
-  var wedding = plan_of(households, hired, wedding_day)
+  var wedding = plan_of(households, hired.map(with_tied_dates))
+  wedding.details.date = wedding_day.map(tied)
   if called_off is some(event) { wedding.set_called_off(event, true) }
   listed = Schedule(wedding)
   model = walk_the_calendar(wedding, outlook)

@@ -1,5 +1,5 @@
-import time { Date }
 import ./guests { Count }
+import ./helpers { march }
 
 const coach = Vendor {
   id: 1,
@@ -21,10 +21,7 @@ test "a bus is full at a multiple of its seats, and has a lone guest just after"
 }
 
 test "a bus that's guaranteed stays, so nobody triggers it" {
-  locked = Vendor {
-    ..coach,
-    deadline: :locked(Date { year: 2027, month: 3, day: 1 }, Count { adults: 5 }),
-  }
+  locked = Vendor { ..coach, deadline: :locked(march(1), Count { adults: 5 }) }
 
   expect seat(locked, 0).booked == 2
   expect crowds.filter(heads => seat(locked, heads).is_full()) == [8]

@@ -1,9 +1,10 @@
 import ./example
 import ./guests { Household, Party }
+import ./helpers { march }
 
-const today = Date { year: 2027, month: 3, day: 10 }
-const yesterday = Date { year: 2027, month: 3, day: 9 }
-const tomorrow = Date { year: 2027, month: 3, day: 11 }
+const today = march(10)
+const yesterday = march(9)
+const tomorrow = march(11)
 
 test "opening a vendor's form and saving it changes nothing" (vendor: Vendor) {
   var wedding = Plan(today)

@@ -1,4 +1,5 @@
-const march_first = Date { year: 2027, month: 3, day: 1 }
+import ./helpers { march }
+
 const caterer = Vendor { id: 1, name: "Caterer", event: :reception, rate: :per_head(100_00, 40_00) }
 const tables = Step { unit: :table, seats: 8, price: 150_00 }
 const florist = Vendor { id: 2, name: "Florist", event: :reception, rate: :per_step(tables) }
@@ -23,7 +24,7 @@ test "the guarantee comes first, then the minimum, and service is charged on it 
     ..caterer,
     minimum: 1000_00,
     service_rate: 20_00,
-    deadline: :locked(march_first, Count { adults: 7 }),
+    deadline: :locked(march(1), Count { adults: 7 }),
   }
 
   expect vendor.bill(Count { adults: 5 }) == Bill {
@@ -40,7 +41,7 @@ test "the guarantee comes first, then the minimum, and service is charged on it 
 }
 
 test "children can't stand in for guaranteed adults at their lower price" {
-  vendor = Vendor { ..caterer, deadline: :locked(march_first, Count { adults: 4 }) }
+  vendor = Vendor { ..caterer, deadline: :locked(march(1), Count { adults: 4 }) }
   expect vendor.bill(Count { adults: 2, children: 2 }).total == 400_00
 }
 
@@ -72,13 +73,13 @@ const with_every_term = Vendor { ..caterer, minimum: 500_00, service_rate: 10_00
 
 test "a called-off event's vendor charges nothing, unless guests were guaranteed" {
   rate = each(caterer.rate, florist.rate, Rate.flat(150_00))
-  deadline = each(Deadline.open, Deadline.due(march_first), Deadline.locked(march_first, Count {}))
+  deadline = each(Deadline.open, Deadline.due(march(1)), Deadline.locked(march(1), Count {}))
   expect Vendor { ..with_every_term, rate, deadline }.bill_if_called_off()
     == Bill { unused_deposit: 0, total: 0 }
 }
 
 test "a guarantee outlasts its event, with the minimum, service and tax" {
   (guarantee, total) = each((Count { children: 1 }, 594_00), (Count { adults: 10 }, 1188_00))
-  locked = Vendor { ..with_every_term, deadline: :locked(march_first, guarantee) }
+  locked = Vendor { ..with_every_term, deadline: :locked(march(1), guarantee) }
   expect locked.bill_if_called_off().total == total
 }
