@@ -1,6 +1,9 @@
 import json
 import test_tabs { BrowserTab, css, open_tab, wait }
-import ./helpers { in_days, open_plan, open_wedding, small_totals, small_wedding, totals }
+import ./helpers {
+  choose_backup, in_days, open_plan, open_wedding, restore_backup, small_totals, small_wedding,
+  totals,
+}
 import ./rules/guests { Count }
 import ./rules/vendors { Deadline, Vendor }
 
@@ -10,9 +13,7 @@ test "a backup brings back the plan as it was" {
   tab = open_wedding()
   for control in ["Save a backup", "Shuttle for Berg"] { tab.click(control) }
   expect totals(tab) != small_totals
-  tab.add_file("backup.json", "application/json", tab.downloads()[0].body)
-  tab.type(css("input[type=file]"), "backup.json")
-  tab.click("Open")
+  restore_backup(tab, tab.downloads()[0].text())
   expect totals(tab) == small_totals
 }
 
@@ -20,16 +21,14 @@ test "a backup from before a deadline locks at its own count" {
   backup = json.encode(small_wedding())
   wait(48h)
   tab = open_tab("/")
-  tab.add_file("backup.json", "application/json", backup.bytes)
-  tab.type(css("input[type=file]"), "backup.json")
-  for control in ["Open", "Berg, Reception: Yes"] { tab.click(control) }
+  restore_backup(tab, backup)
+  tab.click("Berg, Reception: Yes")
   expect totals(tab) == ["$985.00", "$985.00"]
 }
 
 test "any other file is refused" {
   tab = open_wedding()
-  tab.add_file("other.json", "application/json", "\{}".bytes)
-  tab.type(css("input[type=file]"), "other.json")
+  choose_backup(tab, "\{}")
   expect tab.is_visible("That file isn't a backup from this page.") and totals(tab) == small_totals
 }
 
@@ -57,9 +56,7 @@ test "a passing deadline doesn't overwrite a damaged save" {
 test "a backup's households don't take over the last plan's ticks" {
   tab = open_tab("/")
   tab.click("Select Nani Rao")
-  tab.add_file("backup.json", "application/json", json.encode(small_wedding()).bytes)
-  tab.type(css("input[type=file]"), "backup.json")
-  tab.click("Open")
+  restore_backup(tab, json.encode(small_wedding()))
   expect totals(tab) == small_totals and tab.texts(css(".selection h2")) == []
 }
 
@@ -103,11 +100,6 @@ test "the page warns, and asks before it closes, just when closing would lose th
   expect warned == is_lost and tab.browser_messages().has("Leave site?") == is_lost
 }
 
-fn choose_backup(tab: BrowserTab, backup: Str) {
-  tab.add_file("backup.json", "application/json", backup.bytes)
-  tab.type(css("input[type=file]"), "backup.json")
-}
-
 // The locks that the question gives for now, and for once the backup is open.
 fn listed(tab: BrowserTab) -> (List<Text>, List<Text>) {
   (
@@ -129,8 +121,7 @@ test "the question shows a guarantee that a backup would lower" {
   tab.click("Cancel")
   expect totals(tab) == ["$1,295.00", "$1,295.00"] and tab.stored(:local, "wedding") == saved
 
-  choose_backup(tab, backup)
-  tab.click("Open")
+  restore_backup(tab, backup)
   expect totals(tab) == small_totals
 }
 

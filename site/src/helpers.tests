@@ -105,6 +105,17 @@ pub fn open_plan(saved: Plan) -> BrowserTab {
   tab
 }
 
+// This stops at the question that comes before it's opened.
+pub fn choose_backup(tab: BrowserTab, backup: Str) {
+  tab.add_file("backup.json", "application/json", backup.bytes)
+  tab.type(css("input[type=file]"), "backup.json")
+}
+
+pub fn restore_backup(tab: BrowserTab, backup: Str) {
+  choose_backup(tab, backup)
+  tab.click("Open")
+}
+
 pub fn totals(tab: BrowserTab) -> List<Text> { tab.texts(css(".total")) }
 
 // What a household adds to the low total and to the high.
@@ -148,6 +159,16 @@ pub fn rows_of(tab: BrowserTab, list: Str) -> List<Text> {
   List.filled_by(columns[0].size, row => columns.filter_map(texts => texts.get(row)).join(" | "))
 }
 
+// The households that the grid shows, in order.
+pub fn names(tab: BrowserTab) -> List<Text> { tab.texts(css("td.household")) }
+
+pub fn toggle_filter(tab: BrowserTab, field: Str, option: Str) {
+  // The label goes on to say how many options are ticked, if any are.
+  tab.click(css("button[aria-label^='Filter by {field}']"))
+  tab.click(css("label", showing: option))
+  tab.press("escape")
+}
+
 // Rows count from 1.
 pub fn cell(row: Int, column: Str) -> Text {
   css("tr[aria-rowindex='{row + 1}'] td[data-label='{column}']")
@@ -159,9 +180,24 @@ pub fn type_in_cell(tab: BrowserTab, row: Int, column: Str, text: Str) {
   tab.press("enter")
 }
 
-// Clicks whatever is now under the pointer, too late to be the second half of a double click.
-pub fn click_again(tab: BrowserTab) {
+// A point of the window.
+pub data Spot { x: F64, y: F64 }
+
+pub fn middle(tab: BrowserTab, target: Str) -> Spot {
+  box = tab.bounding_box(target)
+  Spot { x: box.x + box.width / 2.0, y: box.y + box.height / 2.0 }
+}
+
+// Presses whatever is there, too late to be the second half of a double click.
+pub fn press_at(tab: BrowserTab, spot: Spot, is_touch: Bool = false) {
   wait(600ms)
-  tab.pointer_down()
-  tab.pointer_up()
+  page = tab.bounding_box(css("html"))
+  if is_touch {
+    tab.finger_down(css("html"), spot.x - page.x, spot.y - page.y)
+    tab.finger_up()
+  } else {
+    tab.point_at(css("html"), spot.x - page.x, spot.y - page.y)
+    tab.pointer_down()
+    tab.pointer_up()
+  }
 }

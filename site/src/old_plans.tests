@@ -1,6 +1,6 @@
 // Plans that were saved before there were tax, payments and events that are called off.
-import test_tabs { BrowserTab, css, open_tab }
-import ./helpers { payment_totals, small_totals, switch_for, totals, type_payment }
+import test_tabs { open_tab }
+import ./helpers { payment_totals, restore_backup, small_totals, switch_for, totals, type_payment }
 
 with test_tabs
 
@@ -31,16 +31,10 @@ const old_plan = [
   `"minimum":10000,"service_rate":0,"deadline":"open"}],"next_id":8}`,
 ].join("")
 
-fn open_backup(tab: BrowserTab, backup: [u8]) {
-  tab.add_file("backup.json", "application/json", backup)
-  tab.type(css("input[type=file]"), "backup.json")
-  tab.click("Open")
-}
-
 test "an old save or backup has the same totals, all still to pay" {
   tab = open_tab("/")
   if each(false, true) {
-    open_backup(tab, old_plan.bytes)
+    restore_backup(tab, old_plan)
   } else {
     tab.store(:local, "wedding", old_plan)
     tab.reload()
@@ -54,7 +48,7 @@ test "an old save or backup has the same totals, all still to pay" {
 test "it takes tax from one tab and a payment from another, and a new backup has both" {
   set_time_limit(2m)
   first = open_tab("/")
-  open_backup(first, old_plan.bytes)
+  restore_backup(first, old_plan)
   for control in ["Vendors", "Edit terms"] { first.click(control) }
 
   second = open_tab("/")
@@ -64,7 +58,7 @@ test "it takes tax from one tab and a payment from another, and a new backup has
   for control in ["Save", "Save a backup"] { first.click(control) }
 
   elsewhere = open_tab("/", browser: "phone")
-  open_backup(elsewhere, first.downloads()[0].body)
+  restore_backup(elsewhere, first.downloads()[0].text())
   for tab in [first, second, elsewhere] {
     tab.click("Payments")
     expect payment_totals(tab)[0] == "$100.00" and totals(tab) == ["$1,023.50", "$1,344.50"]
@@ -74,7 +68,7 @@ test "it takes tax from one tab and a payment from another, and a new backup has
 test "it takes a budget from one tab as another calls off the brunch, and opens again with it on" {
   set_time_limit(2m)
   first = open_tab("/")
-  open_backup(first, old_plan.bytes)
+  restore_backup(first, old_plan)
   for control in ["Plan", "Name, date and budget…"] { first.click(control) }
   second = open_tab("/")
   second.click(switch_for(:brunch))
@@ -82,7 +76,7 @@ test "it takes a budget from one tab as another calls off the brunch, and opens 
   for control in ["Save", "Save a backup"] { first.click(control) }
 
   elsewhere = open_tab("/", browser: "phone")
-  open_backup(elsewhere, first.downloads()[0].body)
+  restore_backup(elsewhere, first.downloads()[0].text())
   for tab in [first, second, elsewhere] {
     for is_reloaded in [false, true] {
       if is_reloaded { tab.reload() }
@@ -91,6 +85,6 @@ test "it takes a budget from one tab as another calls off the brunch, and opens 
     }
   }
 
-  open_backup(first, old_plan.bytes)
+  restore_backup(first, old_plan)
   expect not first.is_checked(switch_for(:brunch)) and totals(first) == small_totals
 }

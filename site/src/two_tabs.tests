@@ -1,7 +1,9 @@
 // Edits that are under way while another tab changes the plan.
 import json
 import test_tabs { BrowserTab, css, open_tab, role }
-import ./helpers { in_days, open_plan, open_wedding, small_wedding, switch_for, totals }
+import ./helpers {
+  in_days, names, open_plan, open_wedding, small_wedding, switch_for, toggle_filter, totals,
+}
 import ./rules/guests { Count, Event }
 import ./rules/plan { Plan }
 import ./rules/vendors { Vendor }
@@ -80,7 +82,7 @@ test "a click in a row keeps a change to it that this tab didn't hear of" {
   elsewhere = json.encode(small_wedding()).replace("Cruz", "Diaz")
   tab.store(:local, "wedding", elsewhere, is_heard: false)
   tab.click(each("Cruz, Reception: Unknown", "Shuttle for Cruz"))
-  expect tab.texts(css("td.household")) == ["Abara", "Berg", "Diaz"]
+  expect names(tab) == ["Abara", "Berg", "Diaz"]
 }
 
 test "an edit doesn't bring back a vendor that another tab has removed" {
@@ -109,8 +111,7 @@ test "an edit doesn't land on a stranger in a wedding that another tab has start
 
 test "a household's form stays open when another tab's change takes its row out of a filter" {
   (first, second) = (open_wedding(), open_tab("/"))
-  for control in ["Filter by Replies", css("label", showing: "Waiting")] { first.click(control) }
-  first.press("escape")
+  toggle_filter(first, "Replies", "Waiting")
   for control in ["Select Cruz", "Edit"] { first.click(control) }
   first.type("Reception adults", "3")
   second.click("Cruz, Reception: Unknown")

@@ -1,7 +1,8 @@
 import json
 import test_tabs { BrowserTab, css, open_blank_tab, open_tab, wait }
 import ./helpers {
-  in_days, open_wedding, small_totals, small_wedding, switch_for, totals, type_in_cell,
+  in_days, open_wedding, restore_backup, small_totals, small_wedding, switch_for, totals,
+  type_in_cell,
 }
 import ./rules/vendors { Vendor }
 
@@ -183,9 +184,7 @@ fn make_move(tab: BrowserTab, move: Move, name: Str) {
     }
     :open_backup => {
       backup = json.encode(small_wedding()).replace(`"name":"`, `"name":"` + name)
-      tab.add_file("{name}.json", "application/json", backup.bytes)
-      tab.type(css("input[type=file]"), "{name}.json")
-      tab.click("Open")
+      restore_backup(tab, backup)
     }
   }
 }

@@ -12,10 +12,15 @@ fn is_at(tab: BrowserTab, row: Int, column: Str) -> Bool {
   tab.attribute(cell(row, column), "class")?.contains("is-current") else false
 }
 
-// A click on a reply would change it, so this comes from the cell on its left.
-fn go_to_reply(tab: BrowserTab, row: Int) {
-  tab.click(cell(row, "Reception children"))
-  tab.press("right")
+// Puts the cursor on a cell by the keys, since a click would change a reply or a bus.
+fn go_to(tab: BrowserTab, row: Int, column: Str) {
+  tab.click(cell(row, "Household"))
+  for heading in tab.texts(css("th .table-sort")) {
+    if heading == column { return }
+    tab.press("right")
+  }
+
+  panic("the grid has no such column")
 }
 
 fn news(tab: BrowserTab) -> Text { tab.texts(css(".grid-news")).join("") }
@@ -31,7 +36,7 @@ test "Right, after a count that's typed, goes on to the children" {
 
 test "Down, after a reply that's typed, keeps it and goes on to the next household" {
   tab = open_tab("/")
-  go_to_reply(tab, 4)
+  go_to(tab, 4, "Reception reply")
   press_all(tab, ["y", "down"])
   expect tab.texts(cell(4, "Reception reply")) == ["Yes"] and is_at(tab, 5, "Reception reply")
   expect totals(tab) == ["$32,547.00", "$37,339.12"]
@@ -55,23 +60,17 @@ test "Up keeps a count, Down refuses one that's too large, and Left stays in an 
   expect tab.texts(cell(2, "Household")) == ["Berug"]
 }
 
-// Puts the cursor on a cell, without changing it. Columns count from 0.
-fn go_to(tab: BrowserTab, row: Int, column: Int) {
-  tab.click(cell(row, "Household"))
-  for _ in 0..column { tab.press("right") }
-}
-
 fn cursor(tab: BrowserTab) -> Text? { tab.attribute(css("[role=grid]"), "aria-activedescendant") }
 
 fn saved(tab: BrowserTab) -> Text? { tab.stored(:local, "wedding") }
 
 // A cell of each kind, with something that it takes, and any that it refuses.
-table Sample | row: Int | column: Int | good: Str | bad: Str? {
-  name       | 1        | 0           | "z"       | none
-  group      | 3        | 1           | "z"       | none
-  bus        | 2        | 2           | "y"       | "?"
-  count      | 2        | 6           | "7"       | "x"
-  answer     | 3        | 8           | "n"       | "x"
+table Sample | row: Int | column: Str        | good: Str | bad: Str? {
+  name       | 1        | "Household"        | "z"       | none
+  group      | 3        | "Group"            | "z"       | none
+  bus        | 2        | "Shuttle"          | "y"       | "?"
+  count      | 2        | "Reception adults" | "7"       | "x"
+  answer     | 3        | "Reception reply"  | "n"       | "x"
 }
 
 const arrows = ["up", "down", "left", "right"]
@@ -108,7 +107,7 @@ test "after typing over any cell, an arrow saves what Enter would, and moves as 
 test "in a cell that's opened, the arrows move the caret or the choice, even after typing over one" {
   opener = each("enter", "F2", "double click")
   tab = open_wedding()
-  go_to(tab, 1, 6)
+  go_to(tab, 1, "Reception adults")
   press_all(tab, ["2", "down"])
   if opener == "double click" {
     tab.double_click(cell(2, "Reception adults"))
@@ -118,7 +117,7 @@ test "in a cell that's opened, the arrows move the caret or the choice, even aft
 
   press_all(tab, ["end", "left", "2", "right", "3", "enter"])
   expect tab.texts(cell(2, "Reception adults")) == ["213"]
-  go_to_reply(tab, 2)
+  go_to(tab, 2, "Reception reply")
   press_all(tab, ["enter", "down", "enter"])
   expect tab.texts(cell(2, "Reception reply")) == ["No"]
 }
@@ -137,14 +136,14 @@ test "Unknown can be typed as a reply, at any speed, and unsure can't" {
   pause = each(0s, 400ms)
   tab = open_tab("/")
   for word in ["Unknown", "unknown", "u", "?"] {
-    go_to_reply(tab, 6)
+    go_to(tab, 6, "Reception reply")
     spell(tab, word, pause)
     expect tab.texts(cell(6, "Reception reply")) == ["?"] and totals(tab) == example_totals
     tab.click("Undo")
   }
 
   for word in ["unsure", "not sure"] {
-    go_to_reply(tab, 6)
+    go_to(tab, 6, "Reception reply")
     spell(tab, word, pause)
     expect news(tab) == "Reception reply: This isn't one of the choices."
     tab.press("escape")
@@ -175,7 +174,7 @@ test "however a word is given to a reply or a bus, it's recorded as what it mean
   set_time_limit(3m)
   (way, is_bus) = (each(Way.all), each(false, true))
   tab = open_wedding()
-  go_to(tab, 1, if is_bus { 2 } else { 8 })
+  go_to(tab, 1, if is_bus { "Shuttle" } else { "Reception reply" })
   for (word, meaning) in meanings {
     before = saved(tab)
     if way == :opened { tab.press("enter") }
@@ -195,7 +194,7 @@ test "however a word is given to a reply or a bus, it's recorded as what it mean
 
 test "in a reply that's opened, the arrows go on from a choice that's been typed" {
   tab = open_wedding()
-  go_to_reply(tab, 3)
+  go_to(tab, 3, "Reception reply")
   press_all(tab, ["F2", "y", "down", "enter"])
   expect tab.texts(cell(3, "Reception reply")) == ["No"]
 }
@@ -203,7 +202,7 @@ test "in a reply that's opened, the arrows go on from a choice that's been typed
 test "a reply that's typed is kept or refused when another cell is clicked" {
   tab = open_wedding()
   for key in ["n", "x"] {
-    go_to_reply(tab, 3)
+    go_to(tab, 3, "Reception reply")
     tab.press(key)
     tab.click(cell(1, "Household"))
     expect tab.texts(cell(3, "Reception reply")) == ["No"]
@@ -215,7 +214,7 @@ test "a reply that's typed is kept or refused when another cell is clicked" {
 test "a refusal is in sight when the grid runs on below the window" {
   tab = open_tab("/")
   tab.resize(820, 1180)
-  go_to_reply(tab, 6)
+  go_to(tab, 6, "Reception reply")
   spell(tab, "x")
   message = tab.bounding_box(css(".grid-news"))
   expect message.height > 0.0 and message.y + message.height <= 1180.0

@@ -1,6 +1,8 @@
 import json
 import test_tabs { BrowserTab, css, open_tab, role }
-import ../helpers { cell, click_again, open_wedding, small_wedding, totals, type_in_cell }
+import ../helpers {
+  cell, middle, names, open_wedding, press_at, small_wedding, toggle_filter, totals, type_in_cell,
+}
 import ../rules/estimate { Estimate }
 import ../rules/guests { Outlook }
 import ../rules/plan { Plan }
@@ -9,16 +11,15 @@ with test_tabs
 
 test "the list can be narrowed to those who owe a reply" {
   tab = open_wedding()
-  tab.click("Filter by Replies")
-  tab.click(css("label", showing: "Waiting"))
-  expect tab.texts(css("td.household")) == ["Cruz"]
+
+  // Unlike toggle_filter, this leaves the options open, since the list has to follow at once.
+  for control in ["Filter by Replies", css("label", showing: "Waiting")] { tab.click(control) }
+  expect names(tab) == ["Cruz"]
 }
 
 test "a whole group can be selected and priced" {
   tab = open_wedding()
-  tab.click("Filter by Group")
-  tab.click(css("label", showing: "Work"))
-  tab.press("escape")
+  toggle_filter(tab, "Group", "Work")
   tab.click("Select all rows shown")
   expect tab.texts(css(".savings dd")) == ["$110.00", "$420.00"]
 }
@@ -38,16 +39,13 @@ test "households can be gathered from two searches, and removed together" {
     == ["Added by 2 households", "1 hidden by the search or filters", "$110.00", "$420.00"]
   tab.click("Remove from the list")
   tab.type("Search", "")
-  expect tab.texts(css("td.household")) == ["Abara"] and totals(tab) == ["$875.00", "$875.00"]
+  expect names(tab) == ["Abara"] and totals(tab) == ["$875.00", "$875.00"]
 }
 
 test "the heading's box ticks and unticks only the rows that match" {
   tab = open_wedding()
-  for control in ["Select Abara", "Filter by Group", css("label", showing: "Work")] {
-    tab.click(control)
-  }
-
-  tab.press("escape")
+  tab.click("Select Abara")
+  toggle_filter(tab, "Group", "Work")
   tab.click("Select all rows shown")
   expect selection_summary(tab)
     == ["Added by 3 households", "1 hidden by the search or filters", "$885.00", "$1,195.00"]
@@ -85,7 +83,7 @@ test "after any two moves, only boxes and Clear have changed the ticks, and all 
   tab = open_wedding()
   var whole = small_wedding(), ticked = Set<Text>()
   for i, move in Move.all.flat_map(next => [Move.tick, first_move, next]) {
-    before = tab.texts(css("td.household"))
+    before = names(tab)
     match move {
       :tick => if before.get(i / 3 % max(1, before.size)) is some(name) {
         tab.click("Select {name}")
@@ -103,15 +101,8 @@ test "after any two moves, only boxes and Clear have changed the ticks, and all 
         ticked = Set()
       }
       :search => tab.type("Search", ["Cruz", "", "Nobody", "b", ""][i % 5])
-      :filter_work | :filter_waiting => {
-        (field, option) = if move == :filter_work {
-          ("Group", "Work")
-        } else {
-          ("Replies", "Waiting")
-        }
-
-        toggle_filter(tab, field, option)
-      }
+      :filter_work => toggle_filter(tab, "Group", "Work")
+      :filter_waiting => toggle_filter(tab, "Replies", "Waiting")
       :reply => {
         seen = copy whole.households[2]
         var typed = copy seen
@@ -122,7 +113,7 @@ test "after any two moves, only boxes and Clear have changed the ticks, and all 
       :sort => tab.click("Household")
     }
 
-    shown = tab.texts(css("td.household"))
+    shown = names(tab)
     expect selection_summary(tab) == expected_summary(whole, ticked, shown)
     for name in shown { expect tab.is_checked("Select {name}") == ticked.has(name) }
   }
@@ -167,16 +158,13 @@ test "a phone can still search and filter by group, keep ticks, reply and type" 
   tab.click("Select Abara")
   tab.resize(390, 800)
   tab.type("Search", "Work")
-  expect tab.texts(css("td.household")) == ["Berg", "Cruz"]
+  expect names(tab) == ["Berg", "Cruz"]
   tab.type("Search", "")
   tab.click(role(:button, "Brunch"))
   expect tab.is_checked("Select Abara")
-  for control in ["Clear selection", "Filter by Group", css("label", showing: "Work")] {
-    tab.click(control)
-  }
-
-  tab.press("escape")
-  expect tab.texts(css("td.household")) == ["Berg", "Cruz"]
+  tab.click("Clear selection")
+  toggle_filter(tab, "Group", "Work")
+  expect names(tab) == ["Berg", "Cruz"]
 
   for control in [role(:button, "Reception"), "Cruz, Reception: Unknown", "All columns"] {
     tab.click(control)
@@ -195,23 +183,16 @@ test "turning a phone upright doesn't lose a half-typed count" {
   expect totals(tab) == ["$985.00", "$1,515.00"] and tab.is_visible("All columns")
 }
 
-fn names(tab: BrowserTab) -> List<Text> { tab.texts(css("td.household")) }
-
-fn toggle_filter(tab: BrowserTab, field: Str, option: Str) {
-  tab.click(css(".sheet-bar button", showing: field))
-  tab.click(css("label", showing: option))
-  tab.press("escape")
-}
-
 test "two clicks in the Waiting list take one household to No, and it stays until the next filter" {
   tab = open_tab("/")
   toggle_filter(tab, "Replies", "Waiting")
   arjun = "Cousin Arjun, Reception: Unknown"
   tab.hover(arjun)
+  spot = middle(tab, arjun)
   if each(false, true) {
     tab.double_click(arjun)
   } else {
-    for _ in 0..2 { click_again(tab) }
+    for _ in 0..2 { press_at(tab, spot) }
   }
 
   expect names(tab)[2..4] == ["Cousin Arjun", "The Desais"]
@@ -224,8 +205,10 @@ test "two clicks in the Waiting list take one household to No, and it stays unti
 test "two clicks in a list that's sorted by reply take one household to No" {
   tab = open_tab("/")
   for _ in 0..2 { tab.click(role(:button, "Reception reply")) }
-  tab.hover("The Mehtas, Reception: Unknown")
-  for _ in 0..2 { click_again(tab) }
+  mehtas = "The Mehtas, Reception: Unknown"
+  tab.hover(mehtas)
+  spot = middle(tab, mehtas)
+  for _ in 0..2 { press_at(tab, spot) }
   expect names(tab)[..2] == ["The Mehtas", "Cousin Arjun"]
   expect [1, 2].flat_map(row => tab.texts(cell(row, "Reception reply"))) == ["No", "?"]
   expect totals(tab) == ["$32,239.00", "$35,809.88"]

@@ -1,5 +1,5 @@
 import test_tabs { css, role }
-import ../helpers { open_wedding, small_totals, totals }
+import ../helpers { names, open_wedding, small_totals, totals }
 
 with test_tabs
 
@@ -15,7 +15,7 @@ test "a new household adds what the form said it would" {
   tab.double_click("Save")
   expect tab.is_visible("Added Diaz.")
   expect totals(tab) == ["$1,705.00", "$1,825.00"]
-  expect tab.texts(css("td.household")) == ["Abara", "Berg", "Cruz", "Diaz"]
+  expect names(tab) == ["Abara", "Berg", "Cruz", "Diaz"]
 }
 
 test "a household needs a name, and a canceled form starts over" {
@@ -34,7 +34,7 @@ test "a selected household can be changed in the form" {
   tab.type("Reception reply", "No")
   expect tab.is_visible("Takes $310 off the high total.")
   tab.click("Save")
-  expect totals(tab) == ["$875.00", "$985.00"] and tab.count(css("td.household")) == 3
+  expect totals(tab) == ["$875.00", "$985.00"] and names(tab).size == 3
 }
 
 test "the groups that are in use are suggested" {

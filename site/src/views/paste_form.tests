@@ -1,5 +1,5 @@
 import test_tabs { css, open_tab, wait }
-import ../helpers { cell, open_wedding, small_totals, totals }
+import ../helpers { cell, names, open_wedding, small_totals, totals }
 
 with test_tabs
 
@@ -43,7 +43,7 @@ test "a pasted list may have addresses, and the grid's own heading Kids" {
 
   tab.type("List", "Name,Address,Adults,Kids\nDiaz,4 Elm St,2,1")
   tab.click("Add them")
-  expect tab.texts(css("td.household")) == ["Abara", "Berg", "Cruz", "Diaz"]
+  expect names(tab) == ["Abara", "Berg", "Cruz", "Diaz"]
   expect ["adults", "children", "reply"].flat_map(part => tab.texts(cell(4, "Reception {part}")))
     == ["2", "1", "?"]
   expect totals(tab) == ["$985.00", "$1,570.00"]
@@ -55,10 +55,10 @@ test "a line whose number is in its name refuses the list, until it has a cell o
   tab.type("List", "Ann Lee, 2\nThe Okafors (4)\nBo Ng-3")
   tab.click("Add them")
   expect tab.count(css("dialog .caution"), showing: "“The Okafors (4)”") == 1
-  expect totals(tab) == small_totals and tab.count(css("td.household")) == 3
+  expect totals(tab) == small_totals and names(tab).size == 3
 
   tab.type("List", "Ann Lee, 2\nThe Okafors, 4\nBo Ng, 3")
   tab.click("Add them")
-  expect tab.texts(css("td.household"))[3..] == ["Ann Lee", "The Okafors", "Bo Ng"]
+  expect names(tab)[3..] == ["Ann Lee", "The Okafors", "Bo Ng"]
   expect totals(tab) == ["$985.00", "$2,685.00"]
 }

@@ -1,5 +1,5 @@
 import test_tabs { BrowserTab, css, open_tab, wait }
-import ../helpers { in_days, open_plan, open_wedding, small_wedding, totals, type_in_cell }
+import ../helpers { in_days, names, open_plan, open_wedding, small_wedding, totals, type_in_cell }
 import ../rules/example
 import ../rules/plan { no_id }
 import ../rules/vendors { Vendor }
@@ -21,7 +21,7 @@ test "removing a selection takes off just what it was said to add" {
 
   tab.click("Remove from the list")
   expect totals(tab) == ["$410.00", "$410.00"]
-  expect tab.texts(css("td.household")) == ["Berg"] and tab.count(css(".savings")) == 0
+  expect names(tab) == ["Berg"] and tab.count(css(".savings")) == 0
 }
 
 test "a selection warns of the table that its one guest triggers" {

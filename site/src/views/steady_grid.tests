@@ -1,6 +1,6 @@
 // A row that's clicked or tapped stays under the pointer, whatever else changes on the page.
-import test_tabs { BrowserTab, css, open_blank_tab, wait }
-import ../helpers { cell, example_totals, switch_for, totals }
+import test_tabs { BrowserTab, css, open_blank_tab }
+import ../helpers { Spot, cell, example_totals, middle, press_at, switch_for, totals }
 
 with test_tabs
 
@@ -9,28 +9,6 @@ fn first_visit(width: Int, height: Int) -> BrowserTab {
   tab.resize(width, height)
   tab.visit("/")
   tab
-}
-
-// A point of the window.
-data Spot { x: F64, y: F64 }
-
-fn middle(tab: BrowserTab, target: Str) -> Spot {
-  box = tab.bounding_box(target)
-  Spot { x: box.x + box.width / 2.0, y: box.y + box.height / 2.0 }
-}
-
-// Presses whatever is there, too late to be the second half of a double click.
-fn press_at(tab: BrowserTab, spot: Spot, is_touch: Bool = false) {
-  wait(700ms)
-  page = tab.bounding_box(css("html"))
-  if is_touch {
-    tab.finger_down(css("html"), spot.x - page.x, spot.y - page.y)
-    tab.finger_up()
-  } else {
-    tab.point_at(css("html"), spot.x - page.x, spot.y - page.y)
-    tab.pointer_down()
-    tab.pointer_up()
-  }
 }
 
 fn replies(tab: BrowserTab) -> List<Text> {
