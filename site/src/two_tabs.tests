@@ -2,13 +2,29 @@
 import json
 import test_tabs { BrowserTab, css, open_tab, role }
 import ./helpers {
-  in_days, names, open_plan, open_wedding, small_wedding, switch_for, toggle_filter, totals,
+  cell, in_days, names, open_plan, open_wedding, small_wedding, switch_for, toggle_filter, totals,
 }
 import ./rules/guests { Count, Event }
 import ./rules/plan { Plan }
 import ./rules/vendors { Vendor }
 
 with test_tabs
+
+test "two tabs keep each other's changes" {
+  (first, second) = (open_wedding(), open_tab("/"))
+  first.click("Cruz, Reception: Unknown")
+  second.click("Shuttle for Berg")
+  expect totals(first) == ["$1,595.00", "$1,595.00"] and totals(second) == totals(first)
+}
+
+test "a half-typed count doesn't undo a reply from another tab" {
+  (first, second) = (open_wedding(), open_tab("/"))
+  first.click(cell(3, "Reception adults"))
+  first.press("3")
+  second.click("Cruz, Reception: Unknown")
+  first.press("enter")
+  expect totals(first) == ["$1,515.00", "$1,515.00"]
+}
 
 // The way to a form, and something new to type in each of its fields.
 data Form { way: List<Text>, entries: List<(Text, Text)> }

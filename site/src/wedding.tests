@@ -69,6 +69,29 @@ fn open_in(zone: Str) -> BrowserTab {
 
 fn wait_until_just_after_midnight() { wait(Clock.now().round_up(24h) - Clock.now() + 10ms) }
 
+test "a cancellation after the deadline doesn't lower the caterer's bill" {
+  set_time_limit(2m)
+  var tab = open_wedding()
+  if each(false, true) {
+    tab.close()
+    wait(48h)
+    tab = open_tab("/")
+  } else {
+    wait(48h)
+  }
+
+  tab.click("Berg, Reception: Yes")
+  expect totals(tab) == berg_is_still_charged
+}
+
+test "a cancellation on the day of the deadline does" {
+  set_time_limit(2m)
+  tab = open_wedding()
+  wait(24h)
+  tab.click("Berg, Reception: Yes")
+  expect totals(tab) == berg_is_let_off
+}
+
 test "a count locks at the device's midnight, west or east of UTC" {
   set_time_limit(3m)
   (zone, until_midnight) = each(("America/Los_Angeles", 47h), ("Asia/Tokyo", 30h))

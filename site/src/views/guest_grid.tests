@@ -1,4 +1,4 @@
-import test_tabs { BrowserTab, css, open_tab, role, wait }
+import test_tabs { BrowserTab, css, open_tab, role }
 import ../helpers { cell, open_wedding, small_totals, switch_for, totals, type_in_cell }
 import ../rules/guests { Event }
 
@@ -65,36 +65,6 @@ test "a count that makes no sense changes nothing" {
   }
 }
 
-test "a cancellation after the deadline doesn't lower the caterer's bill" {
-  set_time_limit(2m)
-  var tab = open_wedding()
-  if each(false, true) {
-    tab.close()
-    wait(48h)
-    tab = open_tab("/")
-  } else {
-    wait(48h)
-  }
-
-  tab.click("Berg, Reception: Yes")
-  expect totals(tab) == ["$985.00", "$985.00"]
-}
-
-test "a cancellation on the day of the deadline does" {
-  set_time_limit(2m)
-  tab = open_wedding()
-  wait(24h)
-  tab.click("Berg, Reception: Yes")
-  expect totals(tab) == ["$875.00", "$985.00"]
-}
-
-test "two tabs keep each other's changes" {
-  (first, second) = (open_wedding(), open_tab("/"))
-  first.click("Cruz, Reception: Unknown")
-  second.click("Shuttle for Berg")
-  expect totals(first) == ["$1,595.00", "$1,595.00"] and totals(second) == totals(first)
-}
-
 test "what a household adds is copied in dollars" {
   tab = open_wedding()
   tab.click(cell(1, "Adds"))
@@ -115,15 +85,6 @@ test "every number in the grid is copied as it's shown" {
     shown = tab.texts(css("tr[aria-rowindex='{row + 1}'] td"))
     expect copied == shown.filter_map(text => text.replace("$", "").replace(",", "").to_float())
   }
-}
-
-test "a half-typed count doesn't undo a reply from another tab" {
-  (first, second) = (open_wedding(), open_tab("/"))
-  first.click(cell(3, "Reception adults"))
-  first.press("3")
-  second.click("Cruz, Reception: Unknown")
-  first.press("enter")
-  expect totals(first) == ["$1,515.00", "$1,515.00"]
 }
 
 fn is_within_grid(tab: BrowserTab, target: Str) -> Bool {
