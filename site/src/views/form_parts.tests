@@ -1,5 +1,5 @@
 import test_tabs { BrowserTab, css, role }
-import ../helpers { cell, open_wedding }
+import ../helpers { cell, open_wedding, set_term, totals, type_payment }
 
 with test_tabs
 
@@ -63,4 +63,22 @@ test "a reload asks first just when a form or a cell has typing that isn't saved
   tab.press("3")
   tab.reload()
   expect tab.browser_messages().count(message => message == "Leave site?") == Form.all.size + 1
+}
+
+test "a price can be 0 but a payment can't, and tax can have three decimals but service can't" {
+  set_time_limit(2m)
+  tab = open_wedding()
+  set_term(tab, "Coach", "Price per bus", "0")
+  expect totals(tab) == ["$685.00", "$995.00"]
+  type_payment(tab, "Coach", "0", 1)
+  tab.click("Save")
+  expect tab.is_visible("New payment")
+  tab.click("Cancel")
+
+  set_term(tab, "Florist", "Service charge", "12.345")
+  expect tab.is_visible("Vendor's terms") and totals(tab) == ["$685.00", "$995.00"]
+  tab.type("Service charge", "0")
+  tab.type("Tax", "12.345")
+  tab.click("Save")
+  expect tab.count(css("dialog")) == 0 and totals(tab) == ["$709.69", "$1,044.38"]
 }

@@ -1,6 +1,6 @@
 // What's typed in the guest list's cells is recorded as it was given, or refused.
 import test_tabs { BrowserTab, css, open_tab, wait }
-import ../helpers { cell, example_totals, open_wedding, totals }
+import ../helpers { cell, example_totals, names, open_wedding, small_totals, totals }
 
 with test_tabs
 
@@ -218,4 +218,35 @@ test "a refusal is in sight when the grid runs on below the window" {
   spell(tab, "x")
   message = tab.bounding_box(css(".grid-news"))
   expect message.height > 0.0 and message.y + message.height <= 1180.0
+}
+
+test "Escape drops a reply that's typed, Tab keeps it, and one that's rubbed out is unknown" {
+  tab = open_wedding()
+  go_to(tab, 1, "Reception reply")
+  press_all(tab, ["n", "o", "escape"])
+  expect tab.texts(cell(1, "Reception reply")) == ["Yes"] and totals(tab) == small_totals
+
+  press_all(tab, ["n", "tab", "6", "enter"])
+  expect ["Reception reply", "Brunch adults"].flat_map(it => tab.texts(cell(1, it))) == ["No", "6"]
+  expect totals(tab) == ["$430.00", "$540.00"]
+
+  go_to(tab, 2, "Reception reply")
+  press_all(tab, ["n", "backspace", "enter"])
+  expect tab.texts(cell(2, "Reception reply")) == ["?"] and totals(tab) == ["$120.00", "$540.00"]
+}
+
+test "a reply's cell takes u for unknown, though a pasted list doesn't" {
+  tab = open_wedding()
+  tab.click("Paste a list")
+  tab.type("List", "Name,Adults,Reply\nDiaz,2,u")
+  tab.click("Add them")
+  expect tab.is_visible("For Diaz, “u” isn't yes, no or unknown.") and totals(tab) == small_totals
+
+  tab.type("List", "Name,Adults,Reply\nDiaz,2,Y")
+  tab.click("Add them")
+  expect names(tab).last() == "Diaz" and totals(tab) == ["$1,405.00", "$1,515.00"]
+
+  go_to(tab, 4, "Reception reply")
+  spell(tab, "u")
+  expect totals(tab) == ["$985.00", "$1,515.00"]
 }

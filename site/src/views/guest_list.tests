@@ -315,3 +315,22 @@ test "a new filter or search shows its first rows" {
   arrange(tab, each(Arrangement.filtered("Replies", "Replied"), Arrangement.searched("a")))
   expect tab.bounding_box(cell(1, "Household")).y > tab.bounding_box(css(".data-grid")).y
 }
+
+fn expect_just_cruz_ticked(tab: BrowserTab) {
+  expect names(tab) == ["Cruz"] and totals(tab) == ["$1,295.00", "$1,295.00"]
+  expect selection_summary(tab) == ["Added by Cruz", "$310.00", "$310.00"]
+}
+
+test "a row that stays, and its tick, outlast a visit to another tab and a change to a phone" {
+  tab = open_wedding()
+  toggle_filter(tab, "Replies", "Waiting")
+  for control in ["Select Cruz", "Cruz, Reception: Unknown"] { tab.click(control) }
+  expect totals(tab) == ["$1,295.00", "$1,295.00"]
+
+  for control in ["Vendors", "Guests"] { tab.click(control) }
+  expect_just_cruz_ticked(tab)
+
+  tab.resize(390, 800)
+  tab.click(role(:button, "Brunch"))
+  expect_just_cruz_ticked(tab)
+}

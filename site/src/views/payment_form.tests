@@ -32,6 +32,21 @@ test "a payment can be added, changed and removed, and each can be undone" {
   }
 }
 
+test "the amount and the share each keep their own typing, and the one that's showing is saved" {
+  tab = open_wedding()
+  type_payment(tab, "Florist", "120", 10)
+  tab.click("As a percentage")
+  expect tab.value("Share of the bill") == ""
+  tab.type("Share of the bill", "25")
+  tab.click("As a percentage")
+  expect tab.value("Amount") == "120.00"
+  tab.click("Save")
+  expect rows_of(tab, "dues").filter(row => row.starts_with("Florist")) == [
+    "Florist | $120 | Mar 11, 2027 | $120.00 | $120.00",
+    "Florist | Balance | No date | $80.00 | $280.00",
+  ]
+}
+
 test "changing a paid payment keeps what was paid" {
   tab = open_plan(wedding_with_payments([("Caterer", prepaid(450_00))]))
   for control in ["Payments", "Change Caterer's $450", "Non-refundable"] { tab.click(control) }

@@ -1,8 +1,8 @@
 // The clock starts at 09:00 UTC on March 1.
 import test_tabs { css, open_tab, wait }
 import ../helpers {
-  deposit, due_in, in_days, open_plan, payment_totals, prepaid, rows_of, set_term, small_totals,
-  totals, wedding_with_payments,
+  deposit, due_in, in_days, open_plan, open_wedding, payment_totals, prepaid, rows_of, set_term,
+  small_totals, totals, wedding_with_payments,
 }
 import ../rules/plan { Plan }
 
@@ -124,4 +124,20 @@ test "a balance is due on the date that's set for it, or else the wedding's" {
   set_term(tab, "Cafe", "Balance due", "")
   tab.click("Payments")
   expect rows_of(tab, "dues").last() == "Cafe | Balance | Mar 21, 2027 | $100.00 | $100.00"
+}
+
+test "setting the date of a locked vendor's balance leaves their guarantee alone" {
+  set_time_limit(2m)
+  tab = open_wedding()
+  wait(48h)
+  for control in ["Berg, Reception: Yes", "Payments", "Set date: Caterer's balance"] {
+    tab.click(control)
+  }
+
+  tab.type("Balance due", "2027-03-02")
+  tab.click("Save")
+  expect rows_of(tab, "dues")[0] == "Caterer | Balance | Mar 2, 2027 Overdue | $385.00 | $385.00"
+  expect tab.is_visible("1 payment overdue") and totals(tab) == ["$985.00", "$985.00"]
+  tab.click("Vendors")
+  expect tab.texts(css(".locked small")) == ["3 adults, 1 child"]
 }
