@@ -1,16 +1,12 @@
 // A vendor's terms while they're being typed, when any of them may be blank.
 import time { Date }
 import ./contract { adults_for, children_for, is_count_for, served_by }
+import ./decimals { Dollars, Hundredths, ServicePercent, TaxPercent, Thousandths }
 import ./edits { merged }
 import ./guests { Count, Crowd, Event, Household, Name, head_count }
 import ./plan { Plan, Refusal, no_id }
 import ./vendors { Deadline, Rate, Seats, Step, Unit, Vendor }
 
-pub type Hundredths = Decimal(2)
-pub type Dollars = Hundredths where 0 <= it <= 1_000_000, "Enter an amount from 0 to 1,000,000."
-pub type Percent = Hundredths where 0 <= it <= 100, "Enter a percentage from 0 to 100."
-pub type Thousandths = Decimal(3)
-pub type TaxPercent = Thousandths where 0 <= it <= 100, "Enter a percentage from 0 to 100."
 pub type Promised = Int where 0 <= it <= 1_000_000, "Enter a number of guests."
 
 pub table Basis | label: Str        | price_label: Str  | unit: Unit? {
@@ -29,7 +25,7 @@ pub data Draft {
   child_price: Dollars? = none,
   seats: Seats? = none,
   minimum: Dollars? = none,
-  service: Percent? = none,
+  service: ServicePercent? = none,
   tax: TaxPercent? = none,
   is_service_taxed: Bool = true,
   due: Date? = none,

@@ -1,7 +1,7 @@
 // The form for a wedding's name, date and budget.
+import ../rules/decimals { Dollars, Hundredths }
 import ../rules/plan { Details }
-import ../rules/vendor_draft { Dollars, Hundredths }
-import ./form_parts { DollarField, FormDialog, NameField }
+import ./form_parts { DecimalField, FormDialog, NameField }
 
 pub view DetailsForm(
   title: Str,
@@ -24,7 +24,7 @@ pub view DetailsForm(
     <NameField label="Couple" name={edit @name}/>
     <div class="pair">
       <label>"Wedding day" <input type="date" value={edit @date}/></label>
-      <DollarField label="Budget" amount={edit @budget} blank_means="None"/>
+      <DecimalField label="Budget" sign={:dollars} value={edit @budget} blank_means="None"/>
     </div>
     if warning != "" { <p class="caution">{warning}</p> }
   </FormDialog>

@@ -1,6 +1,5 @@
 import widgets/dialog
 import ../leaving
-import ../rules/vendor_draft { Dollars, Hundredths }
 
 // A browser takes a space for a filled-in field, so `required` needs this pattern beside it.
 pub const not_blank = `.*\S.*`
@@ -33,37 +32,24 @@ pub view NameField(label: Str, edit name: Text) {
   </label>
 }
 
-pub view DollarField(
-  label: Str,
-  edit amount: Dollars?,
-  is_required: Bool = false,
-  blank_means: Str = "",
-) {
+pub type Sign = dollars | percent
+
+// The caller ties `value` to a number from rules/decimals.stet, whose type decides what's accepted.
+// The field is required unless `blank_means` says what a blank stands for.
+pub view DecimalField(label: Str, sign: Sign, blank_means: Str? = none, ...input) {
   <label>
     {label}
     <span class="input">
-      <span>"$"</span>
+      if sign == :dollars { <span>"$"</span> }
       <input
         inputmode="decimal"
         aria-label={label}
-        required={is_required}
-        pattern={if is_required { not_blank } else { none }}
+        required={blank_means is none}
+        pattern={if blank_means is none { not_blank } else { none }}
         placeholder={blank_means}
-        value={edit @amount}
+        ...
       />
-    </span>
-  </label>
-}
-
-pub type PositiveDollars = Hundredths
-  where 0 < it <= 1_000_000, "Enter an amount above 0, up to 1,000,000."
-
-pub view SumField(label: Str, edit sum: PositiveDollars?) {
-  <label>
-    {label}
-    <span class="input">
-      <span>"$"</span>
-      <input inputmode="decimal" aria-label={label} required pattern={not_blank} value={edit @sum}/>
+      if sign == :percent { <span>"%"</span> }
     </span>
   </label>
 }

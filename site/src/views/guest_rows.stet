@@ -1,8 +1,8 @@
 // A household as a row of the grid, where an empty cell stands for nobody, or for no reply.
 import fields
 import extra/data_table { Column, FilterOption, column }
+import ../rules/decimals { Hundredths }
 import ../rules/guests { Event, Household, Name, Party, PartySize, Reply }
-import ../rules/vendor_draft { Hundredths }
 
 pub type Progress = waiting | replied
 

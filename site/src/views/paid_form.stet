@@ -1,11 +1,11 @@
 // The forms that ask for the dollars that were really paid.
 import ../rules/accounts { Due }
+import ../rules/decimals { Hundredths, PaymentDollars }
 import ../rules/payments { Payment, Sum }
 import ../rules/plan { Refusal }
-import ../rules/vendor_draft { Hundredths }
 import ../wedding
 import ../words { dollars }
-import ./form_parts { FormDialog, PositiveDollars, SumField }
+import ./form_parts { DecimalField, FormDialog }
 import ./payment_form { Existing }
 
 pub view PaidForm(row: Existing, offer: Int, on.close) {
@@ -51,7 +51,7 @@ pub view BalancePaidForm(balance: Due, offer: Int, on.close) {
 fn paid_to(vendor_id: Int) -> Int? { wedding.current.vendor(vendor_id)?.paid() }
 
 view SumForm(title: Str, hint: Str, offer: Int, on.accept: Sum, on.close) {
-  var sum: PositiveDollars? = if Sum.of(offer) is some(cents) {
+  var sum: PaymentDollars? = if Sum.of(offer) is some(cents) {
     Hundredths.units(cents)
   } else {
     none
@@ -63,7 +63,7 @@ view SumForm(title: Str, hint: Str, offer: Int, on.accept: Sum, on.close) {
     on.accept={on.accept(@sum?.units else panic("the form can't be sent while it's blank"))}
     on.close={on.close()}
   >
-    <SumField label="Amount paid" sum={edit @sum}/>
+    <DecimalField label="Amount paid" sign={:dollars} value={edit @sum}/>
     <small class="muted">{hint}</small>
   </FormDialog>
 }

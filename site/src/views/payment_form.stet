@@ -1,12 +1,10 @@
 // The form that adds a payment or changes one.
+import ../rules/decimals { Hundredths, PaymentDollars, PaymentPercent }
 import ../rules/payments { Amount, Payment }
 import ../rules/plan { no_id }
-import ../rules/vendor_draft { Hundredths }
 import ../wedding
 import ../words
-import ./form_parts { FormDialog, PositiveDollars, SumField, not_blank }
-
-type Percentage = Hundredths where 0 < it <= 100, "Enter a percentage above 0, up to 100."
+import ./form_parts { DecimalField, FormDialog }
 
 // A payment that's in the plan, as it was when its form opened.
 pub data Existing { vendor_id: Int, vendor_name: Text, payment: Payment }
@@ -15,13 +13,13 @@ pub view PaymentForm(first: Existing?, on.close) {
   var vendor_id = first?.vendor_id
   var due = first?.payment.due
   var is_share = first?.payment.amount is some(:share(_))
-  var sum: PositiveDollars? = if first?.payment.amount is some(:fixed(cents)) {
+  var sum: PaymentDollars? = if first?.payment.amount is some(:fixed(cents)) {
     Hundredths.units(cents)
   } else {
     none
   }
 
-  var share: Percentage? = if first?.payment.amount is some(:share(part)) {
+  var share: PaymentPercent? = if first?.payment.amount is some(:share(part)) {
     Hundredths.units(part)
   } else {
     none
@@ -60,9 +58,9 @@ pub view PaymentForm(first: Existing?, on.close) {
     if first is none { <VendorField id={edit @vendor_id}/> }
     <div class="pair">
       if @is_share {
-        <ShareField share={edit @share}/>
+        <DecimalField label="Share of the bill" sign={:percent} value={edit @share}/>
       } else {
-        <SumField label="Amount" sum={edit @sum}/>
+        <DecimalField label="Amount" sign={:dollars} value={edit @sum}/>
       }
       <label class="beside-field">
         <input type="checkbox" role="switch" checked={edit @is_share}/>"As a percentage"
@@ -89,21 +87,5 @@ view VendorField(edit id: Int?) {
       <option value="">"Choose a vendor"</option>
       for vendor in wedding.current.vendors { <option value="{vendor.id}">{vendor.name}</option> }
     </select>
-  </label>
-}
-
-view ShareField(edit share: Percentage?) {
-  <label>
-    "Share of the bill"
-    <span class="input">
-      <input
-        inputmode="decimal"
-        aria-label="Share of the bill"
-        required
-        pattern={not_blank}
-        value={edit @share}
-      />
-      <span>"%"</span>
-    </span>
   </label>
 }

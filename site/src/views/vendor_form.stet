@@ -4,7 +4,7 @@ import ../rules/plan { no_id }
 import ../rules/vendor_draft { Basis, Draft }
 import ../wedding
 import ../words
-import ./form_parts { DollarField, FormDialog, NameField, not_blank }
+import ./form_parts { DecimalField, FormDialog, NameField, not_blank }
 
 pub view VendorForm(first: Draft, on.close) {
   var draft = first
@@ -69,11 +69,12 @@ view BalanceDateField(edit draft: Draft) {
 
 view PriceFields(edit draft: Draft) {
   <div class="pair">
-    <DollarField label={@draft.basis.price_label} amount={edit @draft.price} is_required={true}/>
+    <DecimalField label={@draft.basis.price_label} sign={:dollars} value={edit @draft.price}/>
     if @draft.basis == :head {
-      <DollarField
+      <DecimalField
         label="Price per child"
-        amount={edit @draft.child_price}
+        sign={:dollars}
+        value={edit @draft.child_price}
         blank_means="Same as an adult"
       />
     } else if @draft.basis.unit is some(unit) {
@@ -87,31 +88,24 @@ view PriceFields(edit draft: Draft) {
     <small class="muted">"Buses carry the households that have Shuttle turned on."</small>
   }
   <div class="pair">
-    <DollarField label="Minimum spend" amount={edit @draft.minimum} blank_means="None"/>
-    <label>
-      "Service charge"
-      <span class="input">
-        <input
-          inputmode="decimal"
-          aria-label="Service charge"
-          placeholder="None"
-          value={edit @draft.service}
-        />
-        <span>"%"</span>
-      </span>
-    </label>
+    <DecimalField
+      label="Minimum spend"
+      sign={:dollars}
+      value={edit @draft.minimum}
+      blank_means="None"
+    />
+    <DecimalField
+      label="Service charge"
+      sign={:percent}
+      value={edit @draft.service}
+      blank_means="None"
+    />
   </div>
 }
 
 view TaxFields(edit draft: Draft) {
   <div class="pair">
-    <label>
-      "Tax"
-      <span class="input">
-        <input inputmode="decimal" aria-label="Tax" placeholder="None" value={edit @draft.tax}/>
-        <span>"%"</span>
-      </span>
-    </label>
+    <DecimalField label="Tax" sign={:percent} value={edit @draft.tax} blank_means="None"/>
     <label class="beside-field">
       <input type="checkbox" role="switch" checked={edit @draft.is_service_taxed}/>"Tax the service"
     </label>
