@@ -19,10 +19,33 @@ fn Span.beyond(self, other: Span) -> Span {
   Span { low: max(@low - other.low, 0), high: max(@high - other.high, 0) }
 }
 
-// An unpaid payment, or if `payment` is none, a balance.
-pub data Due { vendor_id: Int, vendor_name: Name, payment: Payment?, date: Date?, amount: Span }
+// The vendor whom a payment or a balance goes to.
+pub data Payee { id: Int, name: Name }
+
+pub fn Payee.new(vendor: Vendor) -> Payee { Payee { id: vendor.id, name: vendor.name } }
+
+// A payment, paid or not, as it's listed among other vendors'.
+pub data VendorPayment { payee: Payee, payment: Payment }
+
+pub VendorPayment is fields.Fields
+
+pub type Debt = payment(VendorPayment) | balance(Payee)
+
+// Something that's still to pay, and what it comes to.
+pub data Due { debt: Debt, date: Date?, amount: Span }
 
 pub Due is fields.Fields
+
+pub fn Due.payee(self) -> Payee {
+  match @debt {
+    :payment(unpaid) => unpaid.payee
+    :balance(payee) => payee
+  }
+}
+
+pub fn Due.payment(self) -> Payment? {
+  if @debt is :payment(unpaid) { unpaid.payment } else { none }
+}
 
 pub fn Due.is_overdue(self, today: Date) -> Bool {
   claim result == (@date is some(day) and day < today and @amount.low + @amount.high > 0)
@@ -45,7 +68,7 @@ pub fn Account.new(vendor: Vendor, bill: Span, wedding_day: Date?) -> Account {
   spec unpaid = unpaid_by_date(vendor)
   claim unpaid.size <= result.dues.size <= unpaid.size + 1
   claim every due in result.dues {
-    due.vendor_id == vendor.id and due.vendor_name == vendor.name
+    due.payee().id == vendor.id and due.payee().name == vendor.name
   }
 
   claim every i, payment in unpaid {
@@ -53,13 +76,13 @@ pub fn Account.new(vendor: Vendor, bill: Span, wedding_day: Date?) -> Account {
   }
 
   claim if result.dues.get(unpaid.size) is some(balance) {
-    balance.payment is none
+    balance.debt is :balance(_)
       and balance.amount != Span {}
       and balance.date == if vendor.balance_due is some(day) { some(day) } else { wedding_day }
   }
 
   paid = Span { low: vendor.paid(), high: vendor.paid() }
-  (vendor_id, vendor_name) = (vendor.id, vendor.name)
+  payee = Payee(vendor)
   var dues = List<Due>(), left = bill.beyond(paid)
   for at, payment in unpaid_by_date(vendor) {
     invariant dues.size == at
@@ -72,13 +95,13 @@ pub fn Account.new(vendor: Vendor, bill: Span, wedding_day: Date?) -> Account {
       high: min(in_cents(payment.amount, bill.high), left.high),
     }
 
-    dues.push(Due { vendor_id, vendor_name, payment, date: payment.due, amount })
+    dues.push(Due { debt: :payment(VendorPayment { payee, payment }), date: payment.due, amount })
     left = left.beyond(amount)
   }
 
   if left != Span {} {
     date = vendor.balance_date(wedding_day)
-    dues.push(Due { vendor_id, vendor_name, payment: none, date, amount: left })
+    dues.push(Due { debt: :balance(payee), date, amount: left })
   }
 
   Account { vendor, dues, refund: paid.beyond(bill) }
@@ -106,7 +129,8 @@ pub proof fn a_deposit_is_never_refunded(
 spec fn is_row_for(payment: Payment, due: Due, earlier: [Due], vendor: Vendor, bill: Span) -> Bool {
   low_ahead = paid_to(vendor) + earlier.sum(it => it.amount.low)
   high_ahead = paid_to(vendor) + earlier.sum(it => it.amount.high)
-  due.payment == payment
+  due.debt is :payment(unpaid)
+    and unpaid.payment == payment
     and due.date == payment.due
     and due.amount.low == comes_to(payment.amount, bill.low, low_ahead)
     and due.amount.high == comes_to(payment.amount, bill.high, high_ahead)

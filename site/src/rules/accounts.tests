@@ -10,7 +10,7 @@ fn caterer(payments: List<Payment>) -> Vendor {
 }
 
 fn amounts(account: Account) -> List<(Int?, Int, Int)> {
-  account.dues.map(due => (due.payment?.id, due.amount.low, due.amount.high))
+  account.dues.map(due => (due.payment()?.id, due.amount.low, due.amount.high))
 }
 
 const whole_bill = Span { low: 385_00, high: 495_00 }

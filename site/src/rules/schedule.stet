@@ -1,11 +1,9 @@
 // Every vendor's account, and all that's still to pay in the order that it falls due.
-import fields
 import time { Date }
-import ./accounts { Account, Due, Span }
+import ./accounts { Account, Due, Payee, Span, VendorPayment }
 import ./contract { owed_for, paid_to }
 import ./estimate { Line }
-import ./guests { Name, Outlook }
-import ./payments { Payment, Sum }
+import ./guests { Outlook }
 import ./plan { Plan }
 import ./vendors { Vendor }
 
@@ -79,18 +77,13 @@ pub fn Schedule.overdue_count(self, today: Date) -> Int {
   @dues.count(due => due.is_overdue(today))
 }
 
-pub data Receipt { vendor_id: Int, vendor_name: Name, payment: Payment, sum: Sum }
+// These are by the date that they were due.
+pub fn Schedule.paid_payments(self) -> List<VendorPayment> {
+  all = @accounts.flat_map(
+    account => account.vendor.payments
+      .filter(payment => payment.paid is not none)
+      .map(payment => VendorPayment { payee: Payee(account.vendor), payment })
+  )
 
-pub Receipt is fields.Fields
-
-// The payments that have been made, by the date that they were due.
-pub fn Schedule.receipts(self) -> List<Receipt> {
-  all = @accounts.flat_map(account => account.vendor.payments.filter_map(payment => Receipt {
-    vendor_id: account.vendor.id,
-    vendor_name: account.vendor.name,
-    payment,
-    sum: try payment.paid,
-  }))
-
-  all.sorted_by(receipt => receipt.payment.due)
+  all.sorted_by(it => it.payment.due)
 }

@@ -1,6 +1,7 @@
 import ./estimate { Estimate }
 import ./guests { Event, Household }
 import ./helpers { march, plan_of }
+import ./payments { Payment }
 
 const days = [1, 2, 3].map(march)
 
@@ -77,14 +78,15 @@ test "the rows, their order and the totals match the slow model" (
   }
 
   expect expected == listed.dues.map(due => Row {
-    vendor_id: due.vendor_id,
-    payment_id: due.payment?.id,
+    vendor_id: due.payee().id,
+    payment_id: due.payment()?.id,
     date: due.date,
     cents: due.amount.at(outlook),
   })
 
   expect listed.refunds().at(outlook) == model.refund
-  expect listed.receipts().sum(receipt => Int(receipt.sum)) == listed.paid()
+  expect listed.paid_payments().sum(it => Int(it.payment.paid else panic("it's paid")))
+    == listed.paid()
   expect listed.paid() + listed.still_to_pay().at(outlook) - model.refund
     == Estimate(wedding, outlook).total()
 }

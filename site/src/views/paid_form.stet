@@ -1,21 +1,20 @@
 // The forms that ask for the dollars that were really paid.
-import ../rules/accounts { Due }
+import ../rules/accounts { Payee, VendorPayment }
 import ../rules/decimals { Hundredths, PaymentDollars }
 import ../rules/payments { Payment, Sum }
 import ../rules/plan { Refusal }
 import ../wedding
 import ../words { dollars }
 import ./form_parts { DecimalField, FormDialog }
-import ./payment_form { Existing }
 
-pub view PaidForm(row: Existing, offer: Int, on.close) {
+pub view PaidForm(row: VendorPayment, offer: Int, on.close) {
   fn save(sum: Sum) {
     typed = Payment { ..row.payment, paid: sum }
-    if wedding.change(it => it.edit_payment(row.vendor_id, row.payment, typed)) { on.close() }
+    if wedding.change(it => it.edit_payment(row.payee.id, row.payment, typed)) { on.close() }
   }
 
   <SumForm
-    title="Paid to {row.vendor_name}"
+    title="Paid to {row.payee.name}"
     hint="This is for the payment of {words.amount(row.payment.amount)}."
     offer={offer}
     on.accept={save(value)}
@@ -24,24 +23,22 @@ pub view PaidForm(row: Existing, offer: Int, on.close) {
 }
 
 // Another tab may have recorded the same money, so after any change there it takes a second press.
-pub view BalancePaidForm(balance: Due, offer: Int, on.close) {
-  var seen = paid_to(balance.vendor_id)
+pub view BalancePaidForm(payee: Payee, offer: Int, on.close) {
+  var seen = paid_to(payee.id)
 
   fn save(sum: Sum) {
     paid_before = copy @seen
     is_saved = wedding.change(it => {
-      it.confirm_paid(balance.vendor_id, paid_before else fail Refusal.gone)
-      it.pay_balance(balance.vendor_id, sum)
+      it.confirm_paid(payee.id, paid_before else fail Refusal.gone)
+      it.pay_balance(payee.id, sum)
     })
 
-    if is_saved { on.close() } else { @seen = paid_to(balance.vendor_id) }
+    if is_saved { on.close() } else { @seen = paid_to(payee.id) }
   }
 
   <SumForm
-    title="Balance paid to {balance.vendor_name}"
-    hint={
-      paid_to(balance.vendor_id).map(paid => "They've been paid {dollars(paid)} so far.") else ""
-    }
+    title="Balance paid to {payee.name}"
+    hint={paid_to(payee.id).map(paid => "They've been paid {dollars(paid)} so far.") else ""}
     offer={offer}
     on.accept={save(value)}
     on.close={on.close()}

@@ -2,20 +2,19 @@
 import icons { Icon }
 import locale
 import widgets/dialog
-import ../rules/accounts { Due }
-import ../rules/payments { Payment }
-import ../rules/schedule { Receipt }
+import ../rules/accounts { Due, Payee, VendorPayment }
+import ../rules/payments { Payment, Sum }
 import ../rules/vendor_draft { Draft }
 import ../wedding
 import ../words { dollars }
 import ./paid_form { BalancePaidForm, PaidForm }
-import ./payment_form { Existing, PaymentForm }
+import ./payment_form { PaymentForm }
 import ./vendor_form { BalanceDateForm }
 
 type Form =
-  | payment(Existing?)
-  | paid(row: Existing, offer: Int)
-  | balance_paid(balance: Due, offer: Int)
+  | payment(VendorPayment?)
+  | paid(row: VendorPayment, offer: Int)
+  | balance_paid(payee: Payee, offer: Int)
   | balance_date(Draft)
 
 // This isn't kept in a row, which another tab's change may take away while there's typing.
@@ -27,8 +26,8 @@ pub view OpenForm() {
   match form {
     :payment(first) => <PaymentForm first={first} on.close={@open_form = none}/>
     :paid(row, offer) => <PaidForm row={row} offer={offer} on.close={@open_form = none}/>
-    :balance_paid(balance, offer) => <BalancePaidForm
-      balance={balance}
+    :balance_paid(payee, offer) => <BalancePaidForm
+      payee={payee}
       offer={offer}
       on.close={@open_form = none}
     />
@@ -49,42 +48,45 @@ pub view AddButton() {
 pub view DueButtons(due: Due) {
   offer = due.amount.at(wedding.outlook)
 
-  if due.payment is some(payment) {
-    row = Existing { vendor_id: due.vendor_id, vendor_name: due.vendor_name, payment }
-    <button
-      class="small"
-      aria-label="Mark paid: {describe(row)}"
-      on.click={@open_form = :paid(row, offer)}
-    >
-      "Mark paid"
-    </button>
-    <PaymentButtons row={row}/>
-  } else {
-    <button
-      class="small"
-      aria-label="Mark paid: {due.vendor_name}'s balance"
-      on.click={@open_form = :balance_paid(due, offer)}
-    >
-      "Mark paid"
-    </button>
-    <button
-      class="ghost small"
-      aria-label="Set date: {due.vendor_name}'s balance"
-      on.click={open_balance_date(due.vendor_id)}
-    >
-      "Set date"
-    </button>
+  match due.debt {
+    :payment(row) => <UnpaidButtons row={row} offer={offer}/>
+    :balance(payee) => <BalanceButtons payee={payee} offer={offer}/>
   }
+}
+
+view UnpaidButtons(row: VendorPayment, offer: Int) {
+  <button
+    class="small"
+    aria-label="Mark paid: {describe(row)}"
+    on.click={@open_form = :paid(row, offer)}
+  >
+    "Mark paid"
+  </button>
+  <PaymentButtons row={row}/>
+}
+
+view BalanceButtons(payee: Payee, offer: Int) {
+  <button
+    class="small"
+    aria-label="Mark paid: {payee.name}'s balance"
+    on.click={@open_form = :balance_paid(payee, offer)}
+  >
+    "Mark paid"
+  </button>
+  <button
+    class="ghost small"
+    aria-label="Set date: {payee.name}'s balance"
+    on.click={open_balance_date(payee.id)}
+  >
+    "Set date"
+  </button>
 }
 
 fn open_balance_date(vendor_id: Int) {
   if wedding.current.vendor(vendor_id) is some(vendor) { @open_form = :balance_date(Draft(vendor)) }
 }
 
-pub view ReceiptButtons(receipt: Receipt) {
-  Receipt { vendor_id, vendor_name, payment, sum } = receipt
-  row = Existing { vendor_id, vendor_name, payment }
-
+pub view PaidButtons(row: VendorPayment, sum: Sum) {
   <button
     class="ghost small"
     aria-label="Correct {describe(row)}"
@@ -99,12 +101,12 @@ pub view ReceiptButtons(receipt: Receipt) {
   <PaymentButtons row={row}/>
 }
 
-fn mark_unpaid(row: Existing) {
+fn mark_unpaid(row: VendorPayment) {
   unpaid = Payment { ..row.payment, paid: none }
-  wedding.change(it => it.edit_payment(row.vendor_id, row.payment, unpaid))
+  wedding.change(it => it.edit_payment(row.payee.id, row.payment, unpaid))
 }
 
-view PaymentButtons(row: Existing) {
+view PaymentButtons(row: VendorPayment) {
   <button
     class="ghost icon small"
     aria-label="Change {describe(row)}"
@@ -123,12 +125,12 @@ view PaymentButtons(row: Existing) {
   </button>
 }
 
-fn describe(row: Existing) -> Text { "{row.vendor_name}'s {words.amount(row.payment.amount)}" }
+fn describe(row: VendorPayment) -> Text { "{row.payee.name}'s {words.amount(row.payment.amount)}" }
 
-action remove(row: Existing) {
+action remove(row: VendorPayment) {
   skip if running
 
-  seen = wedding.current.vendor(row.vendor_id)?.paid() else return
+  seen = wedding.current.vendor(row.payee.id)?.paid() else return
   detail = if row.payment.paid is some(sum) {
     "The {dollars(sum)} that was paid will no longer count."
   } else {
@@ -142,8 +144,8 @@ action remove(row: Existing) {
     is_destructive: true,
   ) {
     wedding.change(it => {
-      it.confirm_paid(row.vendor_id, seen)
-      it.remove_payment(row.vendor_id, row.payment.id)
+      it.confirm_paid(row.payee.id, seen)
+      it.remove_payment(row.payee.id, row.payment.id)
     })
   }
 }

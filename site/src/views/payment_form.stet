@@ -1,4 +1,5 @@
 // The form that adds a payment or changes one.
+import ../rules/accounts { VendorPayment }
 import ../rules/decimals { Hundredths, PaymentDollars, PaymentPercent }
 import ../rules/payments { Amount, Payment }
 import ../rules/plan { no_id }
@@ -6,11 +7,9 @@ import ../wedding
 import ../words
 import ./form_parts { DecimalField, FormDialog }
 
-// A payment that's in the plan, as it was when its form opened.
-pub data Existing { vendor_id: Int, vendor_name: Text, payment: Payment }
-
-pub view PaymentForm(first: Existing?, on.close) {
-  var vendor_id = first?.vendor_id
+// `first` is the payment as it was when the form opened, or none for a new one.
+pub view PaymentForm(first: VendorPayment?, on.close) {
+  var vendor_id = first?.payee.id
   var due = first?.payment.due
   var is_share = first?.payment.amount is some(:share(_))
   var sum: PaymentDollars? = if first?.payment.amount is some(:fixed(cents)) {
@@ -38,19 +37,19 @@ pub view PaymentForm(first: Existing?, on.close) {
   }
 
   fn save() {
-    (some(payee), some(typed)) = (@vendor_id, typed_payment())
+    (some(payee_id), some(typed)) = (@vendor_id, typed_payment())
       else panic("the form can't be sent while something that's needed is blank")
     is_saved = wedding.change(it => if first is some(seen) {
-      it.edit_payment(payee, seen.payment, typed)
+      it.edit_payment(payee_id, seen.payment, typed)
     } else {
-      it.add_payment(payee, typed)
+      it.add_payment(payee_id, typed)
     })
 
     if is_saved { on.close() }
   }
 
   <FormDialog
-    title={if first is some(seen) { "Payment to {seen.vendor_name}" } else { "New payment" }}
+    title={if first is some(seen) { "Payment to {seen.payee.name}" } else { "New payment" }}
     accept="Save"
     on.accept={save()}
     on.close={on.close()}

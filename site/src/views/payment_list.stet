@@ -1,14 +1,13 @@
 // The Payments tab.
 import locale
 import extra/data_table { Column, actions_column, column }
-import ../rules/accounts { Due, Span }
+import ../rules/accounts { Due, Span, VendorPayment }
 import ../rules/guests { Outlook }
 import ../rules/payments { Payment }
-import ../rules/schedule { Receipt }
 import ../wedding
 import ../words
 import ./money { Money }
-import ./payment_buttons { AddButton, DueButtons, OpenForm, ReceiptButtons }
+import ./payment_buttons { AddButton, DueButtons, OpenForm, PaidButtons }
 
 // The rules decide the order of the rows, so no column has data to sort by.
 const vendor_column = column("vendor", "Vendor", cell_class: "wrap", has_data: false)
@@ -29,7 +28,7 @@ const due_columns: List<Column> = [
 
 const refund_columns: List<Column> = [vendor_column, low_column, high_column]
 
-const receipt_columns: List<Column> = [
+const paid_columns: List<Column> = [
   vendor_column,
   payment_column,
   date_column,
@@ -61,7 +60,7 @@ pub view PaymentList() {
     </header>
     <Dues/>
     <Refunds/>
-    <Receipts/>
+    <PaidPayments/>
   </div>
   <OpenForm/>
 }
@@ -72,12 +71,17 @@ view Both(span: Span) {
   }
 }
 
-fn id_of(due: Due) -> Text {
-  if due.payment is some(payment) { "{due.vendor_id}-{payment.id}" } else { "{due.vendor_id}" }
+fn due_key(due: Due) -> Text {
+  match due.debt {
+    :payment(row) => payment_key(row)
+    :balance(payee) => "{payee.id}"
+  }
 }
 
+fn payment_key(row: VendorPayment) -> Text { "{row.payee.id}-{row.payment.id}" }
+
 view Dues() {
-  live table = data_table.table(wedding.ledger.dues, id_of, due_columns, is_paged: false)
+  live table = data_table.table(wedding.ledger.dues, due_key, due_columns, is_paged: false)
 
   <section class="dues">
     <h2>"Still to pay"</h2>
@@ -93,8 +97,8 @@ view Dues() {
 
 view DueCell(due: Due, field: Str) {
   match field {
-    "vendor" => <strong>{due.vendor_name}</strong>
-    "payment" => if due.payment is some(payment) { <Terms payment={payment}/> } else { "Balance" }
+    "vendor" => <strong>{due.payee().name}</strong>
+    "payment" => if due.payment() is some(payment) { <Terms payment={payment}/> } else { "Balance" }
     "date" => <div>
       if due.date is some(date) {
         {locale.date(date)}
@@ -129,30 +133,27 @@ view Refunds() {
   }
 }
 
-view Receipts() {
-  live rows = wedding.ledger.receipts()
-  live table = data_table.table(
-    @rows,
-    it => "{it.vendor_id}-{it.payment.id}",
-    receipt_columns,
-    is_paged: false,
-  )
+view PaidPayments() {
+  live rows = wedding.ledger.paid_payments()
+  live table = data_table.table(@rows, payment_key, paid_columns, is_paged: false)
 
   <section class="receipts">
     <h2>"Paid"</h2>
     <data_table.Table table={@table} label="Paid payments" empty="Nothing has been paid yet.">
-      view cell(receipt, field) { <ReceiptCell receipt={receipt} field={field}/> }
+      view cell(row, field) { <PaidCell row={row} field={field}/> }
     </data_table.Table>
   </section>
 }
 
-view ReceiptCell(receipt: Receipt, field: Str) {
+view PaidCell(row: VendorPayment, field: Str) {
+  sum = row.payment.paid else panic("only paid payments are listed")
+
   match field {
-    "vendor" => <strong>{receipt.vendor_name}</strong>
-    "payment" => <Terms payment={receipt.payment}/>
-    "date" => "{locale.date(receipt.payment.due)}"
-    "paid" => <Money cents={receipt.sum}/>
-    else => <div class="buttons"><ReceiptButtons receipt={receipt}/></div>
+    "vendor" => <strong>{row.payee.name}</strong>
+    "payment" => <Terms payment={row.payment}/>
+    "date" => "{locale.date(row.payment.due)}"
+    "paid" => <Money cents={sum}/>
+    else => <div class="buttons"><PaidButtons row={row} sum={sum}/></div>
   }
 }
 
