@@ -130,7 +130,7 @@ pub fn Draft.brought_up_to_date(self, seen: Draft, wedding: Plan) -> Draft {
   claim fails == (@id != no_id and not wedding.vendors.any(vendor => vendor.id == @id))
 
   if @id == no_id { return self }
-  Draft(@saved_in(wedding) else fail Refusal.gone).edited(seen, self)
+  Draft(wedding.vendor(@id) else fail Refusal.gone).edited(seen, self)
 }
 
 fn Draft.edited(self, seen: Draft, typed: Draft) -> Draft {
@@ -197,7 +197,7 @@ fn Draft.rate(self) -> Rate? {
 // A lock is only lifted by clearing its date, or by moving that to today or later.
 pub fn Draft.deadline(self, wedding: Plan) -> Deadline {
   date = @due else return :open
-  keeps_lock = @saved_in(wedding)?.deadline is some(:locked(locked_on, _)) and locked_on == date
+  keeps_lock = wedding.vendor(@id)?.deadline is some(:locked(locked_on, _)) and locked_on == date
   if date >= wedding.today and not keeps_lock { return :due(date) }
 
   standing = @standing_guarantee(wedding)
@@ -209,7 +209,7 @@ pub fn Draft.deadline(self, wedding: Plan) -> Deadline {
 
 // What a guarantee that's left blank stands for.
 pub fn Draft.standing_guarantee(self, wedding: Plan) -> Count {
-  if @saved_in(wedding)?.guarantee() is some(kept) { return kept }
+  if wedding.vendor(@id)?.guarantee() is some(kept) { return kept }
   if wedding.called_off.has(@event) { return Count {} }
   head_count(wedding.households, @crowd(), :low)
 }
@@ -239,7 +239,7 @@ pub fn Draft.carryover(self, wedding: Plan) -> Carryover? {
     }
   }
 
-  saved = try @saved_in(wedding)
+  saved = try wedding.vendor(@id)
   stays_locked = saved.deadline is :locked(_, _) and @deadline(wedding) is :locked(_, _)
   if not stays_locked or saved.crowd() == @crowd() { return none }
   Carryover {
@@ -250,7 +250,3 @@ pub fn Draft.carryover(self, wedding: Plan) -> Carryover? {
 }
 
 fn Draft.crowd(self) -> Crowd { Crowd { event: @event, riders_only: @basis == :bus } }
-
-fn Draft.saved_in(self, wedding: Plan) -> Vendor? {
-  wedding.vendors.first_where(vendor => vendor.id == @id)
-}

@@ -24,7 +24,7 @@ pub view PaidForm(row: VendorPayment, offer: Int, on.close) {
 
 // Another tab may have recorded the same money, so after any change there it takes a second press.
 pub view BalancePaidForm(payee: Payee, offer: Int, on.close) {
-  var seen = paid_to(payee.id)
+  var seen = paid_so_far(payee.id)
 
   fn save(sum: Sum) {
     paid_before = copy @seen
@@ -33,19 +33,20 @@ pub view BalancePaidForm(payee: Payee, offer: Int, on.close) {
       it.pay_balance(payee.id, sum)
     })
 
-    if is_saved { on.close() } else { @seen = paid_to(payee.id) }
+    if is_saved { on.close() } else { @seen = paid_so_far(payee.id) }
   }
 
   <SumForm
     title="Balance paid to {payee.name}"
-    hint={paid_to(payee.id).map(paid => "They've been paid {dollars(paid)} so far.") else ""}
+    hint={paid_so_far(payee.id).map(paid => "They've been paid {dollars(paid)} so far.") else ""}
     offer={offer}
     on.accept={save(value)}
     on.close={on.close()}
   />
 }
 
-fn paid_to(vendor_id: Int) -> Int? { wedding.current.vendor(vendor_id)?.paid() }
+// This is none once the vendor has been removed.
+fn paid_so_far(vendor_id: Int) -> Int? { wedding.current.vendor(vendor_id)?.paid() }
 
 view SumForm(title: Str, hint: Str, offer: Int, on.accept: Sum, on.close) {
   var sum: PaymentDollars? = if Sum.of(offer) is some(cents) {

@@ -24,14 +24,14 @@ pub view PaymentForm(first: VendorPayment?, on.close) {
     none
   }
 
-  var is_kept = first?.payment.is_refundable == false
+  var is_refundable = first?.payment.is_refundable else true
 
   fn typed_payment() -> Payment? {
     Payment {
       id: first?.payment.id else no_id,
       due: try @due,
       amount: if @is_share { :share(try @share?.units) } else { :fixed(try @sum?.units) },
-      is_refundable: not @is_kept,
+      is_refundable: @is_refundable,
       paid: first?.payment.paid,
     }
   }
@@ -68,7 +68,13 @@ pub view PaymentForm(first: VendorPayment?, on.close) {
     <div class="pair">
       <label>"Due date" <input type="date" required value={edit @due}/></label>
       <label class="beside-field">
-        <input type="checkbox" role="switch" checked={edit @is_kept}/>"Non-refundable"
+        <input
+          type="checkbox"
+          role="switch"
+          checked={not @is_refundable}
+          on.change={@is_refundable = not checked}
+        />
+        "Non-refundable"
       </label>
     </div>
     if first?.payment.paid is some(paid) {
