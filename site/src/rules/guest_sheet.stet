@@ -1,6 +1,7 @@
 // The guest list as a spreadsheet's text.
 import csv
 import unicode
+import ./answers
 import ./guests { Event, Household, Name, Party, PartySize, Reply }
 import ./plan { no_id }
 
@@ -148,19 +149,13 @@ fn read_size(cells: Cells, heading: Str, name: Str) -> PartySize {
 
 fn read_reply(cells: Cells, heading: Str, name: Str) -> Reply {
   cell = cells.get(heading) else return :unknown
-  match cell.lower_ascii() {
-    "yes" | "y" => :yes
-    "no" | "n" => :no
-    "unknown" | "?" => :unknown
-    else => fail Mistake { message: "For {name}, “{cell}” isn't yes, no or unknown." }
-  }
+  answers.read_in_list(cell, answers.for_reply)
+    else fail Mistake { message: "For {name}, “{cell}” isn't yes, no or unknown." }
 }
 
 fn read_shuttle(cells: Cells, name: Str) -> Bool {
   cell = cells.get("shuttle") else return false
-  match cell.lower_ascii() {
-    "yes" | "y" => true
-    "no" | "n" => false
-    else => fail Mistake { message: "For {name}, “{cell}” isn't yes or no." }
-  }
+  meaning = answers.read_in_list(cell, answers.for_shuttle)
+    else fail Mistake { message: "For {name}, “{cell}” isn't yes or no." }
+  meaning == :yes
 }

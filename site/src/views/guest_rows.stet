@@ -1,6 +1,7 @@
 // A household as a row of the grid, where an empty cell stands for nobody, or for no reply.
 import fields
 import extra/data_table { Column, FilterOption, column }
+import ../rules/answers { Answer }
 import ../rules/decimals { Hundredths }
 import ../rules/guests { Event, Household, Name, Party, PartySize, Reply }
 
@@ -64,15 +65,12 @@ pub fn Row.household(self) -> Household {
   }
 }
 
-// What can be typed or pasted in these cells, in capitals or not. A value's first word is its name.
-const reply_words = words_for("yes", ["Yes", "y"])
-  + words_for("no", ["No", "n"])
-  + words_for("unknown", ["Unknown", "u", "?"])
+const reply_options = options_for(answers.for_reply)
+const shuttle_options = options_for(answers.for_shuttle)
 
-const shuttle_words = words_for("yes", ["Yes", "y"]) + words_for("no", ["No", "n"])
-
-fn words_for(value: Str, words: [Str]) -> List<FilterOption> {
-  words.map(label => FilterOption { value, label })
+// A cell reads an option by its label. The value names a case of Reply, or of Riding.
+fn options_for(allowed: [Answer]) -> List<FilterOption> {
+  allowed.map(answer => FilterOption { value: answer.meaning.name, label: answer.word })
 }
 
 // guest_grid.css finds the events' headers by their positions here.
@@ -80,7 +78,7 @@ pub fn columns() -> List<Column> {
   var all: List<Column> = [
     column("name", "Household", cell_class: "household"),
     column("group", "Group", filter: true, width: 92),
-    column("rides_shuttle", "Shuttle", options: shuttle_words, width: 64, searchable: false),
+    column("rides_shuttle", "Shuttle", options: shuttle_options, width: 64, searchable: false),
   ]
   for event in Event.all { all.append(columns_for(event)) }
   all.push(column("adds", "Adds", width: 128, searchable: false))
@@ -103,7 +101,7 @@ fn columns_for(event: Event) -> List<Column> {
     column(
       "{event.name}.reply",
       "{event.short_label} reply",
-      options: reply_words,
+      options: reply_options,
       width: 62,
       searchable: false,
     ),
