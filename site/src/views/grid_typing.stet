@@ -6,15 +6,22 @@ import extra/data_table/cells { Cell, Move }
 import extra/data_table/grid { Editing }
 import ./guest_rows { Row }
 
-// Whether the cell that's being edited was begun by typing, and not opened.
-var is_typed_over = false
+// How a cell is being edited. It's either typed over, or opened by Enter, F2 or a double click.
+//
+// A reply or a bus opens as a select. Typing in one makes it a word, in a text field, since a
+// select would pick a choice for each letter, and end on No for "Unknown".
+table Mode    | is_word: Bool {
+  typed_over  | false
+  typed_word  | true
+  opened      | false
+  opened_word | true
+}
 
-// Whether a reply or a bus is being typed. That takes a text field, since a select would pick a
-// choice for each letter, and end on No for "Unknown".
-var is_spelled = false
+// Only `listen` sets this.
+var mode = Mode.opened
 
 pub view CellEditor(cursor: grid.cursor<Row>, editing: Editing<Row>) {
-  live options = if @is_spelled { [] } else { choices(editing) }
+  live options = if @mode.is_word { [] } else { choices(editing) }
 
   <grid.Editor cursor={cursor} editing={Editing { ..editing, options: @options }}/>
 }
@@ -28,41 +35,47 @@ fn choices(editing: Editing<Row>) -> List<FilterOption> {
 
 // `frame` is an element round the grid. These listeners come before the grid's own.
 pub fn listen(frame: HTMLElement, table: data_table.table<Row>, cursor: grid.cursor<Row>) {
-  frame.on_dblclick(_ => note_start(cursor, false), capture: true)
+  frame.on_dblclick(_ => if cursor.editing is none { @mode = :opened }, capture: true)
   frame.on_keydown(press => {
     if press.is_composing or frame.query_selector("thead :focus") is not none { return }
-    note_start(cursor, press.key is not "Enter" | "F2")
-    if take_key(table, cursor, press) {
-      press.prevent_default()
-      press.stop_propagation()
-    }
+    if cursor.editing is none { @mode = mode_begun_by(press.key) }
+    @mode = take_key(table, cursor, @mode, press) else return
+    press.prevent_default()
+    press.stop_propagation()
   }, capture: true)
 }
 
-// Returns false for a key that's left to the grid.
-fn take_key(table: data_table.table<Row>, cursor: grid.cursor<Row>, press: KeyboardEvent) -> Bool {
-  if is_letter(press) and not @is_spelled and is_at_choice(table, cursor) {
-    start_word(cursor, press.key)
-    return true
-  }
-
-  editing = cursor.editing else return false
-  move = arrow_for(press.key) else return false
-  if @is_typed_over {
-    keep_and_move(table, cursor, move)
-  } else if @is_spelled and choice_beside(editing, move) is some(value) {
-    @is_spelled = false
-    cursor.set_text(value)
-    Window.focus(cursor.editor_id)
-  } else {
-    return false
-  }
-
-  true
+table mode_begun_by(key: Str) -> Mode {
+  "Enter" or "F2" => :opened
+  else            => :typed_over
 }
 
-fn note_start(cursor: grid.cursor<Row>, is_typing: Bool) {
-  if cursor.editing is none { (@is_typed_over, @is_spelled) = (is_typing, false) }
+// Returns the mode that follows the key, or none if the key is left to the grid.
+fn take_key(
+  table: data_table.table<Row>,
+  cursor: grid.cursor<Row>,
+  before: Mode,
+  press: KeyboardEvent,
+) -> Mode? {
+  if types_a_character(press) and not before.is_word and is_at_choice(table, cursor) {
+    if cursor.editing is none and not cursor.begin() { return before }
+    put_in_editor(cursor, press.key)
+    return if before == :opened { :opened_word } else { :typed_word }
+  }
+
+  editing = try cursor.editing
+  move = try arrow_for(press.key)
+  match before {
+    :typed_over | :typed_word => {
+      keep_and_move(table, cursor, move)
+      before
+    }
+    :opened_word => {
+      put_in_editor(cursor, try choice_beside(editing, move))
+      :opened
+    }
+    :opened => none  // The field moves its own caret, and the select its own choice.
+  }
 }
 
 table arrow_for(key: Str) -> Move? {
@@ -74,7 +87,7 @@ table arrow_for(key: Str) -> Move? {
 }
 
 // Space ticks a row. Ctrl and Alt together are AltGr, which some keyboards type with.
-fn is_letter(press: KeyboardEvent) -> Bool {
+fn types_a_character(press: KeyboardEvent) -> Bool {
   press.key.char_count() == 1
     and press.key != " "
     and press.ctrl_key == press.alt_key
@@ -93,10 +106,9 @@ fn keep_and_move(table: data_table.table<Row>, cursor: grid.cursor<Row>, move: M
   cursor.go_to(start.after(move, last, 1))
 }
 
-fn start_word(cursor: grid.cursor<Row>, letter: Str) {
-  if cursor.editing is none and not cursor.begin() { return }
-  @is_spelled = true
-  cursor.set_text(letter)
+// The editor takes the focus again, since it's about to change between a select and a text field.
+fn put_in_editor(cursor: grid.cursor<Row>, text: Str) {
+  cursor.set_text(text)
   Window.focus(cursor.editor_id)
 }
 
