@@ -72,7 +72,7 @@ h2 { font-family: var(--font-heading); letter-spacing: 0; }
   :root:has(.selection) .toasts { --toasts-inset: 1rem 1rem auto auto; max-height: min(45dvh, 24rem) !important; overflow-y: auto; }
 }
 
-/* steady_grid.stet moves notices that would cover the reply or bus that was just clicked. */
+/* clear_of_click.stet moves notices that would cover the reply or bus that was just clicked. */
 .notices-moved :is(.toasts, #notices) { top: var(--notices-top) !important; bottom: auto !important; max-height: var(--notices-room) !important; overflow-y: auto; }
 
 @media (width < 42rem) {

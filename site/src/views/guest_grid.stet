@@ -8,6 +8,7 @@ import ../rules/edits { Edit }
 import ../rules/guests { Event, Household, Party, Reply }
 import ../rules/estimate { added_units }
 import ../wedding
+import ./clear_of_click
 import ./grid_typing
 import ./guest_rows { Row }
 import ./money { Money }
@@ -43,6 +44,8 @@ pub view GuestGrid(table: data_table.table<Row>, has_all_columns: Bool, on.befor
   }
 
   task hold_still { await steady_grid.hold_still() }
+
+  task keep_clear { await clear_of_click.follow_clicks() }
 
   task guard_typing {
     run while @cursor.editing is not none

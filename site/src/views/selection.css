@@ -35,7 +35,7 @@ footer:has(.more) { border-top: 1px solid var(--border); }
 }
 
 /* With no room beside the grid, it stays in sight at the bottom of the window, but under
-   the reply or bus that was just clicked. */
+   the reply or bus that was just clicked. clear_of_click.stet says where that is. */
 @media screen and (width < 79rem) {
   .selection { position: sticky; bottom: 0.5rem; z-index: 5; max-height: clamp(6rem, 100dvh - var(--clicked-bottom, 0px) - 0.5rem, 38dvh); overflow-y: auto; box-shadow: 0 -4px 24px #0003; }
 }

@@ -1,6 +1,7 @@
-// Keeps the guest list still and uncovered while the figures round it change, so that a second
-// click in the same place reaches the same household.
+// Keeps the guest list still while the figures round it change, so that a second click in
+// the same place reaches the same household.
 import browser
+import ./dom { closest, style_page, wait_for_new_width }
 
 const scroller = ".guest-grid .data-table"
 
@@ -16,17 +17,11 @@ data Position { top: F64, scroll_left: F64, scroll_top: F64 }
 
 var before_press: Position? = none
 
-// Where the reply or bus that was just clicked is, in the window.
-var clicked: DOMRect? = none
-
 // This lasts until the calling task stops. Its listeners come before any that make a change.
 pub fn hold_still() {
   on_exit(() => start_over())
   window.on_pointerdown(press => follow(press), capture: true)
-  window.on_keydown(press => {
-    keep_clear_of(none)
-    follow(press)
-  }, capture: true)
+  window.on_keydown(press => follow(press), capture: true)
 
   // The grid scrolls a half-hidden cell into view as it's pressed, so that's taken back.
   window.on_mousedown(press => {
@@ -35,20 +30,13 @@ pub fn hold_still() {
 
   window.on_mousedown(_ => if @before_press is some(before) { restore(before) })
 
-  window.on_click(
-    click => keep_clear_of(closest(click, ".guest-grid td:has(> button)")),
-    capture: true,
-  )
   MutationObserver(_ => {
     if @held_top is some(top) { put_grid_at(top - window.scroll_y) }
-    move_notices()
   }).observe(document.document_element, child_list: true, character_data: true, subtree: true)
 
-  // A tablet's keyboard or address bar changes only the height, and that's no time to jump.
   loop {
-    width = Window.size().0
-    await Window.wait_for(["resize"])
-    if Window.size().0 != width { start_over() }
+    await wait_for_new_width()
+    start_over()
   }
 }
 
@@ -93,47 +81,7 @@ fn put_grid_at(top: F64) {
 // Keeps the page long enough to be scrolled this far, even if what's under the grid shrinks.
 fn make_room(scroll: F64) { style_page("min-height", "calc(100% + {scroll}px)") }
 
-// selection.css stops the panel from growing past --clicked-bottom.
-fn keep_clear_of(cell: Element?) {
-  @clicked = cell?.get_bounding_client_rect()
-  style_page("--clicked-bottom", "{@clicked?.bottom else 0.0}px")
-}
-
-// Notices that would cover the click go above it, or if it's near the top, between it and the
-// selection's panel. They stay there until they've all gone.
-fn move_notices() {
-  piles = document.query_selector_all(".toasts:has(.toast), #notices:has(p)")
-  if piles.is_empty() { put_notices_back() }
-  cell = @clicked else return
-  if not piles.any(pile => overlap(cell, pile.get_bounding_client_rect())) { return }
-  (top, room) = if cell.top > 0.3 * F64(window.inner_height) {
-    ("1rem", "min(45dvh, {cell.top}px - 1.5rem)")
-  } else {
-    ("calc({cell.bottom}px + 0.5rem)", "calc(60dvh - {cell.bottom}px - 0.5rem)")
-  }
-
-  style_page("--notices-top", top)
-  style_page("--notices-room", room)
-  document.document_element.class_list.add("notices-moved")
-}
-
-fn put_notices_back() { document.document_element.class_list.remove("notices-moved") }
-
 fn start_over() {
   (@held_top, @gap) = (none, 0.0)
   for property in ["overflow-anchor", "--page-gap", "min-height"] { style_page(property, none) }
-  keep_clear_of(none)
-  put_notices_back()
-}
-
-fn closest(input: Event, selector: Str) -> Element? {
-  input.target?.as<Element>()?.closest(selector)
-}
-
-fn overlap(a: DOMRect, b: DOMRect) -> Bool {
-  a.left < b.right and b.left < a.right and a.top < b.bottom and b.top < a.bottom
-}
-
-fn style_page(property: Str, value: Str?) {
-  document.document_element.style.set_property(property, value)
 }
