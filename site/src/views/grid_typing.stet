@@ -5,6 +5,7 @@ import extra/data_table { FilterOption }
 import extra/data_table/cells { Cell, Move }
 import extra/data_table/grid { Editing }
 import ./guest_rows { Row }
+import ./steady_grid
 
 // How a cell is being edited. It's either typed over, or opened by Enter, F2 or a double click.
 //
@@ -100,7 +101,7 @@ fn is_at_choice(table: data_table.table<Row>, cursor: grid.cursor<Row>) -> Bool 
 
 fn keep_and_move(table: data_table.table<Row>, cursor: grid.cursor<Row>, move: Move) {
   if not cursor.keep() { return }
-  document.query_selector("[role=grid]")?.focus(prevent_scroll: true)
+  steady_grid.focus_in_place()
   start = cursor.cell else return
   last = Cell { line: cursor.lines.size - 1, column: table.visible_columns.size - 1 }
   cursor.go_to(start.after(move, last, 1))

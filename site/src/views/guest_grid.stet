@@ -12,7 +12,7 @@ import ./clear_of_click
 import ./grid_typing
 import ./guest_rows { Row }
 import ./money { Money }
-import ./steady_grid
+import ./steady_grid { SteadyFrame }
 import ./unit_icon { UnitIcon }
 
 pub view GuestGrid(table: data_table.table<Row>, has_all_columns: Bool, on.before_change) {
@@ -35,16 +35,6 @@ pub view GuestGrid(table: data_table.table<Row>, has_all_columns: Bool, on.befor
     if key.ctrl or key.meta { on.before_change() }
   }
 
-  // The grid takes the focus back after an edit, which would scroll the page to show all of it.
-  task leave_editor_without_scrolling {
-    run while @cursor.editing is not none
-
-    on_exit(() => document.query_selector("[role=grid]:focus-within")?.focus(prevent_scroll: true))
-    await sleep(forever)
-  }
-
-  task hold_still { await steady_grid.hold_still() }
-
   task keep_clear { await clear_of_click.follow_clicks() }
 
   task guard_typing {
@@ -53,58 +43,45 @@ pub view GuestGrid(table: data_table.table<Row>, has_all_columns: Bool, on.befor
     await leaving.ask_first()
   }
 
-  <div
-    class="guest-grid"
-    class.all-columns={has_all_columns}
-    class.one-event={not has_all_columns}
-    on.mount={
-      focus_without_scrolling(element)
-      grid_typing.listen(element, table, @cursor)
-    }
-    // After a tap the grid would go on dragging, and the next touch would scroll it.
-    on.mouseup={@cursor.end_drag()}
-    on.keydown={allow_for_shortcut(event)}
-  >
-    <grid.Grid
-      table={table}
-      cursor={@cursor}
-      label="Guest list"
-      class="pin-first"
-      empty="There's nobody on the list yet."
+  <SteadyFrame cursor={@cursor}>
+    <div
+      class="guest-grid"
+      class.all-columns={has_all_columns}
+      class.one-event={not has_all_columns}
+      on.mount={grid_typing.listen(element, table, @cursor)}
+      on.keydown={allow_for_shortcut(event)}
     >
-      view cell(row, field) {
-        if Event.all.first_where(event => field == "{event.name}.reply") is some(occasion) {
-          <ReplyButton household={row.household()} occasion={occasion} on.edit={save([value])}/>
-        } else if field == "rides_shuttle" {
-          <ShuttleButton household={row.household()} on.edit={save([value])}/>
-        } else if field == "name" {
-          <span class="name">{row.name}</span>
-        } else if field == "adds" {
-          <Adds row={row}/>
-        } else {
-          <span class.dimmed={is_called_off(field)}>{table.cell_text(row, field)}</span>
+      <grid.Grid
+        table={table}
+        cursor={@cursor}
+        label="Guest list"
+        class="pin-first"
+        empty="There's nobody on the list yet."
+      >
+        view cell(row, field) {
+          if Event.all.first_where(event => field == "{event.name}.reply") is some(occasion) {
+            <ReplyButton household={row.household()} occasion={occasion} on.edit={save([value])}/>
+          } else if field == "rides_shuttle" {
+            <ShuttleButton household={row.household()} on.edit={save([value])}/>
+          } else if field == "name" {
+            <span class="name">{row.name}</span>
+          } else if field == "adds" {
+            <Adds row={row}/>
+          } else {
+            <span class.dimmed={is_called_off(field)}>{table.cell_text(row, field)}</span>
+          }
         }
-      }
-      view editor(editing) {
-        <grid_typing.CellEditor cursor={@cursor} editing={editing}/>
-      }
-    </grid.Grid>
-  </div>
+        view editor(editing) {
+          <grid_typing.CellEditor cursor={@cursor} editing={editing}/>
+        }
+      </grid.Grid>
+    </div>
+  </SteadyFrame>
 }
 
 // Whether this column belongs to an event that's called off.
 fn is_called_off(field: Str) -> Bool {
   wedding.current.called_off.any(event => field.starts_with("{event.name}."))
-}
-
-// A press gives the grid the focus, and the browser would then scroll the page to show all of it,
-// so that the click landed on another row. This gets there first.
-fn focus_without_scrolling(frame: HTMLElement) {
-  frame.on_pointerdown(_ => {
-    if frame.query_selector("[role=grid]:not(:focus-within)") is some(cells) {
-      cells.focus(prevent_scroll: true)
-    }
-  }, capture: true)
 }
 
 table after(reply: Reply) -> Reply {

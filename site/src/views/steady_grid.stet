@@ -1,9 +1,11 @@
-// Keeps the guest list still while the figures round it change, so that a second click in
-// the same place reaches the same household.
+// Keeps the guest list still, so that a second click in the same place reaches the same household.
+// It would move when what's above it changes height, or when it's focused or pressed.
 import browser
+import extra/data_table/grid
 import ./dom { closest, style_page, wait_for_new_width }
+import ./guest_rows { Row }
 
-const scroller = ".guest-grid .data-table"
+const scroller = ".steady-frame .data-table"
 
 // How far down the page the grid is. It's none unless the last press or key was in the grid.
 var held_top: F64? = none
@@ -17,31 +19,66 @@ data Position { top: F64, scroll_left: F64, scroll_top: F64 }
 
 var before_press: Position? = none
 
-// This lasts until the calling task stops. Its listeners come before any that make a change.
-pub fn hold_still() {
-  on_exit(() => start_over())
-  window.on_pointerdown(press => follow(press), capture: true)
-  window.on_keydown(press => follow(press), capture: true)
+// This goes round the grid.
+pub view SteadyFrame(cursor: grid.cursor<Row>, children: view()) {
+  task hold_still {
+    on_exit(() => start_over())
+    make_up_for_changes_above()
+    take_back_scrolls_at_presses()
+    loop {
+      await wait_for_new_width()
+      start_over()
+    }
+  }
 
-  // The grid scrolls a half-hidden cell into view as it's pressed, so that's taken back.
-  window.on_mousedown(press => {
-    @before_press = if closest(press, ".guest-grid td") is none { none } else { position() }
-  }, capture: true)
+  // The grid takes the focus back after an edit, and this gets there first.
+  task focus_after_editing {
+    run while cursor.editing is not none
 
-  window.on_mousedown(_ => if @before_press is some(before) { restore(before) })
+    on_exit(() => if has_focus() { focus_in_place() })
+    await sleep(forever)
+  }
 
+  <div
+    class="steady-frame"
+    // A press gives the grid the focus, and this gets there first too.
+    on.mount={element.on_pointerdown(_ => if not has_focus() { focus_in_place() }, capture: true)}
+    // After a tap the grid would go on dragging, and the next touch would scroll it.
+    on.mouseup={cursor.end_drag()}
+  >
+    children()
+  </div>
+}
+
+// Any other way of giving the grid the focus scrolls the page to show all of it.
+pub fn focus_in_place() {
+  document.query_selector("[role=grid]")?.focus(prevent_scroll: true)
+}
+
+fn has_focus() -> Bool {
+  document.query_selector("[role=grid]:focus-within") is not none
+}
+
+// The press and the key are heard ahead of any listener that makes a change.
+fn make_up_for_changes_above() {
+  window.on_pointerdown(press => hold_if_in_grid(press), capture: true)
+  window.on_keydown(press => hold_if_in_grid(press), capture: true)
   MutationObserver(_ => {
     if @held_top is some(top) { put_grid_at(top - window.scroll_y) }
   }).observe(document.document_element, child_list: true, character_data: true, subtree: true)
-
-  loop {
-    await wait_for_new_width()
-    start_over()
-  }
 }
 
-fn follow(input: Event) {
-  @held_top = if closest(input, ".guest-grid") is none { none } else { top_in_page() }
+// The grid scrolls a half-hidden cell into view as it's pressed, between these two listeners.
+fn take_back_scrolls_at_presses() {
+  window.on_mousedown(press => {
+    @before_press = if closest(press, ".steady-frame td") is none { none } else { position() }
+  }, capture: true)
+
+  window.on_mousedown(_ => if @before_press is some(before) { restore(before) })
+}
+
+fn hold_if_in_grid(input: Event) {
+  @held_top = if closest(input, ".steady-frame") is none { none } else { top_in_page() }
 
   // The browser's own anchoring would make up for some moves a second time.
   style_page("overflow-anchor", if @held_top is none { none } else { "none" })
