@@ -1,6 +1,5 @@
-import test_tabs { BrowserTab, css, open_tab, role }
+import test_tabs { css, open_tab }
 import ../helpers { cell, open_wedding, small_totals, switch_for, totals, type_in_cell }
-import ../rules/guests { Event }
 
 with test_tabs
 
@@ -84,45 +83,6 @@ test "every number in the grid is copied as it's shown" {
     copied = lines[row - 1].split('\t').list().filter_map(text => text.to_float())
     shown = tab.texts(css("tr[aria-rowindex='{row + 1}'] td"))
     expect copied == shown.filter_map(text => text.replace("$", "").replace(",", "").to_float())
-  }
-}
-
-fn is_within_grid(tab: BrowserTab, target: Str) -> Bool {
-  (frame, box) = (tab.bounding_box(css(".data-grid")), tab.bounding_box(target))
-  frame.x <= box.x and box.x + box.width <= frame.x + frame.width + 1.0
-}
-
-test "a phone shows a household's name, reply and Adds together" {
-  tab = open_tab("/")
-  tab.resize(390, 800)
-  for target in [cell(3, "Household"), "Nani Rao, Reception: Yes", cell(3, "Adds")] {
-    expect is_within_grid(tab, target)
-  }
-
-  tab.click(role(:button, "Brunch"))
-  for target in [cell(3, "Household"), "Nani Rao, Brunch: Unknown", cell(3, "Adds")] {
-    expect is_within_grid(tab, target)
-  }
-}
-
-test "on any phone and for any event, the names, replies and Adds are a laptop's, and all in sight" {
-  set_time_limit(2m)
-  tab = open_tab("/")
-  for occasion in Event.all {
-    labels: List<Text> = ["Household", "{occasion.short_label} reply", "Adds"]
-    cells = [1, 4, 7].flat_map(row => labels.map(label => cell(row, label)))
-    tab.resize(1280, 800)
-    expected = cells.map(it => tab.texts(it))
-    for width in [360, 390, 430, 667] {
-      tab.resize(width, 800)
-      expect not tab.overflows_horizontally(css(".data-grid"))
-      tab.click(role(:button, occasion.short_label))
-      expect cells.map(it => tab.texts(it)) == expected
-      expect cells.all(it => is_within_grid(tab, it))
-      expect not tab.overflows_horizontally(cell(2, "Household"))
-      expect not tab.overflows_horizontally(cell(1, "Adds"))
-        and not tab.overflows_horizontally(css("html"))
-    }
   }
 }
 

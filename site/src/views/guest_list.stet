@@ -1,7 +1,7 @@
 // The Guests tab.
 import icons { Icon }
 import extra/data_table
-import ../rules/guests { Event, Household }
+import ../rules/guests { Household }
 import ../rules/row_order
 import ../wedding
 import ./guest_grid { GuestGrid }
@@ -10,34 +10,10 @@ import ./household_form { HouseholdForm }
 import ./paste_form { PasteForm }
 import ./seating_plan { SeatingPanel }
 import ./selection { SelectionPanel }
+import ./shown_columns { EventChooser }
 
 live rows =
   wedding.current.households.map(household => Row(household, wedding.assumed.saving([household])))
-
-const phone = "screen and (width < 42rem)"
-const cell_editor = ".guest-grid :is(select, input:not([type=checkbox]))"
-
-var is_phone = Window.matches_media(phone)
-
-// A phone shows one event at a time. None stands for all the columns.
-var chosen_event: Event? = Event.reception
-live only_event = if @is_phone { @chosen_event } else { none }
-
-task follow_the_width {
-  loop {
-    await Window.wait_for(["resize"])
-
-    // Hiding a column would lose what's being typed in it.
-    while not Window.find(cell_editor, "").is_empty() { await Window.wait_for_match(cell_editor) }
-    @is_phone = Window.matches_media(phone)
-  }
-}
-
-live columns = if @only_event is some(occasion) {
-  guest_rows.columns_at(occasion)
-} else {
-  guest_rows.columns()
-}
 
 var query = data_table.Query {}
 
@@ -45,7 +21,7 @@ var query = data_table.Query {}
 live finder = data_table.table(
   @rows,
   row => "{row.id}",
-  @columns,
+  shown_columns.columns,
   @query,
   is_paged: false,
   on.query: filter_by(value),
@@ -78,12 +54,12 @@ fn show(next: data_table.Query) {
 live list = data_table.table(
   @shown_rows,
   row => "{row.id}",
-  @columns,
+  shown_columns.columns,
   @query,
   is_paged: false,
   selectable: true,
   server_total: @shown_rows.size,
-  server_sorts: @columns.size,
+  server_sorts: shown_columns.columns.size,
   on.query: show(value),
 )
 
@@ -145,10 +121,10 @@ pub view GuestList() {
           <Icon name={icons.plus}/>"Add household"
         </button>
       </div>
-      if @is_phone { <EventChooser/> }
+      if shown_columns.is_phone { <EventChooser/> }
       <GuestGrid
         table={@list}
-        has_all_columns={@only_event is none}
+        has_all_columns={shown_columns.has_all}
         on.before_change={hold_rows()}
       />
       <p class="sheet-hint">
@@ -173,19 +149,4 @@ pub view GuestList() {
   if @editing is some(household) {
     <HouseholdForm key={household.id} first={household} on.close={@editing = none}/>
   }
-}
-
-view EventChooser() {
-  <div class="sheet-bar event-chooser">
-    <div class="segmented" role="group" aria-label="Event to show">
-      for occasion in Event.all {
-        <button aria-pressed={@chosen_event == occasion} on.click={@chosen_event = occasion}>
-          {occasion.short_label}
-        </button>
-      }
-      <button aria-pressed={@chosen_event is none} on.click={@chosen_event = none}>
-        "All columns"
-      </button>
-    </div>
-  </div>
 }

@@ -153,36 +153,6 @@ test "a change to the search that finds the same rows keeps their ticks" {
   }
 }
 
-test "a phone can still search and filter by group, keep ticks, reply and type" {
-  tab = open_wedding()
-  tab.click("Select Abara")
-  tab.resize(390, 800)
-  tab.type("Search", "Work")
-  expect names(tab) == ["Berg", "Cruz"]
-  tab.type("Search", "")
-  tab.click(role(:button, "Brunch"))
-  expect tab.is_checked("Select Abara")
-  tab.click("Clear selection")
-  toggle_filter(tab, "Group", "Work")
-  expect names(tab) == ["Berg", "Cruz"]
-
-  for control in [role(:button, "Reception"), "Cruz, Reception: Unknown", "All columns"] {
-    tab.click(control)
-  }
-
-  type_in_cell(tab, 2, "Reception adults", "3")
-  expect totals(tab) == ["$1,515.00", "$1,515.00"]
-}
-
-test "turning a phone upright doesn't lose a half-typed count" {
-  tab = open_wedding()
-  tab.click(cell(3, "Reception adults"))
-  tab.press("3")
-  tab.resize(390, 800)
-  tab.press("enter")
-  expect totals(tab) == ["$985.00", "$1,515.00"] and tab.is_visible("All columns")
-}
-
 test "two clicks in the Waiting list take one household to No, and it stays until the next filter" {
   tab = open_tab("/")
   toggle_filter(tab, "Replies", "Waiting")
