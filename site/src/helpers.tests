@@ -126,6 +126,11 @@ pub fn adds(tab: BrowserTab, household: Str) -> List<Text> {
   savings
 }
 
+// The selection's title, how many of it are hidden, and what it adds, low and high.
+pub fn selection_summary(tab: BrowserTab) -> List<Text> {
+  tab.texts(css(".selection h2, .selection .out-of-sight, .savings dd"))
+}
+
 // The event's "Called off" switch.
 pub fn switch_for(event: Event) -> Text { "{event.label}: Called off" }
 
