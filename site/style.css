@@ -55,10 +55,6 @@ h2 { font-family: var(--font-heading); letter-spacing: 0; }
 .pair { display: grid; grid-template-columns: repeat(2, minmax(0, 1fr)); gap: 0.75rem; }
 .beside-field { align-self: end; padding-bottom: 0.35rem; }
 
-/* Notices keep clear of a selection's boxes, and of its panel, which is on the right, or in a narrow
-   window at the bottom. */
-:root:has(.selection) .toasts { --toasts-inset: auto auto 1rem calc(50% - 26rem); }
-
 @media screen and (width >= 79rem) {
   .panel { max-height: max(29.8rem, 100dvh - 19.7rem); overflow-y: auto; }
 }
@@ -67,16 +63,25 @@ h2 { font-family: var(--font-heading); letter-spacing: 0; }
   .with-panel { grid-template-columns: minmax(0, 1fr); }
   .overview { grid-template-columns: repeat(3, minmax(0, 1fr)); gap: 0.6rem; }
   .overview > :first-child { grid-column: 1 / -1; }
-
-  /* The widget sets its own max-height inline. */
-  :root:has(.selection) .toasts { --toasts-inset: 1rem 1rem auto auto; max-height: min(45dvh, 24rem) !important; overflow-y: auto; }
 }
-
-/* clear_of_click.stet moves notices that would cover the reply or bus that was just clicked. */
-.notices-moved :is(.toasts, #notices) { top: var(--notices-top) !important; bottom: auto !important; max-height: var(--notices-room) !important; overflow-y: auto; }
 
 @media (width < 42rem) {
   .page { padding-inline: 0.6rem; }
   .tab-bar [role="tab"] { font-size: 0.95rem; }
   .overview { grid-template-columns: minmax(0, 1fr); }
 }
+
+/* Notices are at the bottom right, unless one of two things moves them. The widget sets its own
+   max-height inline, hence !important.
+
+   First, app.stet gives them this class while the selection's panel is shown. They keep clear of the
+   rows' boxes, and of the panel, which is on the right, or in a narrow window at the bottom. */
+.toasts.beside-selection { --toasts-inset: auto auto 1rem calc(50% - 26rem); }
+
+@media (width < 79rem) {
+  .toasts.beside-selection { --toasts-inset: 1rem 1rem auto auto; max-height: min(45dvh, 24rem) !important; overflow-y: auto; }
+}
+
+/* Second, if they'd cover the reply or bus that was just clicked, clear_of_click.stet moves them up
+   or down from there. This rule outranks the first, and covers Stet's own #notices too. */
+.notices-moved :is(.toasts, #notices) { top: var(--notices-top) !important; bottom: auto !important; max-height: var(--notices-room) !important; overflow-y: auto; }

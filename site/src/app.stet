@@ -10,6 +10,7 @@ import ./views/masthead { Masthead }
 import ./views/next_guests { NextGuests }
 import ./views/outlook_switch { OutlookSwitch }
 import ./views/payment_list { OverdueCount, PaymentList }
+import ./views/ticks
 import ./views/totals { Totals }
 import ./views/vendor_list { VendorList }
 import ./wedding
@@ -34,6 +35,8 @@ const commands: List<shortcuts.Command<Shortcut>> = [
 
 var section = Section.guests
 var listener = shortcuts.Listener()
+
+live shows_selection = @section == :guests and ticks.ids.size > 0
 
 fn run_shortcut(key: KeyEvent) {
   shortcut = @listener.press(key, commands) else return
@@ -86,7 +89,7 @@ view Page() {
       }
     </tabs.Panel>
     <tooltips.Tooltips/>
-    <toasts.ToastList/>
+    <toasts.ToastList class.beside-selection={@shows_selection}/>
     <dialog.ConfirmDialog/>
   </main>
 }

@@ -126,6 +126,20 @@ test "no pile of notices touches the selection, whatever the window's size and s
   }
 }
 
+test "notices leave their corner just while the selection is shown, even over a form" {
+  tab = open_wedding()
+  tab.resize(1280, 800)
+  type_in_cell(tab, 2, "Reception adults", "9")
+  in_corner = tab.bounding_box(css(".toast")).x
+  for (control, is_moved) in [
+    ("Select Abara", true), ("Edit", true), ("Cancel", true), ("Vendors", false), ("Guests", true),
+    ("Clear selection", false),
+  ] {
+    tab.click(control)
+    expect (tab.bounding_box(css(".toast")).x != in_corner) == is_moved
+  }
+}
+
 // How many of the matches can be seen from top to bottom, above the panel's footer.
 fn count_whole(tab: BrowserTab, selector: Str) -> Int {
   if tab.count(css(selector)) == 0 { return 0 }
