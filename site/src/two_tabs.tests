@@ -1,6 +1,6 @@
 // Edits that are under way while another tab changes the plan.
 import json
-import test_tabs { BrowserTab, css, open_tab, role }
+import test_tabs { css, open_tab, role }
 import ./helpers {
   cell, in_days, names, open_plan, open_wedding, small_wedding, switch_for, toggle_filter, totals,
 }

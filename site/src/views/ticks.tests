@@ -1,5 +1,5 @@
 import json
-import test_tabs { css }
+import test_tabs
 import ../helpers {
   cell, names, open_wedding, selection_summary, small_wedding, toggle_filter, totals,
 }
